@@ -1,0 +1,23 @@
+# Notes
+
+## Open questions
+- **Does the ordering decide when two facts are the same?** Here it doesn't: `==` does, and the
+  ordering only sorts the answers. A variant can't have `<` in Stet, so an ordering can also be given
+  as a function.
+- **What holds in an inconsistent scenario?** The spec only asks about consistent ones. Here such a
+  scenario is refused, with the conflict that it contains, and gets neither a yes nor a no.
+- **What is a unit of work?** Here it's a step on one member of one set, so that a limit bounds an
+  update's time and memory, and means the same on every machine.
+
+## Rules that must always hold
+1. Every set in a fact's label really does lead to that fact, so circular reasoning supports nothing
+   by itself.
+2. No way of supporting a fact is missed: every consistent scenario in which it follows contains a
+   set from its label.
+3. No set in a label is contradictory, or has an assumption that it could do without.
+4. The same assumptions, justifications and contradictions give the same labels in any order.
+5. An update that needs more work than I allowed is refused, and changes nothing.
+6. Asking whether a fact holds in a scenario gives the answer that reasoning forward would, by subset
+   checks alone.
+7. An explanation uses only my scenario's assumptions and my justifications, and never goes in a
+   circle.
