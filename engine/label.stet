@@ -1,0 +1,37 @@
+// A label is a collection of sets in which none contains another.
+
+import ./fact_set { FactSet }
+
+pub type Label { pub readonly sets: List<FactSet> }
+
+pub fn Label.empty() -> Label { Label { sets: [] } }
+
+pub fn Label.of(take set: FactSet) -> Label { Label { sets: [set] } }
+
+pub fn Label.size(self) -> Size { @sets.size }
+
+pub fn Label.is_empty(self) -> Bool { @sets.is_empty() }
+
+// Whether one of the label's sets is a subset of this one.
+pub fn Label.covers(self, set: FactSet) -> Bool { @sets.any(mine => mine.is_subset_of(set)) }
+
+// Adds a set and drops the larger ones that contain it, unless the label already covers it. Returns
+// true if it was added.
+pub fn Label.add(edit self, take set: FactSet) -> ignorable Bool {
+  if @covers(set) { return false }
+  @sets.retain(mine => not set.is_subset_of(mine))
+  @sets.push(set)
+  true
+}
+
+// Adds all of another label's sets, without comparing those with each other again.
+pub fn Label.merge(edit self, take other: Label) {
+  @remove_covered_by(other)
+  other.remove_covered_by(self)
+  @sets.append(take other.sets)
+}
+
+// Drops each set that contains one of the other label's.
+pub fn Label.remove_covered_by(edit self, other: Label) {
+  @sets.retain(mine => not other.covers(mine))
+}

@@ -1,0 +1,37 @@
+type Pick = Int where 0 <= it < 5
+
+fn label_of(sets: [List<Pick>]) -> Label {
+  var label = Label.empty()
+  for picks in sets { label.add(FactSet.of(picks.map(pick => Size(pick)))) }
+  label
+}
+
+fn listed(label: Label) -> List<List<Int>> {
+  label.sets.map(set => set.members.map(fact => Int(fact))).sorted()
+}
+
+// The sets that have no smaller one inside them, found by comparing every pair.
+fn minimal(lists: [List<Pick>]) -> List<List<Int>> {
+  sets = lists.map(picks => Set.of(picks.map(pick => Int(pick))))
+  kept = sets.filter(set => not sets.any(other => other != set and set.has_all(other)))
+  Set.of(kept.map(set => set.keys().sorted())).keys().sorted()
+}
+
+expect listed(label_of([[1, 2], [1, 3], [2, 3], [1]])) == [[1], [2, 3]]
+expect listed(label_of([[1], [], [2]])) == [[]]
+
+test "a label keeps exactly the minimal sets" (sets: List<List<Pick>>) {
+  expect listed(label_of(sets)) == minimal(sets)
+}
+
+test "merging is the same as adding each set" (first: List<List<Pick>>, second: List<List<Pick>>) {
+  var label = label_of(first)
+  label.merge(label_of(second))
+  expect listed(label) == minimal(first + second)
+}
+
+test "only the sets that contain one of the other label's are removed" {
+  var label = label_of([[0, 1], [1, 2, 3], [2, 4], [3, 4]])
+  label.remove_covered_by(label_of([[2, 3], [0, 1], [0, 2, 4]]))
+  expect listed(label) == [[2, 4], [3, 4]]
+}
