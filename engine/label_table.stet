@@ -1,0 +1,18 @@
+// A label for every fact. All of them start empty.
+
+import ./fact_set { FactId }
+import ./label { Label }
+
+const no_sets = Label.empty()
+
+pub type LabelTable { labels: List<Label> }
+
+pub fn LabelTable.new() -> LabelTable { LabelTable { labels: [] } }
+
+pub fn LabelTable.get(self, fact: FactId) -> read Label { @labels.get(fact) else no_sets }
+
+// Adds sets to a fact's label.
+pub fn LabelTable.merge(edit self, fact: FactId, take label: Label) {
+  @labels.grow_to(fact + 1, Label.empty())
+  @labels[fact].merge(label)
+}

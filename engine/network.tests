@@ -1,0 +1,29 @@
+fn Network.justify(edit self, antecedents: [FactId], conclusion: FactId) {
+  @add_rule(Rule { antecedents: FactSet.of(antecedents), conclusion })
+}
+
+fn Network.sets(self, fact: FactId) -> List<List<FactId>> {
+  @labels.get(fact).sets.map(set => set.members).sorted()
+}
+
+test "a new set reaches the end of a chain, and replaces the larger ones there" {
+  var network = Network.new()
+  for fact in [1, 2, 3] { network.assume(fact) }
+  network.justify([1, 2], 4)
+  network.justify([3, 4], 5)
+  expect network.sets(5) == [[1, 2, 3]]
+
+  network.justify([2], 4)
+  expect network.sets(4) == [[2]] and network.sets(5) == [[2, 3]]
+}
+
+test "two antecedents that change in one update are combined" {
+  var network = Network.new()
+  network.justify([1], 2)
+  network.justify([1], 3)
+  network.justify([2, 3], 4)
+  expect network.sets(4) == []
+
+  network.assume(1)
+  expect network.sets(4) == [[1]]
+}
