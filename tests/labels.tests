@@ -1,0 +1,48 @@
+import atms { Atms }
+
+fn assuming(facts: [Text]) -> Atms<Text> {
+  var system = Atms<Text>.new()
+  for fact in facts { system.assume(fact) }
+  system
+}
+
+test "a label has each minimal way to support a fact, smallest first" {
+  var system = assuming(["sprinkler", "rain", "power", "hose"])
+  system.justify(["sprinkler", "power"], "wet")
+  system.justify(["rain", "power"], "wet")
+  system.justify(["power", "hose"], "wet")
+  system.justify(["rain"], "wet")
+  expect system.label("wet") == [["rain"], ["hose", "power"], ["power", "sprinkler"]]
+  expect system.label("rain") == [["rain"]]
+  expect system.label("never mentioned") == []
+}
+
+test "a fact with no antecedents needs no assumptions, even if it's an assumption itself" {
+  var system = assuming(["a", "b"])
+  system.justify(["a", "b"], "c")
+  system.justify([], "a")
+  expect system.label("a") == [[]] and system.label("c") == [["b"]]
+}
+
+test "circular reasoning supports nothing by itself" {
+  var system = assuming(["a"])
+  system.justify(["p"], "q")
+  system.justify(["q"], "p")
+  system.justify(["r", "a"], "r")
+  expect system.label("p") == [] and system.label("q") == [] and system.label("r") == []
+
+  system.justify(["a"], "p")
+  expect system.label("p") == [["a"]] and system.label("q") == [["a"]]
+}
+
+type Sign = sunny | warm | nice
+
+fn later_case_first(a: Sign, b: Sign) -> Bool { Int(a) > Int(b) }
+
+test "a variant can be the fact type, with an ordering of the caller's" {
+  var system = Atms<Sign>.ordered_by(later_case_first)
+  system.assume(:sunny)
+  system.assume(:warm)
+  system.justify([:sunny, :warm], :nice)
+  expect system.label(:nice) == [[:warm, :sunny]]
+}

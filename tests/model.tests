@@ -1,0 +1,67 @@
+// The spec's own definition of a label: try every combination of assumptions, and reason forward.
+// It shares no code with the package.
+
+// There are few facts, so that generated updates often form chains, cycles and repeats.
+pub const fact_count = 7
+pub type Fact = Int where 0 <= it < fact_count
+
+// These take a fixed number of antecedents, since a generated list would seldom all be supported.
+pub type Update =
+  | assume(Fact)
+  | state(Fact)
+  | imply(Fact, Fact)
+  | imply_by_two(Fact, Fact, Fact)
+  | imply_by_three(Fact, Fact, Fact, Fact)
+
+// Much longer runs would only end with every fact true.
+pub type Updates = List<Update> where it.size <= 24
+
+pub data Justification { antecedents: List<Fact>, conclusion: Fact }
+
+pub data Model { assumptions: Set<Fact> = Set(), justifications: List<Justification> = [] }
+
+pub fn all_facts() -> List<Fact> { List.filled_by(fact_count, n => Fact(n)) }
+
+pub fn Model.apply(edit self, update: Update) {
+  match update {
+    :assume(fact) => @assumptions.add(fact)
+    :state(fact) => @justify([], fact)
+    :imply(a, fact) => @justify([a], fact)
+    :imply_by_two(a, b, fact) => @justify([a, b], fact)
+    :imply_by_three(a, b, c, fact) => @justify([a, b, c], fact)
+  }
+}
+
+fn Model.justify(edit self, antecedents: [Fact], conclusion: Fact) {
+  @justifications.push(Justification { antecedents, conclusion })
+}
+
+// Returns every combination of the assumptions, sorted as the package sorts a label.
+pub fn Model.scenarios(self) -> List<List<Fact>> {
+  var scenarios: List<List<Fact>> = [[]]
+  for fact in @assumptions.keys().sorted() {
+    scenarios += scenarios.map(scenario => scenario + [fact])
+  }
+
+  scenarios.sorted_by(scenario => (scenario.size, scenario))
+}
+
+pub fn Model.consequences(self, scenario: [Fact]) -> Set<Fact> {
+  var known = Set.of(scenario)
+  loop {
+    count = known.size
+    for each in @justifications {
+      if each.antecedents.all(fact => known.has(fact)) { known.add(each.conclusion) }
+    }
+
+    if known.size == count { return known }
+  }
+}
+
+pub fn Model.label(self, fact: Fact) -> List<List<Fact>> {
+  minimal(@scenarios().filter(scenario => @consequences(scenario).has(fact)))
+}
+
+fn minimal(sets: [List<Fact>]) -> List<List<Fact>> {
+  sets.filter(set => not sets.any(other => other != set and other.all(fact => set.has(fact))))
+}
