@@ -1,10 +1,11 @@
-// An assumption-based truth maintenance system. It labels each of your facts with the minimal sets
-// of assumptions that support it, and keeps the labels current as justifications arrive.
+// An assumption-based truth maintenance system. It labels each of your facts with the minimal
+// consistent sets of assumptions that support it, and keeps the labels current as justifications
+// and contradictions arrive.
 
 pub module
 
+import ./engine/conflicts { contradiction }
 import ./engine/fact_set { FactSet }
-import ./engine/label { Label }
 import ./engine/network { Network }
 import ./engine/rules { Rule }
 import ./numbering { Numbering }
@@ -42,17 +43,26 @@ pub fn Atms.justify(edit self, antecedents: [Fact], conclusion: Fact) {
   })
 }
 
-// Returns the minimal sets of assumptions that support a fact. That's `[]` if nothing supports it,
-// and `[[]]` if it needs no assumptions. Each set is sorted, and the smallest sets come first.
-pub fn Atms.label(self, fact: Fact) -> List<List<Fact>> {
-  id = @numbering.id(fact) else return []
-  @listed(@network.labels.get(id))
+// Says that these facts can't all be true. They needn't be assumptions.
+pub fn Atms.contradict(edit self, facts: [Fact]) {
+  ids = facts.map(fact => @numbering.assign(fact))
+  @network.add_rule(Rule { antecedents: FactSet.of(ids), conclusion: contradiction })
 }
 
-fn Atms.listed(self, label: Label) -> List<List<Fact>> {
-  var sets = label.sets.map(set => @facts_in(set))
-  sets.sort_with((a, b) => @set_goes_before(a, b))
-  sets
+// Returns the minimal consistent sets of assumptions that support a fact. That's `[]` if there are
+// none, and `[[]]` if it needs no assumptions. Each set is sorted, and the smallest come first.
+pub fn Atms.label(self, fact: Fact) -> List<List<Fact>> {
+  id = @numbering.id(fact) else return []
+  @listed(@network.beliefs.labels.get(id).sets)
+}
+
+// Returns the minimal sets of assumptions that lead to a contradiction, sorted as a label is.
+pub fn Atms.conflicts(self) -> List<List<Fact>> { @listed(@network.beliefs.conflicts.list()) }
+
+fn Atms.listed(self, sets: [FactSet]) -> List<List<Fact>> {
+  var lists = sets.map(set => @facts_in(set))
+  lists.sort_with((a, b) => @set_goes_before(a, b))
+  lists
 }
 
 fn Atms.facts_in(self, set: FactSet) -> List<Fact> {

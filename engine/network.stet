@@ -1,13 +1,13 @@
 // The truth maintenance itself, on numbered facts.
 
+import ./beliefs { Beliefs }
 import ./fact_set { FactId, FactSet }
-import ./label_table { LabelTable }
 import ./propagation { Propagation }
 import ./rules { Rule, Rules }
 
-pub type Network { rules: Rules, pub readonly labels: LabelTable }
+pub type Network { rules: Rules, pub readonly beliefs: Beliefs }
 
-pub fn Network.new() -> Network { Network { rules: Rules.new(), labels: LabelTable.new() } }
+pub fn Network.new() -> Network { Network { rules: Rules.new(), beliefs: Beliefs.new() } }
 
 pub fn Network.assume(edit self, fact: FactId) {
   var propagation = Propagation.new()
@@ -17,7 +17,7 @@ pub fn Network.assume(edit self, fact: FactId) {
 
 pub fn Network.add_rule(edit self, take rule: Rule) {
   var propagation = Propagation.new()
-  propagation.fire(@labels, rule, none, FactSet.empty())
+  propagation.fire(@beliefs, rule, none, FactSet.empty())
 
   // The new rule needn't fire again, even in a cycle. Any set that comes back around to it contains
   // one that it has just given its conclusion.
@@ -26,6 +26,5 @@ pub fn Network.add_rule(edit self, take rule: Rule) {
 }
 
 fn Network.settle(edit self, take propagation: Propagation) {
-  found = propagation.finish(@labels, @rules)
-  for fact, label in take found { @labels.merge(fact, label) }
+  @beliefs.accept(propagation.finish(@beliefs, @rules))
 }

@@ -3,7 +3,7 @@ fn Network.justify(edit self, antecedents: [FactId], conclusion: FactId) {
 }
 
 fn Network.sets(self, fact: FactId) -> List<List<FactId>> {
-  @labels.get(fact).sets.map(set => set.members).sorted()
+  @beliefs.labels.get(fact).sets.map(set => set.members).sorted()
 }
 
 test "a new set reaches the end of a chain, and replaces the larger ones there" {

@@ -1,9 +1,10 @@
 // Works out which sets an update adds to which labels. It only reads the network, and the caller
 // applies the result afterward.
 
+import ./beliefs { Beliefs, Findings }
+import ./conflicts { contradiction }
 import ./fact_set { FactId, FactSet }
 import ./label { Label }
-import ./label_table { LabelTable }
 import ./rules { Rule, Rules }
 
 const no_sets = Label.empty()
@@ -15,7 +16,7 @@ type Candidate { fact: FactId, set: FactSet }
 // on a set that a later one would replace.
 fn goes_before(a: Candidate, b: Candidate) -> Bool { a.set.size() < b.set.size() }
 
-pub type Propagation { found: Map<FactId, Label>, queue: Heap<Candidate> }
+pub type Propagation { found: Findings, queue: Heap<Candidate> }
 
 pub fn Propagation.new() -> Propagation { Propagation { found: Map(), queue: Heap() } }
 
@@ -26,26 +27,28 @@ pub fn Propagation.propose(edit self, fact: FactId, take set: FactSet) {
 
 // Queues each way of supporting a rule's conclusion that extends `start`, which already supports
 // the antecedent `given` if there is one.
-pub fn Propagation.fire(edit self, labels: LabelTable, rule: Rule, given: FactId?, start: FactSet) {
+pub fn Propagation.fire(edit self, beliefs: Beliefs, rule: Rule, given: FactId?, start: FactSet) {
   antecedents = rule.antecedents.members
-  if antecedents.any(fact => labels.get(fact).is_empty() and @found_for(fact).is_empty()) { return }
+  if antecedents.any(fact => beliefs.labels.get(fact).is_empty() and @found_for(fact).is_empty()) {
+    return
+  }
 
   var sets: List<FactSet> = [start]
   for fact in antecedents {
     if fact == given { continue }
-    useful = @worth_extending(labels, rule.conclusion, sets)
-    sets = unions(useful, labels.get(fact)) + unions(useful, @found_for(fact))
+    useful = @worth_extending(beliefs, rule.conclusion, sets)
+    sets = unions(useful, beliefs.labels.get(fact)) + unions(useful, @found_for(fact))
   }
 
   for set in take sets { @propose(rule.conclusion, set) }
 }
 
 // Follows the queued sets through the rules, and returns the sets to add to each label.
-pub fn Propagation.finish(take self, labels: LabelTable, rules: Rules) -> Map<FactId, Label> {
+pub fn Propagation.finish(take self, beliefs: Beliefs, rules: Rules) -> Findings {
   while @queue.pop(goes_before) is some(Candidate { fact, set }) {
-    if @is_redundant(labels, fact, set) { continue }
+    if @is_redundant(beliefs, fact, set) { continue }
     @found.get_or_insert(fact, Label.empty()).add(set)
-    for at in rules.using(fact) { @fire(labels, rules.all[at], fact, set) }
+    for at in rules.using(fact) { @fire(beliefs, rules.all[at], fact, set) }
   }
 
   take @found
@@ -53,22 +56,26 @@ pub fn Propagation.finish(take self, labels: LabelTable, rules: Rules) -> Map<Fa
 
 fn Propagation.found_for(self, fact: FactId) -> read Label { @found.get(fact) else no_sets }
 
-// Whether adding this set, or any that contains it, would leave a fact's label as it is.
-fn Propagation.is_redundant(self, labels: LabelTable, fact: FactId, set: FactSet) -> Bool {
-  labels.get(fact).covers(set) or @found_for(fact).covers(set)
+// Whether adding this set, or any that contains it, would leave a fact's label as it is, because
+// it's contradictory or isn't minimal.
+fn Propagation.is_redundant(self, beliefs: Beliefs, fact: FactId, set: FactSet) -> Bool {
+  beliefs.conflicts.covers(set)
+    or @found_for(contradiction).covers(set)
+    or beliefs.labels.get(fact).covers(set)
+    or @found_for(fact).covers(set)
 }
 
 // Prunes a rule's partial results, which could otherwise multiply with each antecedent even when
 // the final label is small.
 fn Propagation.worth_extending(
   self,
-  labels: LabelTable,
+  beliefs: Beliefs,
   conclusion: FactId,
   take sets: List<FactSet>,
 ) -> Label {
   var useful = Label.empty()
   for set in take sets {
-    if not @is_redundant(labels, conclusion, set) { useful.add(set) }
+    if not @is_redundant(beliefs, conclusion, set) { useful.add(set) }
   }
 
   useful

@@ -11,6 +11,8 @@ fn apply(edit system: Atms<Fact>, update: Update) {
     :imply(a, fact) => system.justify([a], fact)
     :imply_by_two(a, b, fact) => system.justify([a, b], fact)
     :imply_by_three(a, b, c, fact) => system.justify([a, b, c], fact)
+    :contradict_two(a, b) => system.contradict([a, b])
+    :contradict_three(a, b, c) => system.contradict([a, b, c])
   }
 }
 
@@ -26,6 +28,7 @@ test "after each update, the labels are those found by trying everything" (updat
     apply(edit system, update)
     model.apply(update)
     for fact in all_facts() { expect system.label(fact) == model.label(fact) }
+    expect system.conflicts() == model.conflicts()
   }
 }
 
@@ -34,4 +37,5 @@ test "the order of the updates makes no difference" (updates: Updates, seed: u64
   rng.shuffle(edit shuffled)
   (first, second) = (system_of(updates), system_of(shuffled))
   for fact in all_facts() { expect first.label(fact) == second.label(fact) }
+  expect first.conflicts() == second.conflicts()
 }

@@ -35,6 +35,39 @@ test "circular reasoning supports nothing by itself" {
   expect system.label("p") == [["a"]] and system.label("q") == [["a"]]
 }
 
+test "a contradiction removes the sets that contain it, now and later" {
+  var system = assuming(["a", "b", "c"])
+  system.justify(["a"], "p")
+  system.justify(["p", "b", "c"], "q")
+  system.contradict(["p", "b"])
+  expect system.conflicts() == [["a", "b"]]
+  expect system.label("q") == [] and system.label("p") == [["a"]]
+
+  system.justify(["a", "b"], "r")
+  expect system.label("r") == []
+}
+
+test "a smaller conflict replaces a larger one, and can rule out an assumption" {
+  var system = assuming(["a", "b", "c"])
+  system.contradict(["a", "b"])
+  system.contradict(["b", "c"])
+  system.contradict(["a"])
+  expect system.conflicts() == [["a"], ["b", "c"]] and system.label("a") == []
+}
+
+test "if the contradiction needs no assumptions, nothing has a consistent set" {
+  var system = assuming(["a"])
+  system.justify([], "p")
+  system.contradict(["p"])
+  system.assume("b")
+  expect system.conflicts() == [[]]
+  expect system.label("a") == [] and system.label("b") == [] and system.label("p") == []
+
+  var other = assuming(["a"])
+  other.contradict([])
+  expect other.conflicts() == [[]] and other.label("a") == []
+}
+
 type Sign = sunny | warm | nice
 
 fn later_case_first(a: Sign, b: Sign) -> Bool { Int(a) > Int(b) }

@@ -12,13 +12,19 @@ pub type Update =
   | imply(Fact, Fact)
   | imply_by_two(Fact, Fact, Fact)
   | imply_by_three(Fact, Fact, Fact, Fact)
+  | contradict_two(Fact, Fact)
+  | contradict_three(Fact, Fact, Fact)
 
 // Much longer runs would only end with every fact true.
 pub type Updates = List<Update> where it.size <= 24
 
 pub data Justification { antecedents: List<Fact>, conclusion: Fact }
 
-pub data Model { assumptions: Set<Fact> = Set(), justifications: List<Justification> = [] }
+pub data Model {
+  assumptions: Set<Fact> = Set(),
+  justifications: List<Justification> = [],
+  contradictions: List<List<Fact>> = [],
+}
 
 pub fn all_facts() -> List<Fact> { List.filled_by(fact_count, n => Fact(n)) }
 
@@ -29,6 +35,8 @@ pub fn Model.apply(edit self, update: Update) {
     :imply(a, fact) => @justify([a], fact)
     :imply_by_two(a, b, fact) => @justify([a, b], fact)
     :imply_by_three(a, b, c, fact) => @justify([a, b, c], fact)
+    :contradict_two(a, b) => @contradictions.push([a, b])
+    :contradict_three(a, b, c) => @contradictions.push([a, b, c])
   }
 }
 
@@ -58,8 +66,17 @@ pub fn Model.consequences(self, scenario: [Fact]) -> Set<Fact> {
   }
 }
 
+pub fn Model.is_consistent(self, scenario: [Fact]) -> Bool {
+  known = @consequences(scenario)
+  not @contradictions.any(facts => facts.all(fact => known.has(fact)))
+}
+
 pub fn Model.label(self, fact: Fact) -> List<List<Fact>> {
-  minimal(@scenarios().filter(scenario => @consequences(scenario).has(fact)))
+  minimal(@scenarios().filter(each => @is_consistent(each) and @consequences(each).has(fact)))
+}
+
+pub fn Model.conflicts(self) -> List<List<Fact>> {
+  minimal(@scenarios().filter(scenario => not @is_consistent(scenario)))
 }
 
 fn minimal(sets: [List<Fact>]) -> List<List<Fact>> {
