@@ -19,6 +19,8 @@ pub fn Beliefs.accept(edit self, take found: Findings) {
   for fact, label in take found { @labels.merge(fact, label) }
 
   // This comes last, since a set may have been found before the conflict that rules it out.
-  @labels.remove_covered_by(new_conflicts)
-  @conflicts.add(new_conflicts)
+  for conflict in new_conflicts.sets {
+    @labels.remove_supersets(conflict)
+    @conflicts.add(conflict)
+  }
 }

@@ -19,12 +19,10 @@ pub fn Conflicts.covers(self, set: FactSet) -> Bool {
     or set.members.any(fact => @by_last_member.get(fact).covers(set))
 }
 
-// Adds conflicts that aren't covered yet, and drops those that they make redundant.
-pub fn Conflicts.add(edit self, found: Label) {
-  @by_last_member.remove_covered_by(found)
-  for set in found.sets {
-    @by_last_member.merge(set.members.last() else contradiction, Label.of(set))
-  }
+// Adds a conflict that isn't covered yet, and drops those that it makes redundant.
+pub fn Conflicts.add(edit self, take conflict: FactSet) {
+  @by_last_member.remove_supersets(conflict)
+  @by_last_member.merge(conflict.members.last() else contradiction, Label.of(conflict))
 }
 
 pub fn Conflicts.list(self) -> List<FactSet> { @by_last_member.all_sets() }

@@ -19,7 +19,7 @@ pub fn Label.covers(self, set: FactSet) -> Bool { @sets.any(mine => mine.is_subs
 // true if it was added.
 pub fn Label.add(edit self, take set: FactSet) -> ignorable Bool {
   if @covers(set) { return false }
-  @sets.retain(mine => not set.is_subset_of(mine))
+  @remove_supersets(set)
   @sets.push(set)
   true
 }
@@ -29,6 +29,10 @@ pub fn Label.merge(edit self, take other: Label) {
   @remove_covered_by(other)
   other.remove_covered_by(self)
   @sets.append(take other.sets)
+}
+
+pub fn Label.remove_supersets(edit self, set: FactSet) {
+  @sets.retain(mine => not set.is_subset_of(mine))
 }
 
 // Drops each set that contains one of the other label's.
