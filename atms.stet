@@ -5,48 +5,74 @@
 pub module
 
 import ./engine/conflicts { contradiction }
-import ./engine/fact_set { FactSet }
+import ./engine/fact_set { FactId, FactSet }
 import ./engine/network { Network }
 import ./engine/rules { Rule }
-import ./numbering { Numbering }
+import ./engine/work { Work }
+import ./numbering { NewFacts, Numbering }
+
+// The most steps that one update may take. A step compares two small sets, or reads or copies one
+// member, so the limit bounds both the update's time and the memory that it adds.
+pub type WorkLimit = work.WorkLimit
+
+// An update that fails with this has changed nothing, and can be tried again with a higher limit.
+pub type WorkLimitExceeded = work.WorkLimitExceeded
 
 // A fact needn't be declared. Until something supports it, its label is empty.
 pub type Atms<Fact: Key + Copy + Owned> {
+  pub work_limit: WorkLimit,
   before: fn(Fact, Fact) -> Bool,
   numbering: Numbering<Fact>,
   network: Network,
 }
 
 // Starts an empty system for facts that have `<`, such as texts, numbers and tuples.
-pub fn Atms.new<Fact: Key + Copy + Owned + Ordered>() -> Atms<Fact> {
-  Atms<Fact>.ordered_by(is_less<Fact>)
+pub fn Atms.new<Fact: Key + Copy + Owned + Ordered>(work_limit: WorkLimit) -> Atms<Fact> {
+  Atms<Fact>.ordered_by(is_less<Fact>, work_limit)
 }
 
 // Starts an empty system for any facts, such as a variant's cases. Answers are sorted by `before`,
 // which has to put one of any two different facts first.
-pub fn Atms.ordered_by(take before: fn(Fact, Fact) -> Bool) -> Atms<Fact> {
-  Atms { before, numbering: Numbering.new(), network: Network.new() }
+pub fn Atms.ordered_by(take before: fn(Fact, Fact) -> Bool, work_limit: WorkLimit) -> Atms<Fact> {
+  Atms { work_limit, before, numbering: Numbering.new(), network: Network.new() }
 }
 
 fn is_less<Fact: Ordered>(a: Fact, b: Fact) -> Bool { a < b }
 
-// Marks a fact as an assumption, which a scenario may include or leave out.
-pub fn Atms.assume(edit self, fact: Fact) { @network.assume(@numbering.assign(fact)) }
+// Marks a fact as an assumption, which a scenario may include or leave out. Like the other updates,
+// it returns the steps that it took.
+pub fn Atms.assume(edit self, fact: Fact) -> ignorable Int fails WorkLimitExceeded {
+  var new_facts = NewFacts<Fact>.empty(), budget = Work.new(@work_limit)
+  @network.assume(@numbering.assign(fact, edit new_facts), edit budget)
+  @numbering.keep(new_facts)
+  budget.used
+}
 
 // Says that the antecedents together imply the conclusion. With no antecedents, the conclusion is
 // true in every scenario.
-pub fn Atms.justify(edit self, antecedents: [Fact], conclusion: Fact) {
-  ids = antecedents.map(fact => @numbering.assign(fact))
-  @network.add_rule(Rule {
-    antecedents: FactSet.of(ids),
-    conclusion: @numbering.assign(conclusion),
-  })
+pub fn Atms.justify(edit self, antecedents: [Fact], conclusion: Fact) -> ignorable Int
+    fails WorkLimitExceeded {
+  var new_facts = NewFacts<Fact>.empty()
+  id = @numbering.assign(conclusion, edit new_facts)
+  @add_rule(antecedents, id, new_facts)
 }
 
 // Says that these facts can't all be true. They needn't be assumptions.
-pub fn Atms.contradict(edit self, facts: [Fact]) {
-  ids = facts.map(fact => @numbering.assign(fact))
-  @network.add_rule(Rule { antecedents: FactSet.of(ids), conclusion: contradiction })
+pub fn Atms.contradict(edit self, facts: [Fact]) -> ignorable Int fails WorkLimitExceeded {
+  @add_rule(facts, contradiction, NewFacts.empty())
+}
+
+fn Atms.add_rule(
+  edit self,
+  antecedents: [Fact],
+  conclusion: FactId,
+  take new_facts: NewFacts<Fact>,
+) -> Int {
+  var budget = Work.new(@work_limit)
+  ids = antecedents.map(fact => @numbering.assign(fact, edit new_facts))
+  @network.add_rule(Rule { antecedents: FactSet.of(ids), conclusion }, edit budget)
+  @numbering.keep(new_facts)
+  budget.used
 }
 
 // Returns the minimal consistent sets of assumptions that support a fact. That's `[]` if there are

@@ -3,6 +3,7 @@
 import ./fact_set { FactId, FactSet }
 import ./label { Label }
 import ./label_table { LabelTable }
+import ./work { Work }
 
 // A contradiction is a rule with this as its conclusion. No fact of the user's has this number.
 pub const contradiction: FactId = 0
@@ -19,10 +20,29 @@ pub fn Conflicts.covers(self, set: FactSet) -> Bool {
     or set.members.any(fact => @by_last_member.get(fact).covers(set))
 }
 
-// Adds a conflict that isn't covered yet, and drops those that it makes redundant.
-pub fn Conflicts.add(edit self, take conflict: FactSet) {
-  @by_last_member.remove_supersets(conflict)
-  @by_last_member.merge(conflict.members.last() else contradiction, Label.of(conflict))
+pub fn Conflicts.pay_to_search(self, set: FactSet, edit work: Work) {
+  work.spend(1 + @by_last_member.get(contradiction).cost_to_compare(set))
+  for fact in set.members {
+    work.spend(1 + @by_last_member.get(fact).cost_to_compare(set))
+  }
 }
+
+// Adds conflicts that aren't covered yet, and drops those that they make redundant.
+pub fn Conflicts.add(edit self, found: Label) {
+  for conflict in found.sets { @by_last_member.remove_supersets(conflict) }
+  for conflict in found.sets { @by_last_member.merge(file_of(conflict), Label.of(conflict)) }
+}
+
+pub fn Conflicts.pay_to_add(self, found: Label, edit work: Work) {
+  for conflict in found.sets {
+    @by_last_member.pay_to_remove_supersets(conflict, edit work)
+
+    // At worst, all the new conflicts end up in the same file.
+    work.spend(@by_last_member.get(file_of(conflict)).cost_to_add(conflict))
+    work.spend(found.cost_to_add(conflict))
+  }
+}
+
+fn file_of(conflict: FactSet) -> FactId { conflict.members.last() else contradiction }
 
 pub fn Conflicts.list(self) -> List<FactSet> { @by_last_member.all_sets() }

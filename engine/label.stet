@@ -2,7 +2,13 @@
 
 import ./fact_set { FactSet }
 
+// Comparing two sets counts as a step, and one more for each of this many members. Most comparisons
+// end at the signatures, but one that doesn't may read every member of the smaller set.
+const members_per_step = 16
+
 pub type Label { pub readonly sets: List<FactSet> }
+
+pub const no_sets = Label.empty()
 
 pub fn Label.empty() -> Label { Label { sets: [] } }
 
@@ -39,3 +45,10 @@ pub fn Label.remove_supersets(edit self, set: FactSet) {
 pub fn Label.remove_covered_by(edit self, other: Label) {
   @sets.retain(mine => not other.covers(mine))
 }
+
+// The steps that it takes to compare a set with each of the label's, in either direction.
+pub fn Label.cost_to_compare(self, set: FactSet) -> Int {
+  @size() * (1 + set.size() / members_per_step)
+}
+
+pub fn Label.cost_to_add(self, set: FactSet) -> Int { 2 * @cost_to_compare(set) + 1 + set.size() }

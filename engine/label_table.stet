@@ -1,9 +1,9 @@
 // A label for every fact. All of them start empty.
 
 import ./fact_set { FactId, FactSet }
-import ./label { Label }
+import ./label { Label, no_sets }
+import ./work { Work }
 
-const no_sets = Label.empty()
 const no_facts = Set<FactId>()
 
 pub type LabelTable {
@@ -33,9 +33,18 @@ pub fn LabelTable.merge(edit self, fact: FactId, take label: Label) {
   @labels[fact].merge(label)
 }
 
+pub fn LabelTable.pay_to_merge(self, fact: FactId, label: Label, edit work: Work) {
+  for set in label.sets { work.spend(@get(fact).cost_to_add(set)) }
+}
+
 // Drops each set, from every label, that contains this conflict.
 pub fn LabelTable.remove_supersets(edit self, conflict: FactSet) {
   for fact in @suspects(conflict) { @labels[fact].remove_supersets(conflict) }
+}
+
+pub fn LabelTable.pay_to_remove_supersets(self, conflict: FactSet, edit work: Work) {
+  work.spend(conflict.size())
+  for fact in @suspects(conflict) { work.spend(1 + @get(fact).cost_to_compare(conflict)) }
 }
 
 // Returns the facts whose labels may have a set that contains this conflict.

@@ -1,30 +1,33 @@
-// The truth maintenance itself, on numbered facts.
+// The truth maintenance itself, on numbered facts. An update that fails changes nothing.
 
 import ./beliefs { Beliefs }
 import ./fact_set { FactId, FactSet }
 import ./propagation { Propagation }
 import ./rules { Rule, Rules }
+import ./work { Work }
 
 pub type Network { rules: Rules, pub readonly beliefs: Beliefs }
 
 pub fn Network.new() -> Network { Network { rules: Rules.new(), beliefs: Beliefs.new() } }
 
-pub fn Network.assume(edit self, fact: FactId) {
+pub fn Network.assume(edit self, fact: FactId, edit work: Work) {
   var propagation = Propagation.new()
   propagation.propose(fact, FactSet.of([fact]))
-  @settle(propagation)
+  @settle(propagation, edit work)
 }
 
-pub fn Network.add_rule(edit self, take rule: Rule) {
+pub fn Network.add_rule(edit self, take rule: Rule, edit work: Work) {
   var propagation = Propagation.new()
-  propagation.fire(@beliefs, rule, none, FactSet.empty())
+  propagation.fire(@beliefs, rule, none, FactSet.empty(), edit work)
 
   // The new rule needn't fire again, even in a cycle. Any set that comes back around to it contains
   // one that it has just given its conclusion.
-  @settle(propagation)
+  @settle(propagation, edit work)
   @rules.add(rule)
 }
 
-fn Network.settle(edit self, take propagation: Propagation) {
-  @beliefs.accept(propagation.finish(@beliefs, @rules))
+fn Network.settle(edit self, take propagation: Propagation, edit work: Work) {
+  found = propagation.finish(@beliefs, @rules, edit work)
+  @beliefs.pay_to_accept(found, edit work)
+  @beliefs.accept(found)
 }

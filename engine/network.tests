@@ -1,5 +1,11 @@
 fn Network.justify(edit self, antecedents: [FactId], conclusion: FactId) {
-  @add_rule(Rule { antecedents: FactSet.of(antecedents), conclusion })
+  var budget = Work.new(1000)
+  @add_rule(Rule { antecedents: FactSet.of(antecedents), conclusion }, edit budget)
+}
+
+fn Network.assume_all(edit self, facts: [FactId]) {
+  var budget = Work.new(1000)
+  for fact in facts { @assume(fact, edit budget) }
 }
 
 fn Network.sets(self, fact: FactId) -> List<List<FactId>> {
@@ -8,7 +14,7 @@ fn Network.sets(self, fact: FactId) -> List<List<FactId>> {
 
 test "a new set reaches the end of a chain, and replaces the larger ones there" {
   var network = Network.new()
-  for fact in [1, 2, 3] { network.assume(fact) }
+  network.assume_all([1, 2, 3])
   network.justify([1, 2], 4)
   network.justify([3, 4], 5)
   expect network.sets(5) == [[1, 2, 3]]
@@ -24,6 +30,6 @@ test "two antecedents that change in one update are combined" {
   network.justify([2, 3], 4)
   expect network.sets(4) == []
 
-  network.assume(1)
+  network.assume_all([1])
   expect network.sets(4) == [[1]]
 }

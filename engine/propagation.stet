@@ -1,13 +1,12 @@
-// Works out which sets an update adds to which labels. It only reads the network, and the caller
-// applies the result afterward.
+// Works out which sets an update adds to which labels. It only reads the network, so it can stop at
+// the work limit with nothing to undo.
 
-import ./beliefs { Beliefs, Findings }
+import ./beliefs { Beliefs, Findings, found_for }
 import ./conflicts { contradiction }
 import ./fact_set { FactId, FactSet }
 import ./label { Label }
 import ./rules { Rule, Rules }
-
-const no_sets = Label.empty()
+import ./work { Work }
 
 // A set that supports a fact, but may not be minimal.
 type Candidate { fact: FactId, set: FactSet }
@@ -27,42 +26,65 @@ pub fn Propagation.propose(edit self, fact: FactId, take set: FactSet) {
 
 // Queues each way of supporting a rule's conclusion that extends `start`, which already supports
 // the antecedent `given` if there is one.
-pub fn Propagation.fire(edit self, beliefs: Beliefs, rule: Rule, given: FactId?, start: FactSet) {
+pub fn Propagation.fire(
+  edit self,
+  beliefs: Beliefs,
+  rule: Rule,
+  given: FactId?,
+  start: FactSet,
+  edit work: Work,
+) {
   antecedents = rule.antecedents.members
-  if antecedents.any(fact => beliefs.labels.get(fact).is_empty() and @found_for(fact).is_empty()) {
+  work.spend(antecedents.size)
+  if antecedents.any(
+    fact => beliefs.labels.get(fact).is_empty() and found_for(@found, fact).is_empty()
+  ) {
     return
   }
 
+  work.spend(start.size())
   var sets: List<FactSet> = [start]
   for fact in antecedents {
     if fact == given { continue }
-    useful = @worth_extending(beliefs, rule.conclusion, sets)
-    sets = unions(useful, beliefs.labels.get(fact)) + unions(useful, @found_for(fact))
+    useful = @worth_extending(beliefs, rule.conclusion, sets, edit work)
+    sets = unions(useful, beliefs.labels.get(fact), edit work)
+    sets.append(unions(useful, found_for(@found, fact), edit work))
   }
 
   for set in take sets { @propose(rule.conclusion, set) }
 }
 
 // Follows the queued sets through the rules, and returns the sets to add to each label.
-pub fn Propagation.finish(take self, beliefs: Beliefs, rules: Rules) -> Findings {
+pub fn Propagation.finish(take self, beliefs: Beliefs, rules: Rules, edit work: Work) -> Findings {
   while @queue.pop(goes_before) is some(Candidate { fact, set }) {
-    if @is_redundant(beliefs, fact, set) { continue }
+    if @is_redundant(beliefs, fact, set, edit work) { continue }
+    work.spend(found_for(@found, fact).cost_to_add(set))
     @found.get_or_insert(fact, Label.empty()).add(set)
-    for at in rules.using(fact) { @fire(beliefs, rules.all[at], fact, set) }
+    for at in rules.using(fact) { @fire(beliefs, rules.all[at], fact, set, edit work) }
   }
 
   take @found
 }
 
-fn Propagation.found_for(self, fact: FactId) -> read Label { @found.get(fact) else no_sets }
-
 // Whether adding this set, or any that contains it, would leave a fact's label as it is, because
 // it's contradictory or isn't minimal.
-fn Propagation.is_redundant(self, beliefs: Beliefs, fact: FactId, set: FactSet) -> Bool {
+fn Propagation.is_redundant(
+  self,
+  beliefs: Beliefs,
+  fact: FactId,
+  set: FactSet,
+  edit work: Work,
+) -> Bool {
+  beliefs.conflicts.pay_to_search(set, edit work)
   beliefs.conflicts.covers(set)
-    or @found_for(contradiction).covers(set)
-    or beliefs.labels.get(fact).covers(set)
-    or @found_for(fact).covers(set)
+    or covers(found_for(@found, contradiction), set, edit work)
+    or covers(beliefs.labels.get(fact), set, edit work)
+    or covers(found_for(@found, fact), set, edit work)
+}
+
+fn covers(label: Label, set: FactSet, edit work: Work) -> Bool {
+  work.spend(label.cost_to_compare(set))
+  label.covers(set)
 }
 
 // Prunes a rule's partial results, which could otherwise multiply with each antecedent even when
@@ -72,20 +94,26 @@ fn Propagation.worth_extending(
   beliefs: Beliefs,
   conclusion: FactId,
   take sets: List<FactSet>,
+  edit work: Work,
 ) -> Label {
   var useful = Label.empty()
   for set in take sets {
-    if not @is_redundant(beliefs, conclusion, set) { useful.add(set) }
+    if @is_redundant(beliefs, conclusion, set, edit work) { continue }
+    work.spend(useful.cost_to_add(set))
+    useful.add(set)
   }
 
   useful
 }
 
 // Returns the union of each set of one label with each set of the other.
-fn unions(left: Label, right: Label) -> List<FactSet> {
+fn unions(left: Label, right: Label, edit work: Work) -> List<FactSet> {
   var sets = List<FactSet>()
   for a in left.sets {
-    for b in right.sets { sets.push(a.union(b)) }
+    for b in right.sets {
+      work.spend(1 + a.size() + b.size())
+      sets.push(a.union(b))
+    }
   }
 
   sets

@@ -1,10 +1,12 @@
 // Runs generated updates through the package and the model, and compares every answer.
 
-import atms { Atms }
+import atms { Atms, WorkLimitExceeded }
 import random
 import ./model { Fact, Model, Update, Updates, all_facts }
 
-fn apply(edit system: Atms<Fact>, update: Update) {
+const no_limit = Int.max_value()
+
+fn apply(edit system: Atms<Fact>, update: Update) -> ignorable Int {
   match update {
     :assume(fact) => system.assume(fact)
     :state(fact) => system.justify([], fact)
@@ -17,25 +19,63 @@ fn apply(edit system: Atms<Fact>, update: Update) {
 }
 
 fn system_of(updates: [Update]) -> Atms<Fact> {
-  var system = Atms<Fact>.new()
+  var system = Atms<Fact>.new(no_limit)
   for update in updates { apply(edit system, update) }
   system
 }
 
+fn expect_agrees(system: Atms<Fact>, model: Model) {
+  for fact in all_facts() { expect system.label(fact) == model.label(fact) }
+  expect system.conflicts() == model.conflicts()
+}
+
+fn expect_same_answers(first: Atms<Fact>, second: Atms<Fact>) {
+  for fact in all_facts() { expect first.label(fact) == second.label(fact) }
+  expect first.conflicts() == second.conflicts()
+}
+
 test "after each update, the labels are those found by trying everything" (updates: Updates) {
-  var system = Atms<Fact>.new(), model = Model {}
+  var system = Atms<Fact>.new(no_limit), model = Model {}
   for update in updates {
     apply(edit system, update)
     model.apply(update)
-    for fact in all_facts() { expect system.label(fact) == model.label(fact) }
-    expect system.conflicts() == model.conflicts()
+    expect_agrees(system, model)
   }
 }
 
 test "the order of the updates makes no difference" (updates: Updates, seed: u64) {
   var shuffled: List<Update> = copy updates, rng = random.new(seed)
   rng.shuffle(edit shuffled)
-  (first, second) = (system_of(updates), system_of(shuffled))
-  for fact in all_facts() { expect first.label(fact) == second.label(fact) }
-  expect first.conflicts() == second.conflicts()
+  expect_same_answers(system_of(updates), system_of(shuffled))
+}
+
+type Percent = Int where 0 <= it <= 100
+
+test "an update is refused exactly if it needs more than the limit, and then changes nothing" (
+  earlier: Updates,
+  update: Update,
+  share: Percent,
+) {
+  original = system_of(earlier)
+  var accepted = copy original, system = copy original
+  needed = apply(edit accepted, update)
+
+  limit = (needed - 1) * share / 100
+  system.work_limit = limit
+  expect apply(edit system, update) fails WorkLimitExceeded { limit }
+  expect_same_answers(system, original)
+
+  system.work_limit = needed
+  expect apply(edit system, update) == needed
+  expect_same_answers(system, accepted)
+}
+
+test "refused updates leave no trace in later answers" (updates: Updates, limit: Percent) {
+  var system = Atms<Fact>.new(limit), model = Model {}
+  for update in updates {
+    _ = apply(edit system, update) catch _ { continue }
+    model.apply(update)
+  }
+
+  expect_agrees(system, model)
 }

@@ -1,7 +1,7 @@
 import atms { Atms }
 
 fn assuming(facts: [Text]) -> Atms<Text> {
-  var system = Atms<Text>.new()
+  var system = Atms<Text>.new(work_limit: 1000)
   for fact in facts { system.assume(fact) }
   system
 }
@@ -73,7 +73,7 @@ type Sign = sunny | warm | nice
 fn later_case_first(a: Sign, b: Sign) -> Bool { Int(a) > Int(b) }
 
 test "a variant can be the fact type, with an ordering of the caller's" {
-  var system = Atms<Sign>.ordered_by(later_case_first)
+  var system = Atms<Sign>.ordered_by(later_case_first, work_limit: 1000)
   system.assume(:sunny)
   system.assume(:warm)
   system.justify([:sunny, :warm], :nice)

@@ -1,0 +1,62 @@
+import atms { Atms, WorkLimitExceeded }
+
+// Each of the choices is supported by either of two assumptions, so all of them together have
+// 2^count minimal sets.
+fn add_choices(edit system: Atms<Text>, count: Size) -> List<Text> {
+  for n in 0..count {
+    for option in ["left {n}", "right {n}"] {
+      system.assume(option)
+      system.justify([option], "choice {n}")
+    }
+  }
+
+  List.filled_by(count, n => "choice {n}")
+}
+
+test "a justification whose label would be exponential is refused" {
+  var system = Atms<Text>.new(work_limit: 100_000)
+  choices = add_choices(edit system, 60)
+  expect system.justify(choices, "all") fails WorkLimitExceeded { limit: 100_000 }
+  expect system.contradict(choices) fails WorkLimitExceeded { limit: 100_000 }
+  expect system.label("all") == [] and system.conflicts() == []
+
+  system.justify(choices[..5], "all")
+  expect system.label("all").size == 32
+}
+
+test "a refused assumption can be made later, with a higher limit" {
+  var system = Atms<Text>.new(work_limit: 1000)
+  system.justify(add_choices(edit system, 7) + ["go"], "all")
+  system.justify(["go"], "started")
+  expect system.assume("go") fails WorkLimitExceeded { limit: 1000 }
+  expect system.label("go") == [] and system.label("started") == []
+
+  system.work_limit = 1_000_000
+  system.assume("go")
+  expect system.label("all").size == 128 and system.label("started") == [["go"]]
+}
+
+test "removing inconsistent sets counts as work too" {
+  var system = Atms<Text>.new(work_limit: 200)
+  system.assume("a")
+  for n in 0..500 { system.justify(["a"], "fact {n}") }
+  expect system.contradict(["a"]) fails WorkLimitExceeded { limit: 200 }
+  expect system.label("fact 499") == [["a"]]
+}
+
+test "a local update costs the same in a large system as in a small one" {
+  var costs = List<Int>()
+  for count in [2, 500] {
+    var system = Atms<Text>.new(work_limit: 1000)
+    _ = add_choices(edit system, count)
+    for n in 1..count { system.contradict(["left {n}", "right {n}"]) }
+    costs.push(system.contradict(["left 0", "right 0"]))
+  }
+
+  expect costs[0] == costs[1]
+}
+
+test "a refusal names the limit" {
+  expect "{WorkLimitExceeded { limit: 5 }}"
+    == "the update needs more than the work limit of 5 steps"
+}
