@@ -4,6 +4,8 @@
 
 pub module
 
+part scenarios
+
 import ./engine/conflicts { contradiction }
 import ./engine/fact_set { FactId, FactSet }
 import ./engine/network { Network }
@@ -91,8 +93,10 @@ fn Atms.listed(self, sets: [FactSet]) -> List<List<Fact>> {
   lists
 }
 
-fn Atms.facts_in(self, set: FactSet) -> List<Fact> {
-  var facts: List<Fact> = set.members.map(id => @numbering.fact(id))
+fn Atms.facts_in(self, set: FactSet) -> List<Fact> { @sorted_facts(set.members) }
+
+fn Atms.sorted_facts(self, ids: [FactId]) -> List<Fact> {
+  var facts: List<Fact> = ids.map(id => @numbering.fact(id))
   facts.sort_with((a, b) => @before(a, b))
   facts
 }

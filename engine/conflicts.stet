@@ -20,6 +20,12 @@ pub fn Conflicts.covers(self, set: FactSet) -> Bool {
     or set.members.any(fact => @by_last_member.get(fact).covers(set))
 }
 
+// Returns the conflicts that a set contains.
+pub fn Conflicts.within(self, set: FactSet) -> List<FactSet> {
+  @by_last_member.get(contradiction).within(set)
+    + set.members.flat_map(fact => @by_last_member.get(fact).within(set))
+}
+
 pub fn Conflicts.pay_to_search(self, set: FactSet, edit work: Work) {
   work.spend(1 + @by_last_member.get(contradiction).cost_to_compare(set))
   for fact in set.members {

@@ -21,6 +21,11 @@ pub fn Label.is_empty(self) -> Bool { @sets.is_empty() }
 // Whether one of the label's sets is a subset of this one.
 pub fn Label.covers(self, set: FactSet) -> Bool { @sets.any(mine => mine.is_subset_of(set)) }
 
+// Returns the label's sets that are subsets of this one.
+pub fn Label.within(self, set: FactSet) -> List<FactSet> {
+  @sets.filter(mine => mine.is_subset_of(set))
+}
+
 // Adds a set and drops the larger ones that contain it, unless the label already covers it. Returns
 // true if it was added.
 pub fn Label.add(edit self, take set: FactSet) -> ignorable Bool {

@@ -20,6 +20,16 @@ pub fn LabelTable.get(self, fact: FactId) -> read Label { @labels.get(fact) else
 
 pub fn LabelTable.all_sets(self) -> List<FactSet> { @labels.flat_map(label => label.sets) }
 
+// Returns the facts whose labels cover this set.
+pub fn LabelTable.facts_covering(self, set: FactSet) -> List<FactId> {
+  var facts = List<FactId>()
+  for fact, label in @labels {
+    if label.covers(set) { facts.push(fact) }
+  }
+
+  facts
+}
+
 // Adds sets to a fact's label.
 pub fn LabelTable.merge(edit self, fact: FactId, take label: Label) {
   for set in label.sets {

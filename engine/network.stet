@@ -6,14 +6,21 @@ import ./propagation { Propagation }
 import ./rules { Rule, Rules }
 import ./work { Work }
 
-pub type Network { rules: Rules, pub readonly beliefs: Beliefs }
+pub type Network {
+  pub readonly assumptions: Set<FactId>,
+  rules: Rules,
+  pub readonly beliefs: Beliefs,
+}
 
-pub fn Network.new() -> Network { Network { rules: Rules.new(), beliefs: Beliefs.new() } }
+pub fn Network.new() -> Network {
+  Network { assumptions: Set(), rules: Rules.new(), beliefs: Beliefs.new() }
+}
 
 pub fn Network.assume(edit self, fact: FactId, edit work: Work) {
   var propagation = Propagation.new()
   propagation.propose(fact, FactSet.of([fact]))
   @settle(propagation, edit work)
+  @assumptions.add(fact)
 }
 
 pub fn Network.add_rule(edit self, take rule: Rule, edit work: Work) {

@@ -1,6 +1,6 @@
 // Runs generated updates through the package and the model, and compares every answer.
 
-import atms { Atms, WorkLimitExceeded }
+import atms { Atms, Inconsistent, NotAnAssumption, WorkLimitExceeded }
 import random
 import ./model { Fact, Model, Update, Updates, all_facts }
 
@@ -22,6 +22,12 @@ fn system_of(updates: [Update]) -> Atms<Fact> {
   var system = Atms<Fact>.new(no_limit)
   for update in updates { apply(edit system, update) }
   system
+}
+
+fn model_of(updates: [Update]) -> Model {
+  var model = Model {}
+  for update in updates { model.apply(update) }
+  model
 }
 
 fn expect_agrees(system: Atms<Fact>, model: Model) {
@@ -47,6 +53,28 @@ test "the order of the updates makes no difference" (updates: Updates, seed: u64
   var shuffled: List<Update> = copy updates, rng = random.new(seed)
   rng.shuffle(edit shuffled)
   expect_same_answers(system_of(updates), system_of(shuffled))
+}
+
+test "every scenario gets the answers that reasoning forward gives" (updates: Updates) {
+  system = system_of(updates)
+  model = model_of(updates)
+  conflicts = model.conflicts()
+  for assumptions in model.scenarios() {
+    expect system.is_consistent(assumptions) == model.is_consistent(assumptions)
+    if conflicts.first_where(set => set.all(fact => assumptions.has(fact))) is some(conflict) {
+      expect system.scenario(assumptions) fails Inconsistent { conflict }
+      continue
+    }
+
+    scenario = system.scenario(assumptions)
+    known = model.consequences(assumptions)
+    expect scenario.facts() == known.keys().sorted()
+    for fact in all_facts() { expect scenario.holds(fact) == known.has(fact) }
+  }
+
+  for fact in all_facts().filter(fact => not model.assumptions.has(fact)) {
+    expect system.scenario([fact]) fails NotAnAssumption { fact }
+  }
 }
 
 type Percent = Int where 0 <= it <= 100

@@ -1,4 +1,4 @@
-import atms { Atms, WorkLimitExceeded }
+import atms { Atms, NotAnAssumption, WorkLimitExceeded }
 
 // Each of the choices is supported by either of two assumptions, so all of them together have
 // 2^count minimal sets.
@@ -30,6 +30,7 @@ test "a refused assumption can be made later, with a higher limit" {
   system.justify(["go"], "started")
   expect system.assume("go") fails WorkLimitExceeded { limit: 1000 }
   expect system.label("go") == [] and system.label("started") == []
+  expect system.scenario(["go"]) fails NotAnAssumption { fact: "go" }
 
   system.work_limit = 1_000_000
   system.assume("go")

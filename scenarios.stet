@@ -1,0 +1,72 @@
+// What-if questions about one set of assumptions.
+
+part of atms
+
+// A consistent set of assumptions. It borrows the system, so make a new one after an update.
+pub type Scenario<Fact: Key + Copy + Owned> { system: read Atms<Fact>, assumptions: FactSet }
+
+// A scenario named a fact that `assume` hasn't marked.
+pub data NotAnAssumption<Fact> { fact: Fact }
+
+// A scenario contains this conflict, which is the first such one in `conflicts()`.
+pub data Inconsistent<Fact> { conflict: List<Fact> }
+
+NotAnAssumption<Fact: Shown> is Shown {
+  fn text(self) -> Text { "{@fact} isn't an assumption" }
+}
+
+Inconsistent<Fact: Shown> is Shown {
+  fn text(self) -> Text { "the assumptions {@conflict} lead to a contradiction" }
+}
+
+// Returns the scenario in which just these assumptions are made. They may be in any order.
+pub fn Atms.scenario(self, assumptions: [Fact]) -> Scenario<Fact>
+    fails NotAnAssumption<Fact> | Inconsistent<Fact> {
+  from self
+
+  set = @assumption_set(assumptions)
+  if @first(@network.beliefs.conflicts.within(set)) is some(conflict) {
+    fail Inconsistent { conflict: @facts_in(conflict) }
+  }
+
+  Scenario { system: self, assumptions: set }
+}
+
+// Whether these assumptions can be made together without leading to a contradiction.
+pub fn Atms.is_consistent(self, assumptions: [Fact]) -> Bool fails NotAnAssumption<Fact> {
+  not @network.beliefs.conflicts.covers(@assumption_set(assumptions))
+}
+
+// Whether a fact follows in this scenario. It takes a subset check for each set in the fact's
+// label.
+pub fn Scenario.holds(self, fact: Fact) -> Bool {
+  id = @system.numbering.id(fact) else return false
+  @system.network.beliefs.labels.get(id).covers(@assumptions)
+}
+
+// Returns every fact that holds in this scenario, in order.
+pub fn Scenario.facts(self) -> List<Fact> {
+  @system.sorted_facts(@system.network.beliefs.labels.facts_covering(@assumptions))
+}
+
+fn Atms.assumption_set(self, facts: [Fact]) -> FactSet fails NotAnAssumption<Fact> {
+  var ids = List<FactId>()
+  for fact in facts {
+    id = @numbering.id(fact) else fail NotAnAssumption<Fact> { fact }
+    if not @network.assumptions.has(id) { fail NotAnAssumption<Fact> { fact } }
+    ids.push(id)
+  }
+
+  FactSet.of(ids)
+}
+
+// Returns the set that would be listed first, so that the choice doesn't depend on the order in
+// which updates arrived.
+fn Atms.first(self, take sets: List<FactSet>) -> FactSet? {
+  var best = try sets.pop()
+  for set in take sets {
+    if @set_goes_before(@facts_in(set), @facts_in(best)) { best = set }
+  }
+
+  best
+}
