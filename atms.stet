@@ -4,9 +4,10 @@
 
 pub module
 
-part scenarios
+part scenarios, explanations
 
 import ./engine/conflicts { contradiction }
+import ./engine/derivation { Inference, derive }
 import ./engine/fact_set { FactId, FactSet }
 import ./engine/network { Network }
 import ./engine/rules { Rule }

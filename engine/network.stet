@@ -8,7 +8,7 @@ import ./work { Work }
 
 pub type Network {
   pub readonly assumptions: Set<FactId>,
-  rules: Rules,
+  pub readonly rules: Rules,
   pub readonly beliefs: Beliefs,
 }
 

@@ -1,6 +1,6 @@
 // Runs generated updates through the package and the model, and compares every answer.
 
-import atms { Atms, Inconsistent, NotAnAssumption, WorkLimitExceeded }
+import atms { Atms, Inconsistent, NotAnAssumption, Step, WorkLimitExceeded }
 import random
 import ./model { Fact, Model, Update, Updates, all_facts }
 
@@ -40,6 +40,10 @@ fn expect_same_answers(first: Atms<Fact>, second: Atms<Fact>) {
   expect first.conflicts() == second.conflicts()
 }
 
+fn first_within(sets: [List<Fact>], assumptions: [Fact]) -> List<Fact>? {
+  sets.first_where(set => set.all(fact => assumptions.has(fact)))
+}
+
 test "after each update, the labels are those found by trying everything" (updates: Updates) {
   var system = Atms<Fact>.new(no_limit), model = Model {}
   for update in updates {
@@ -61,7 +65,7 @@ test "every scenario gets the answers that reasoning forward gives" (updates: Up
   conflicts = model.conflicts()
   for assumptions in model.scenarios() {
     expect system.is_consistent(assumptions) == model.is_consistent(assumptions)
-    if conflicts.first_where(set => set.all(fact => assumptions.has(fact))) is some(conflict) {
+    if first_within(conflicts, assumptions) is some(conflict) {
       expect system.scenario(assumptions) fails Inconsistent { conflict }
       continue
     }
@@ -75,6 +79,56 @@ test "every scenario gets the answers that reasoning forward gives" (updates: Up
   for fact in all_facts().filter(fact => not model.assumptions.has(fact)) {
     expect system.scenario([fact]) fails NotAnAssumption { fact }
   }
+}
+
+test "whatever holds or conflicts has a valid explanation, and nothing else does" (
+  updates: Updates,
+) {
+  system = system_of(updates)
+  model = model_of(updates)
+  conflicts = model.conflicts()
+  labels = all_facts().map(fact => model.label(fact))
+  for assumptions in model.scenarios() {
+    if first_within(conflicts, assumptions) is some(conflict) {
+      found = try system.explain_conflict(assumptions)
+      expect model.contradictions.any(facts => Set.of(facts) == Set.of(found.facts))
+      expect_derives(model, found.steps, conflict, found.facts)
+      continue
+    }
+
+    expect system.explain_conflict(assumptions) is none
+    scenario = system.scenario(assumptions)
+    for fact in all_facts() {
+      if first_within(labels[fact], assumptions) is some(support) {
+        expect_derives(model, try scenario.explain(fact), support, [fact])
+      } else {
+        expect scenario.explain(fact) is none
+      }
+    }
+  }
+}
+
+// Checks that the steps assume exactly `support`, and reach the goals by the model's
+// justifications, with no step that's circular, repeated or unused.
+fn expect_derives(model: Model, steps: [Step<Fact>], support: [Fact], goals: [Fact]) {
+  var known = Set<Fact>(), assumed = Set<Fact>(), used = Set.of(goals)
+  for step in steps {
+    match step.reason {
+      :assumed => assumed.add(step.fact)
+      :implied_by(antecedents) => {
+        expect antecedents.all(fact => known.has(fact))
+        expect model.justifications.any(each => {
+          each.conclusion == step.fact and Set.of(each.antecedents) == Set.of(antecedents)
+        })
+
+        used.extend(antecedents)
+      }
+    }
+
+    expect known.add(step.fact)
+  }
+
+  expect assumed == Set.of(support) and known == used
 }
 
 type Percent = Int where 0 <= it <= 100

@@ -1,4 +1,4 @@
-import atms { Atms, Inconsistent, NotAnAssumption }
+import atms { Atms, Inconsistent, NotAnAssumption, Step }
 
 fn car() -> Atms<Text> {
   var car = Atms<Text>.new(work_limit: 1000)
@@ -38,4 +38,27 @@ test "a refused scenario says why" {
   expect "{NotAnAssumption { fact: 7 }}" == "7 isn't an assumption"
   expect "{Inconsistent<Int> { conflict: [1, 2] }}"
     == "the assumptions [1, 2] lead to a contradiction"
+}
+
+test "an explanation leaves out cycles, and assumptions that it doesn't need" {
+  var system = car()
+  system.justify(["carries bikes", "has wheels"], "goes touring")
+  system.justify(["goes touring"], "carries bikes")
+  expect system.scenario(["sunroof"]).explain("goes touring") is none
+  expect try system.scenario(["sunroof", "tow bar"]).explain("goes touring") == [
+    Step<Text> { fact: "tow bar", reason: :assumed },
+    Step<Text> { fact: "has wheels", reason: :implied_by([]) },
+    Step<Text> { fact: "carries bikes", reason: :implied_by(["tow bar"]) },
+    Step<Text> { fact: "goes touring", reason: :implied_by(["carries bikes", "has wheels"]) },
+  ]
+}
+
+test "a conflict's explanation ends with the facts that can't all be true" {
+  var system = car()
+  system.contradict(["sunroof", "carries bikes"])
+  expect system.explain_conflict(["tow bar"]) is none
+
+  found = try system.explain_conflict(["tow bar", "sunroof"])
+  expect found.steps.map(step => step.fact) == ["sunroof", "tow bar", "carries bikes"]
+  expect found.facts == ["carries bikes", "sunroof"]
 }
