@@ -34,14 +34,11 @@ pub fn Propagation.fire(
   start: FactSet,
   edit work: Work,
 ) {
-  antecedents = rule.antecedents.members
-  work.spend(antecedents.size)
-  if antecedents.any(
-    fact => beliefs.labels.get(fact).is_empty() and found_for(@found, fact).is_empty()
-  ) {
-    return
-  }
+  work.spend(rule.antecedents.size())
+  if rule.antecedents.members.any(fact => @support_count(beliefs, fact) == 0) { return }
 
+  // Antecedents with few sets go first, so that they can rule out combinations of the others.
+  antecedents = rule.antecedents.members.sorted_by(fact => @support_count(beliefs, fact))
   work.spend(start.size())
   var sets: List<FactSet> = [start]
   for fact in antecedents {
@@ -64,6 +61,10 @@ pub fn Propagation.finish(take self, beliefs: Beliefs, rules: Rules, edit work: 
   }
 
   take @found
+}
+
+fn Propagation.support_count(self, beliefs: Beliefs, fact: FactId) -> Int {
+  beliefs.labels.get(fact).size() + found_for(@found, fact).size()
 }
 
 // Whether adding this set, or any that contains it, would leave a fact's label as it is, because

@@ -24,6 +24,14 @@ test "a justification whose label would be exponential is refused" {
   expect system.label("all").size == 32
 }
 
+test "an antecedent that settles the choices is used before they multiply" {
+  var system = Atms<Text>.new(work_limit: 100_000)
+  choices = add_choices(edit system, 30)
+  system.justify(List.filled_by(30, n => "left {n}"), "preset")
+  system.justify(choices + ["preset"], "all")
+  expect system.label("all") == system.label("preset")
+}
+
 test "a refused assumption can be made later, with a higher limit" {
   var system = Atms<Text>.new(work_limit: 1000)
   system.justify(add_choices(edit system, 7) + ["go"], "all")
