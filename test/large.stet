@@ -1,0 +1,144 @@
+// Runs large problems of several shapes, checks their answers, and prints the time and the steps
+// that each took.
+
+import atms { Atms, WorkLimitExceeded }
+
+// A fact is a kind and a number.
+type Fact = (Text, Int)
+
+const no_limit = Int.max_value()
+
+fn main() {
+  timed("a ring of 500,000 facts", () => ring(500_000))
+  timed("20,000 options with 100,000 conflicts", () => options(20_000))
+  timed("a justification with 10,000 antecedents", () => wide(10_000))
+  timed("20,000 justifications of one fact", () => alternatives(20_000))
+  timed("a label of 2^15 sets", () => choices(15))
+  timed("60 choices that one antecedent settles", () => settled_choices(60))
+  timed("the 92 ways to place 8 queens", () => queens(8, 92))
+  timed("a label of 2^60 sets, refused", () => refused(60))
+}
+
+// The problem returns the steps that its updates took.
+fn timed<E>(name: Str, problem: fn() -> Int fails E) fails E {
+  start = Clock.monotonic()
+  steps = problem()
+  Console.print("{name}: {steps.with_commas()} steps in {(Clock.monotonic() - start).ms()} ms")
+}
+
+fn verify(is_right: Bool) {
+  if not is_right { panic("a wrong answer") }
+}
+
+// One update has to go all the way around, and so does the explanation.
+fn ring(count: Size) -> Int {
+  var system = Atms<Fact>.new(no_limit), steps = 0
+  for n in 0..count {
+    steps += system.justify([("link", n)], ("link", (n + 1) % count))
+  }
+
+  steps += system.assume(("link", 0))
+
+  last: Fact = ("link", count - 1)
+  verify(system.label(last) == [[("link", 0)]])
+  verify(system.scenario([("link", 0)]).explain(last)?.size == count)
+  steps
+}
+
+// Each option has a feature that rules out the next five options.
+fn options(count: Size) -> Int {
+  var system = Atms<Fact>.new(no_limit), steps = 0
+  for n in 0..count {
+    steps += system.assume(("option", n))
+    steps += system.justify([("option", n)], ("feature", n))
+  }
+
+  for n in 0..count {
+    for gap in 1..=5 {
+      steps += system.contradict([("feature", n), ("option", (n + gap) % count)])
+    }
+  }
+
+  verify(system.conflicts().size == count * 5)
+  scenario = system.scenario(List.filled_by(count / 10, n => ("option", n * 10)))
+  for n in 0..count { verify(scenario.holds(("feature", n)) == (n % 10 == 0)) }
+  steps
+}
+
+fn wide(count: Size) -> Int {
+  var system = Atms<Fact>.new(no_limit)
+  parts: List<Fact> = List.filled_by(count, n => ("part", n))
+  var steps = system.justify(parts, ("whole", 0))
+  for part in parts { steps += system.assume(part) }
+  verify(system.label(("whole", 0)) == [parts])
+  steps
+}
+
+fn alternatives(count: Size) -> Int {
+  var system = Atms<Fact>.new(no_limit), steps = 0
+  for n in 0..count {
+    steps += system.assume(("cause", n))
+    steps += system.justify([("cause", n)], ("effect", 0))
+  }
+
+  verify(system.label(("effect", 0)).size == count)
+  steps
+}
+
+// Either of two assumptions supports each choice.
+fn add_choices(edit system: Atms<Fact>, count: Size) -> List<Fact> {
+  for n in 0..count {
+    for side in ["left", "right"] {
+      system.assume((side, n))
+      system.justify([(side, n)], ("choice", n))
+    }
+  }
+
+  List.filled_by(count, n => ("choice", n))
+}
+
+fn choices(count: Size) -> Int {
+  var system = Atms<Fact>.new(no_limit)
+  steps = system.justify(add_choices(edit system, count), ("all", 0))
+  verify(system.label(("all", 0)).size == 1 << count)
+  steps
+}
+
+// The label has one set, but there would be 2^count on the way to it if the preset were taken last.
+fn settled_choices(count: Size) -> Int {
+  var system = Atms<Fact>.new(100_000_000)
+  antecedents = add_choices(edit system, count)
+  lefts: List<Fact> = List.filled_by(count, n => ("left", n))
+  system.justify(lefts, ("preset", 0))
+  steps = system.justify(antecedents + [("preset", 0)], ("all", 0))
+  verify(system.label(("all", 0)) == [lefts])
+  steps
+}
+
+fn queens(size: Size, solutions: Int) -> Int {
+  var system = Atms<Fact>.new(no_limit), steps = 0
+  for square in 0..size * size {
+    steps += system.assume(("queen", square))
+    steps += system.justify([("queen", square)], ("row", square / size))
+    for other in 0..square {
+      (down, across) = (square / size - other / size, (square % size - other % size).abs())
+      if down == 0 or across == 0 or down == across {
+        steps += system.contradict([("queen", square), ("queen", other)])
+      }
+    }
+  }
+
+  steps += system.justify(List.filled_by(size, row => ("row", row)), ("solved", 0))
+  verify(system.label(("solved", 0)).size == solutions)
+  steps
+}
+
+fn refused(count: Size) -> Int {
+  var system = Atms<Fact>.new(1_000_000_000)
+  _ = system.justify(add_choices(edit system, count), ("all", 0)) catch WorkLimitExceeded(e) {
+    verify(system.label(("all", 0)).is_empty())
+    return e.limit
+  }
+
+  panic("it wasn't refused")
+}
