@@ -7,16 +7,31 @@ pub type FactId = Size
 // The members are in ascending order, so a set's memory doesn't depend on how many other facts
 // there are. The signature has a bit for each member, and settles most subset tests by itself.
 pub type FactSet { signature: u64, pub readonly members: List<FactId> }
+  claim is_ascending(@members)
+  claim is_signature_of(@signature, @members)
 
-pub fn FactSet.empty() -> FactSet { FactSet { signature: 0, members: [] } }
+pub fn FactSet.empty() -> FactSet {
+  claim every world: World { result.is_in(world) }
+
+  FactSet { signature: 0, members: [] }
+}
 
 // Returns the set of these facts, which may be in any order and may repeat.
 pub fn FactSet.of(facts: [FactId]) -> FactSet {
+  claim every world: World {
+    result.is_in(world) == every fact in facts { world.has(fact) }
+  }
+
   var members = facts.sorted()
   members.dedup()
 
   var signature: u64 = 0
-  for fact in members { signature |= signature_bit(fact) }
+  for at, fact in members {
+    invariant is_signature_of(signature, members[..at])
+
+    signature |= signature_bit(fact)
+  }
+
   FactSet { signature, members }
 }
 
@@ -27,15 +42,25 @@ fn signature_bit(fact: FactId) -> u64 { u64(1) << (fact % 61) }
 pub fn FactSet.size(self) -> Size { @members.size }
 
 pub inline fn FactSet.is_subset_of(self, other: FactSet) -> Bool {
+  claim result == @is_in(other.world())
+
+  proof signature_is_monotone(self, other)
   (@signature & other.signature) == @signature and all_appear_in(@members, other.members)
 }
 
 // Both lists are in ascending order. The search keeps a small set cheap to compare with a huge one.
 fn all_appear_in(part: [FactId], whole: [FactId]) -> Bool {
+  proved require is_ascending(part), is_ascending(whole)
+  claim result == every fact in part { whole.has(fact) }
+
+  proof if every fact in part { whole.has(fact) } { subset_is_no_larger(part, whole) }
   if part.size > whole.size { return false }
 
   var at: Size = 0
-  for fact in part {
+  for index, fact in part {
+    invariant at <= whole.size and every earlier in part[..index] { whole.has(earlier) }
+    invariant index == part.size or every k in 0..at { whole[k] < part[index] }
+
     if at < whole.size and whole[at] < fact { at += whole[at..].partition_point(x => x < fact) }
     if at == whole.size or whole[at] != fact { return false }
     at += 1
@@ -45,14 +70,32 @@ fn all_appear_in(part: [FactId], whole: [FactId]) -> Bool {
 }
 
 pub fn FactSet.union(self, other: FactSet) -> FactSet {
+  claim every world: World {
+    result.is_in(world) == (@is_in(world) and other.is_in(world))
+  }
+
   FactSet { signature: @signature | other.signature, members: merged(@members, other.members) }
 }
 
 // Merges two ascending lists, and keeps one copy of a fact that's in both.
 fn merged(left: [FactId], right: [FactId]) -> List<FactId> {
+  proved require is_ascending(left), is_ascending(right)
+  claim is_ascending(result)
+  claim every fact in result { left.has(fact) or right.has(fact) }
+  claim every fact in left { result.has(fact) }
+  claim every fact in right { result.has(fact) }
+
   var members = List<FactId>(), i: Size = 0, j: Size = 0
   members.reserve(left.size + right.size)
   while i < left.size or j < right.size {
+    invariant i <= left.size and j <= right.size and is_ascending(members)
+    invariant every fact in members { left.has(fact) or right.has(fact) }
+    invariant every k in 0..i { members.has(left[k]) }
+    invariant every k in 0..j { members.has(right[k]) }
+    invariant every fact in members {
+      (i == left.size or fact < left[i]) and (j == right.size or fact < right[j])
+    }
+
     next = if j == right.size or (i < left.size and left[i] < right[j]) {
       left[i]
     } else {
@@ -65,4 +108,45 @@ fn merged(left: [FactId], right: [FactId]) -> List<FactId> {
   }
 
   members
+}
+
+// The rest is only for proofs.
+
+// Any collection of facts, such as a scenario, or everything that's true in one.
+pub spec data World { facts: [Int] }
+
+pub spec fn World.has(self, fact: Int) -> Bool { @facts.has(fact) }
+
+pub spec fn FactSet.world(self) -> World { World { facts: @members } }
+
+pub spec fn FactSet.is_in(self, world: World) -> Bool {
+  every fact in @members { world.has(fact) }
+}
+
+spec fn is_ascending(facts: [Int]) -> Bool {
+  every j in 0..facts.size {
+    every i in 0..j { facts[i] < facts[j] }
+  }
+}
+
+// The signature has each member's bit, and no others.
+spec fn is_signature_of(signature: u64, members: [FactId]) -> Bool {
+  every mask: u64 {
+    has_bits(mask, signature) == every fact in members { has_bits(mask, signature_bit(fact)) }
+  }
+}
+
+spec fn has_bits(mask: u64, bits: u64) -> Bool { (bits & mask) == bits }
+
+proof fn signature_is_monotone(part: FactSet, whole: FactSet) {
+  claim if part.is_in(whole.world()) { has_bits(whole.signature, part.signature) }
+
+  prove has_bits(whole.signature, whole.signature)
+}
+
+proof fn subset_is_no_larger(part: [Int], whole: [Int]) {
+  require is_ascending(part), every fact in part { whole.has(fact) }
+  claim part.size <= whole.size
+
+  pigeonhole(part, fact => fact, whole)
 }
