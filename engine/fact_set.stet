@@ -123,6 +123,16 @@ pub spec fn FactSet.is_in(self, world: World) -> Bool {
   every fact in @members { world.has(fact) }
 }
 
+pub proof fn subset_is_in_the_same_worlds(part: FactSet, whole: FactSet, world: World) {
+  about part.is_in(whole.world()), whole.is_in(world)
+  claim if part.is_in(whole.world()) and whole.is_in(world) { part.is_in(world) }
+}
+
+pub proof fn set_is_in_its_own_world(set: FactSet) {
+  about set.world()
+  claim set.is_in(set.world())
+}
+
 spec fn is_ascending(facts: [Int]) -> Bool {
   every j in 0..facts.size {
     every i in 0..j { facts[i] < facts[j] }

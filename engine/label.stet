@@ -1,12 +1,15 @@
 // A label is a collection of sets in which none contains another.
 
-import ./fact_set { FactSet }
+import ./fact_set { FactSet, World }
 
 // Comparing two sets counts as a step, and one more for each of this many members. Most comparisons
 // end at the signatures, but one that doesn't may read every member of the smaller set.
 const members_per_step = 16
 
 pub type Label { pub readonly sets: List<FactSet> }
+  claim every i, part in @sets {
+    every j, whole in @sets { i == j or not part.is_in(whole.world()) }
+  }
 
 pub const no_sets = Label.empty()
 
@@ -19,7 +22,11 @@ pub fn Label.size(self) -> Size { @sets.size }
 pub fn Label.is_empty(self) -> Bool { @sets.is_empty() }
 
 // Whether one of the label's sets is a subset of this one.
-pub fn Label.covers(self, set: FactSet) -> Bool { @sets.any(mine => mine.is_subset_of(set)) }
+pub fn Label.covers(self, set: FactSet) -> Bool {
+  claim result == @holds_in(set.world())
+
+  @sets.any(mine => mine.is_subset_of(set))
+}
 
 // Returns the label's sets that are subsets of this one.
 pub fn Label.within(self, set: FactSet) -> List<FactSet> {
@@ -29,6 +36,12 @@ pub fn Label.within(self, set: FactSet) -> List<FactSet> {
 // Adds a set and drops the larger ones that contain it, unless the label already covers it. Returns
 // true if it was added.
 pub fn Label.add(edit self, take set: FactSet) -> ignorable Bool {
+  claim every world: World {
+    @holds_in(world) == ((old self).holds_in(world) or (old set).is_in(world))
+  }
+
+  claim every mine in @sets { mine == old set or (old @sets).has(mine) }
+
   if @covers(set) { return false }
   @remove_supersets(set)
   @sets.push(set)
@@ -37,17 +50,31 @@ pub fn Label.add(edit self, take set: FactSet) -> ignorable Bool {
 
 // Adds all of another label's sets, without comparing those with each other again.
 pub fn Label.merge(edit self, take other: Label) {
+  claim every world: World {
+    @holds_in(world) == ((old self).holds_in(world) or (old other).holds_in(world))
+  }
+
+  claim every mine in @sets { (old @sets).has(mine) or (old other.sets).has(mine) }
+
   @remove_covered_by(other)
   other.remove_covered_by(self)
   @sets.append(take other.sets)
 }
 
 pub fn Label.remove_supersets(edit self, set: FactSet) {
+  claim @is_pruned(old self, set)
+
   @sets.retain(mine => not set.is_subset_of(mine))
 }
 
 // Drops each set that contains one of the other label's.
 pub fn Label.remove_covered_by(edit self, other: Label) {
+  claim every mine in @sets { (old @sets).has(mine) and not other.holds_in(mine.world()) }
+  claim every mine in old @sets { @sets.has(mine) or other.holds_in(mine.world()) }
+  claim every world: World {
+    other.holds_in(world) or @holds_in(world) == (old self).holds_in(world)
+  }
+
   @sets.retain(mine => not other.covers(mine))
 }
 
@@ -57,3 +84,20 @@ pub fn Label.cost_to_compare(self, set: FactSet) -> Int {
 }
 
 pub fn Label.cost_to_add(self, set: FactSet) -> Int { 2 * @cost_to_compare(set) + 1 + set.size() }
+
+// The rest is only for proofs.
+
+pub spec fn Label.holds_in(self, world: World) -> Bool {
+  any set in @sets { set.is_in(world) }
+}
+
+// Whether this label has just those sets of `original` that don't contain `set`.
+pub spec fn Label.is_pruned(self, original: Label, set: FactSet) -> Bool {
+  (every mine in @sets { original.sets.has(mine) and not set.is_in(mine.world()) })
+    and every mine in original.sets { @sets.has(mine) or set.is_in(mine.world()) }
+}
+
+pub proof fn covered_set_adds_no_world(label: Label, set: FactSet, world: World) {
+  about label.holds_in(set.world()), set.is_in(world)
+  claim if label.holds_in(set.world()) and set.is_in(world) { label.holds_in(world) }
+}

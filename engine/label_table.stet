@@ -1,6 +1,6 @@
 // A label for every fact. All of them start empty.
 
-import ./fact_set { FactId, FactSet }
+import ./fact_set { FactId, FactSet, World }
 import ./label { Label, no_sets }
 import ./work { Work }
 
@@ -13,8 +13,13 @@ pub type LabelTable {
   // visit these, and not the whole table.
   dependents: List<Set<FactId>>,
 }
+  claim every fact, label in @labels { is_indexed(@dependents, fact, label.sets) }
 
-pub fn LabelTable.new() -> LabelTable { LabelTable { labels: [], dependents: [] } }
+pub fn LabelTable.new() -> LabelTable {
+  claim every fact: FactId { result.get(fact).sets.size == 0 }
+
+  LabelTable { labels: [], dependents: [] }
+}
 
 pub fn LabelTable.get(self, fact: FactId) -> read Label { @labels.get(fact) else no_sets }
 
@@ -32,15 +37,38 @@ pub fn LabelTable.facts_covering(self, set: FactSet) -> List<FactId> {
 
 // Adds sets to a fact's label.
 pub fn LabelTable.merge(edit self, fact: FactId, take label: Label) {
-  for set in label.sets {
-    for assumption in set.members {
-      @dependents.grow_to(assumption + 1, Set())
-      @dependents[assumption].add(fact)
-    }
+  claim every other: FactId {
+    other == fact or identical(@get(other), (old self).get(other))
   }
 
+  claim every set in @get(fact).sets {
+    (old self).get(fact).sets.has(set) or (old label.sets).has(set)
+  }
+
+  claim every world: World {
+    @get(fact).holds_in(world)
+      == ((old self).get(fact).holds_in(world) or (old label).holds_in(world))
+  }
+
+  index(edit @dependents, fact, label.sets)
   @labels.grow_to(fact + 1, Label.empty())
   @labels[fact].merge(label)
+}
+
+fn index(edit dependents: List<Set<FactId>>, fact: FactId, sets: [FactSet]) {
+  claim is_indexed(dependents, fact, sets) and only_grew(old dependents, dependents)
+
+  for done, set in sets {
+    invariant is_indexed(dependents, fact, sets[..done]) and only_grew(old dependents, dependents)
+
+    for at, assumption in set.members {
+      invariant is_indexed(dependents, fact, sets[..done]) and only_grew(old dependents, dependents)
+      invariant every earlier in set.members[..at] { lists(dependents, earlier, fact) }
+
+      dependents.grow_to(assumption + 1, Set())
+      dependents[assumption].add(fact)
+    }
+  }
 }
 
 pub fn LabelTable.pay_to_merge(self, fact: FactId, label: Label, edit work: Work) {
@@ -49,7 +77,18 @@ pub fn LabelTable.pay_to_merge(self, fact: FactId, label: Label, edit work: Work
 
 // Drops each set, from every label, that contains this conflict.
 pub fn LabelTable.remove_supersets(edit self, conflict: FactSet) {
-  for fact in @suspects(conflict) { @labels[fact].remove_supersets(conflict) }
+  claim every fact: FactId { @get(fact).is_pruned((old self).get(fact), conflict) }
+
+  suspects = @suspects(conflict)
+  for at, suspect in suspects {
+    invariant @labels.size == old @labels.size
+    invariant every fact, label in @labels {
+      label.is_pruned((old @labels)[fact], conflict)
+        or (identical(label, (old @labels)[fact]) and not suspects[..at].has(fact))
+    }
+
+    @labels[suspect].remove_supersets(conflict)
+  }
 }
 
 pub fn LabelTable.pay_to_remove_supersets(self, conflict: FactSet, edit work: Work) {
@@ -59,6 +98,12 @@ pub fn LabelTable.pay_to_remove_supersets(self, conflict: FactSet, edit work: Wo
 
 // Returns the facts whose labels may have a set that contains this conflict.
 fn LabelTable.suspects(self, conflict: FactSet) -> List<FactId> {
+  claim every fact, label in @labels {
+    every set in label.sets {
+      if conflict.is_in(set.world()) { result.has(fact) }
+    }
+  }
+
   rarest = conflict.members.min_by(assumption => @dependents_of(assumption).size)
     else return List.filled_by(@labels.size, fact => FactId(fact))
   @dependents_of(rarest).keys()
@@ -66,4 +111,24 @@ fn LabelTable.suspects(self, conflict: FactSet) -> List<FactId> {
 
 fn LabelTable.dependents_of(self, assumption: FactId) -> read Set<FactId> {
   @dependents.get(assumption) else no_facts
+}
+
+// The rest is only for proofs.
+
+spec fn lists(dependents: [Set<FactId>], assumption: Int, fact: Int) -> Bool {
+  0 <= assumption < dependents.size and dependents[assumption].has(fact)
+}
+
+spec fn is_indexed(dependents: [Set<FactId>], fact: Int, sets: [FactSet]) -> Bool {
+  every set in sets {
+    every assumption in set.members { lists(dependents, assumption, fact) }
+  }
+}
+
+spec fn only_grew(before: [Set<FactId>], after: [Set<FactId>]) -> Bool {
+  every assumption: FactId {
+    every fact: FactId {
+      if lists(before, assumption, fact) { lists(after, assumption, fact) }
+    }
+  }
 }
