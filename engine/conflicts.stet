@@ -1,7 +1,7 @@
 // The minimal contradictory sets of assumptions, which the literature calls nogoods.
 
-import ./fact_set { FactId, FactSet }
-import ./label { Label }
+import ./fact_set { FactId, FactSet, World }
+import ./label { Label, any_is_in }
 import ./label_table { LabelTable }
 import ./work { Work }
 
@@ -11,11 +11,27 @@ pub const contradiction: FactId = 0
 // Each conflict is filed under its last member, and the empty one under `contradiction`. So a set
 // only has to be compared with the conflicts that are filed under its own members.
 pub type Conflicts { by_last_member: LabelTable }
+  claim every file: FactId {
+    every conflict in @by_last_member.get(file).sets { file_of(conflict) == file }
+  }
 
-pub fn Conflicts.new() -> Conflicts { Conflicts { by_last_member: LabelTable.new() } }
+  // No conflict contains another.
+  claim every part: FactSet {
+    every whole: FactSet {
+      if @has(part) and @has(whole) and part.is_in(whole.world()) { part == whole }
+    }
+  }
+
+pub fn Conflicts.new() -> Conflicts {
+  claim every world: World { not result.holds_in(world) }
+
+  Conflicts { by_last_member: LabelTable.new() }
+}
 
 // Whether a set contains a conflict.
 pub fn Conflicts.covers(self, set: FactSet) -> Bool {
+  claim result == @holds_in(set.world())
+
   @by_last_member.get(contradiction).covers(set)
     or set.members.any(fact => @by_last_member.get(fact).covers(set))
 }
@@ -35,14 +51,32 @@ pub fn Conflicts.pay_to_search(self, set: FactSet, edit work: Work) {
 
 // Adds conflicts that aren't covered yet, and drops those that they make redundant.
 pub fn Conflicts.add(edit self, found: Label) {
-  for conflict in found.sets { @by_last_member.remove_supersets(conflict) }
-  for conflict in found.sets { @by_last_member.merge(file_of(conflict), Label.of(conflict)) }
+  proved require every conflict in found.sets { not @holds_in(conflict.world()) }
+  claim every world: World {
+    @holds_in(world) == ((old self).holds_in(world) or found.holds_in(world))
+  }
+
+  @by_last_member.remove_covered_by(found)
+  spec pruned = @by_last_member
+  for at, conflict in found.sets {
+    invariant every file: FactId {
+      every set in @by_last_member.get(file).sets {
+        file_of(set) == file and (pruned.get(file).sets.has(set) or found.sets.has(set))
+      }
+    }
+
+    invariant every world: World {
+      any_file_holds_in(@by_last_member, world)
+        == (any_file_holds_in(pruned, world) or any_is_in(found.sets[..at], world))
+    }
+
+    @by_last_member.merge(file_of(conflict), Label.of(conflict))
+  }
 }
 
 pub fn Conflicts.pay_to_add(self, found: Label, edit work: Work) {
+  @by_last_member.pay_to_remove_covered_by(found, edit work)
   for conflict in found.sets {
-    @by_last_member.pay_to_remove_supersets(conflict, edit work)
-
     // At worst, all the new conflicts end up in the same file.
     work.spend(@by_last_member.get(file_of(conflict)).cost_to_add(conflict))
     work.spend(found.cost_to_add(conflict))
@@ -51,4 +85,23 @@ pub fn Conflicts.pay_to_add(self, found: Label, edit work: Work) {
 
 fn file_of(conflict: FactSet) -> FactId { conflict.members.last() else contradiction }
 
-pub fn Conflicts.list(self) -> List<FactSet> { @by_last_member.all_sets() }
+pub fn Conflicts.list(self) -> List<FactSet> {
+  claim every set: FactSet { result.has(set) == @has(set) }
+
+  @by_last_member.all_sets()
+}
+
+// The rest is only for proofs.
+
+pub spec fn Conflicts.has(self, set: FactSet) -> Bool {
+  @by_last_member.get(file_of(set)).sets.has(set)
+}
+
+// Whether a world contains a conflict.
+pub spec fn Conflicts.holds_in(self, world: World) -> Bool {
+  any_file_holds_in(@by_last_member, world)
+}
+
+spec fn any_file_holds_in(files: LabelTable, world: World) -> Bool {
+  any file: FactId { files.get(file).holds_in(world) }
+}

@@ -62,18 +62,14 @@ pub fn Label.merge(edit self, take other: Label) {
 }
 
 pub fn Label.remove_supersets(edit self, set: FactSet) {
-  claim @is_pruned(old self, set)
+  claim @is_pruned(old self, [set])
 
   @sets.retain(mine => not set.is_subset_of(mine))
 }
 
 // Drops each set that contains one of the other label's.
 pub fn Label.remove_covered_by(edit self, other: Label) {
-  claim every mine in @sets { (old @sets).has(mine) and not other.holds_in(mine.world()) }
-  claim every mine in old @sets { @sets.has(mine) or other.holds_in(mine.world()) }
-  claim every world: World {
-    other.holds_in(world) or @holds_in(world) == (old self).holds_in(world)
-  }
+  claim @is_pruned(old self, other.sets)
 
   @sets.retain(mine => not other.covers(mine))
 }
@@ -87,14 +83,29 @@ pub fn Label.cost_to_add(self, set: FactSet) -> Int { 2 * @cost_to_compare(set) 
 
 // The rest is only for proofs.
 
-pub spec fn Label.holds_in(self, world: World) -> Bool {
-  any set in @sets { set.is_in(world) }
+pub spec fn any_is_in(sets: [FactSet], world: World) -> Bool {
+  any set in sets { set.is_in(world) }
 }
 
-// Whether this label has just those sets of `original` that don't contain `set`.
-pub spec fn Label.is_pruned(self, original: Label, set: FactSet) -> Bool {
-  (every mine in @sets { original.sets.has(mine) and not set.is_in(mine.world()) })
-    and every mine in original.sets { @sets.has(mine) or set.is_in(mine.world()) }
+pub spec fn Label.holds_in(self, world: World) -> Bool { any_is_in(@sets, world) }
+
+// Whether this label has just those sets of `original` that contain none of `others`.
+pub spec fn Label.is_pruned(self, original: Label, others: [FactSet]) -> Bool {
+  (every mine in @sets {
+    original.sets.has(mine) and not any_is_in(others, mine.world())
+  }) and every mine in original.sets { @sets.has(mine) or any_is_in(others, mine.world()) }
+}
+
+pub proof fn pruning_only_loses_covered_worlds(
+  pruned: Label,
+  original: Label,
+  others: [FactSet],
+  world: World,
+) {
+  about pruned.is_pruned(original, others), any_is_in(others, world)
+  claim if pruned.is_pruned(original, others) and not any_is_in(others, world) {
+    pruned.holds_in(world) == original.holds_in(world)
+  }
 }
 
 pub proof fn covered_set_adds_no_world(label: Label, set: FactSet, world: World) {

@@ -23,7 +23,17 @@ pub fn LabelTable.new() -> LabelTable {
 
 pub fn LabelTable.get(self, fact: FactId) -> read Label { @labels.get(fact) else no_sets }
 
-pub fn LabelTable.all_sets(self) -> List<FactSet> { @labels.flat_map(label => label.sets) }
+pub fn LabelTable.all_sets(self) -> List<FactSet> {
+  claim every set in result {
+    any fact: FactId { @get(fact).sets.has(set) }
+  }
+
+  claim every fact: FactId {
+    every set in @get(fact).sets { result.has(set) }
+  }
+
+  @labels.flat_map(label => label.sets)
+}
 
 // Returns the facts whose labels cover this set.
 pub fn LabelTable.facts_covering(self, set: FactSet) -> List<FactId> {
@@ -75,15 +85,27 @@ pub fn LabelTable.pay_to_merge(self, fact: FactId, label: Label, edit work: Work
   for set in label.sets { work.spend(@get(fact).cost_to_add(set)) }
 }
 
-// Drops each set, from every label, that contains this conflict.
-pub fn LabelTable.remove_supersets(edit self, conflict: FactSet) {
-  claim every fact: FactId { @get(fact).is_pruned((old self).get(fact), conflict) }
+// Drops each set, from every label, that contains one of these conflicts.
+pub fn LabelTable.remove_covered_by(edit self, conflicts: Label) {
+  claim every fact: FactId { @get(fact).is_pruned((old self).get(fact), conflicts.sets) }
+
+  for at, conflict in conflicts.sets {
+    invariant every fact: FactId {
+      @get(fact).is_pruned((old self).get(fact), conflicts.sets[..at])
+    }
+
+    @remove_supersets(conflict)
+  }
+}
+
+fn LabelTable.remove_supersets(edit self, conflict: FactSet) {
+  claim every fact: FactId { @get(fact).is_pruned((old self).get(fact), [conflict]) }
 
   suspects = @suspects(conflict)
   for at, suspect in suspects {
     invariant @labels.size == old @labels.size
     invariant every fact, label in @labels {
-      label.is_pruned((old @labels)[fact], conflict)
+      label.is_pruned((old @labels)[fact], [conflict])
         or (identical(label, (old @labels)[fact]) and not suspects[..at].has(fact))
     }
 
@@ -91,9 +113,11 @@ pub fn LabelTable.remove_supersets(edit self, conflict: FactSet) {
   }
 }
 
-pub fn LabelTable.pay_to_remove_supersets(self, conflict: FactSet, edit work: Work) {
-  work.spend(conflict.size())
-  for fact in @suspects(conflict) { work.spend(1 + @get(fact).cost_to_compare(conflict)) }
+pub fn LabelTable.pay_to_remove_covered_by(self, conflicts: Label, edit work: Work) {
+  for conflict in conflicts.sets {
+    work.spend(conflict.size())
+    for fact in @suspects(conflict) { work.spend(1 + @get(fact).cost_to_compare(conflict)) }
+  }
 }
 
 // Returns the facts whose labels may have a set that contains this conflict.

@@ -34,6 +34,8 @@ pub fn Network.add_rule(edit self, take rule: Rule, edit work: Work) {
 }
 
 fn Network.settle(edit self, take propagation: Propagation, edit work: Work) {
+  proved require propagation.found.is_empty()
+
   found = propagation.finish(@beliefs, @rules, edit work)
   @beliefs.pay_to_accept(found, edit work)
   @beliefs.accept(found)

@@ -15,7 +15,7 @@ type Candidate { fact: FactId, set: FactSet }
 // on a set that a later one would replace.
 fn goes_before(a: Candidate, b: Candidate) -> Bool { a.set.size() < b.set.size() }
 
-pub type Propagation { found: Findings, queue: Heap<Candidate> }
+pub type Propagation { pub readonly found: Findings, queue: Heap<Candidate> }
 
 pub fn Propagation.new() -> Propagation { Propagation { found: Map(), queue: Heap() } }
 
@@ -53,7 +53,12 @@ pub fn Propagation.fire(
 
 // Follows the queued sets through the rules, and returns the sets to add to each label.
 pub fn Propagation.finish(take self, beliefs: Beliefs, rules: Rules, edit work: Work) -> Findings {
+  proved require beliefs.allows(@found)
+  claim if succeeds { beliefs.allows(result) }
+
   while @queue.pop(goes_before) is some(Candidate { fact, set }) {
+    invariant beliefs.allows(@found)
+
     if @is_redundant(beliefs, fact, set, edit work) { continue }
     work.spend(found_for(@found, fact).cost_to_add(set))
     @found.get_or_insert(fact, Label.empty()).add(set)
@@ -76,6 +81,8 @@ fn Propagation.is_redundant(
   set: FactSet,
   edit work: Work,
 ) -> Bool {
+  claim if succeeds { result == beliefs.would_reach(@found, fact, set.world()) }
+
   beliefs.conflicts.pay_to_search(set, edit work)
   beliefs.conflicts.covers(set)
     or covers(found_for(@found, contradiction), set, edit work)
