@@ -1,7 +1,7 @@
 // What follows from what: every fact's label, and the conflicts.
 
 import ./conflicts { Conflicts, contradiction }
-import ./fact_set { FactId, World }
+import ./fact_set { FactId, FactSet, World }
 import ./label { Label, no_sets }
 import ./label_table { LabelTable }
 import ./work { Work }
@@ -96,5 +96,18 @@ pub spec fn Beliefs.allows(self, found: Findings) -> Bool {
 spec fn is_consistent(labels: LabelTable, conflicts: Conflicts) -> Bool {
   every fact: FactId {
     every set in labels.get(fact).sets { not conflicts.holds_in(set.world()) }
+  }
+}
+
+pub proof fn known_for_a_subset(
+  beliefs: Beliefs,
+  found: Findings,
+  fact: FactId,
+  set: FactSet,
+  world: World,
+) {
+  about beliefs.would_reach(found, fact, set.world()), set.is_in(world)
+  claim if beliefs.would_reach(found, fact, set.world()) and set.is_in(world) {
+    beliefs.would_reach(found, fact, world)
   }
 }

@@ -3,8 +3,8 @@
 
 import ./beliefs { Beliefs, Findings, found_for }
 import ./conflicts { contradiction }
-import ./fact_set { FactId, FactSet }
-import ./label { Label }
+import ./fact_set { FactId, FactSet, World }
+import ./label { Label, any_is_in }
 import ./rules { Rule, Rules }
 import ./work { Work }
 
@@ -17,10 +17,23 @@ fn goes_before(a: Candidate, b: Candidate) -> Bool { a.set.size() < b.set.size()
 
 pub type Propagation { pub readonly found: Findings, queue: Heap<Candidate> }
 
-pub fn Propagation.new() -> Propagation { Propagation { found: Map(), queue: Heap() } }
+pub fn Propagation.new() -> Propagation {
+  claim result.found.is_empty()
+  claim every world: World { result.is_idle_in(world) }
+
+  Propagation { found: Map(), queue: Heap() }
+}
 
 // Queues a set that supports a fact.
 pub fn Propagation.propose(edit self, fact: FactId, take set: FactSet) {
+  claim identical(@found, old @found)
+  claim every other: FactId {
+    every world: World {
+      @awaits(other, world)
+        == ((old self).awaits(other, world) or (other == fact and (old set).is_in(world)))
+    }
+  }
+
   @queue.push(Candidate { fact, set }, goes_before)
 }
 
@@ -34,6 +47,20 @@ pub fn Propagation.fire(
   start: FactSet,
   edit work: Work,
 ) {
+  proved require if given is some(fact) { found_for(@found, fact).holds_in(start.world()) }
+  claim identical(@found, old @found)
+  claim if succeeds {
+    every world: World {
+      @fired_in(
+        old self,
+        beliefs,
+        rule.conclusion,
+        world,
+        start.is_in(world) and @supports(beliefs, rule.antecedents.members, world),
+      )
+    }
+  }
+
   work.spend(rule.antecedents.size())
   if rule.antecedents.members.any(fact => @support_count(beliefs, fact) == 0) { return }
 
@@ -41,14 +68,38 @@ pub fn Propagation.fire(
   antecedents = rule.antecedents.members.sorted_by(fact => @support_count(beliefs, fact))
   work.spend(start.size())
   var sets: List<FactSet> = [start]
-  for fact in antecedents {
+  for at, fact in antecedents {
+    invariant every world: World {
+      if any_is_in(sets, world) {
+        start.is_in(world) and @supports(beliefs, antecedents[..at], world)
+      }
+    }
+
+    invariant every world: World {
+      if start.is_in(world) and @supports(beliefs, antecedents[..at], world) {
+        any_is_in(sets, world) or @knows(beliefs, rule.conclusion, world)
+      }
+    }
+
     if fact == given { continue }
     useful = @worth_extending(beliefs, rule.conclusion, sets, edit work)
     sets = unions(useful, beliefs.labels.get(fact), edit work)
     sets.append(unions(useful, found_for(@found, fact), edit work))
   }
 
-  for set in take sets { @propose(rule.conclusion, set) }
+  spec proposed = sets
+  for at, set in take sets {
+    invariant identical(@found, old @found)
+    invariant every fact: FactId {
+      every world: World {
+        @awaits(fact, world)
+          == ((old self).awaits(fact, world)
+            or (fact == rule.conclusion and any_is_in(proposed[..at], world)))
+      }
+    }
+
+    @propose(rule.conclusion, set)
+  }
 }
 
 // Follows the queued sets through the rules, and returns the sets to add to each label.
@@ -104,8 +155,22 @@ fn Propagation.worth_extending(
   take sets: List<FactSet>,
   edit work: Work,
 ) -> Label {
+  claim if succeeds {
+    every world: World {
+      if result.holds_in(world) != any_is_in(old sets, world) {
+        any_is_in(old sets, world) and @knows(beliefs, conclusion, world)
+      }
+    }
+  }
+
   var useful = Label.empty()
-  for set in take sets {
+  for at, set in take sets {
+    invariant every world: World {
+      if useful.holds_in(world) != any_is_in((old sets)[..at], world) {
+        any_is_in((old sets)[..at], world) and @knows(beliefs, conclusion, world)
+      }
+    }
+
     if @is_redundant(beliefs, conclusion, set, edit work) { continue }
     work.spend(useful.cost_to_add(set))
     useful.add(set)
@@ -116,13 +181,69 @@ fn Propagation.worth_extending(
 
 // Returns the union of each set of one label with each set of the other.
 fn unions(left: Label, right: Label, edit work: Work) -> List<FactSet> {
+  claim if succeeds {
+    every world: World {
+      any_is_in(result, world) == (left.holds_in(world) and right.holds_in(world))
+    }
+  }
+
   var sets = List<FactSet>()
-  for a in left.sets {
-    for b in right.sets {
+  for i, a in left.sets {
+    invariant every world: World {
+      any_is_in(sets, world) == (any_is_in(left.sets[..i], world) and right.holds_in(world))
+    }
+
+    spec earlier = sets
+    for j, b in right.sets {
+      invariant every world: World {
+        any_is_in(sets, world)
+          == (any_is_in(earlier, world) or (a.is_in(world) and any_is_in(right.sets[..j], world)))
+      }
+
       work.spend(1 + a.size() + b.size())
       sets.push(a.union(b))
     }
   }
 
   sets
+}
+
+// The rest is only for proofs.
+
+// Whether a fact is believed in a world, counting the sets that have been found so far.
+pub spec fn Propagation.knows(self, beliefs: Beliefs, fact: FactId, world: World) -> Bool {
+  beliefs.would_reach(@found, fact, world)
+}
+
+// Whether a set in the queue supports a fact in a world.
+pub spec fn Propagation.awaits(self, fact: FactId, world: World) -> Bool {
+  any candidate in @queue.items() { candidate.fact == fact and candidate.set.is_in(world) }
+}
+
+pub spec fn Propagation.is_idle_in(self, world: World) -> Bool {
+  every fact: FactId { not @awaits(fact, world) }
+}
+
+pub spec fn Propagation.supports(self, beliefs: Beliefs, facts: [FactId], world: World) -> Bool {
+  every fact in facts { @knows(beliefs, fact, world) }
+}
+
+// What firing a rule does in one world. If the rule applies there, its conclusion is now known or
+// queued. Nothing else is queued, and nothing is lost.
+pub spec fn Propagation.fired_in(
+  self,
+  before: Propagation,
+  beliefs: Beliefs,
+  conclusion: FactId,
+  world: World,
+  applies: Bool,
+) -> Bool {
+  (if applies {
+    @knows(beliefs, conclusion, world) or @awaits(conclusion, world)
+  })
+    and every fact: FactId {
+      if @awaits(fact, world) != before.awaits(fact, world) {
+        applies and fact == conclusion and @awaits(fact, world)
+      }
+    }
 }

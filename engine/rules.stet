@@ -1,6 +1,7 @@
 // The justifications that a network has been given, indexed by their antecedents.
 
-import ./fact_set { FactId, FactSet }
+import ./conflicts { contradiction }
+import ./fact_set { FactId, FactSet, World }
 
 // The antecedents together imply the conclusion.
 pub data Rule { antecedents: FactSet, conclusion: FactId }
@@ -10,12 +11,25 @@ pub type Rules {
   pub readonly unconditional: List<Size>,  // The positions of the rules that have no antecedents.
   by_antecedent: List<List<Size>>,
 }
+  claim every at, rule in @all {
+    every fact in rule.antecedents.members { is_listed(@by_antecedent, fact, at) }
+  }
 
 pub fn Rules.new() -> Rules { Rules { all: [], unconditional: [], by_antecedent: [] } }
 
 pub fn Rules.add(edit self, take rule: Rule) {
+  claim @all == old @all + [old rule]
+
   if rule.antecedents.size() == 0 { @unconditional.push(@all.size) }
-  for fact in rule.antecedents.members {
+  for done, fact in rule.antecedents.members {
+    invariant every earlier in rule.antecedents.members[..done] {
+      is_listed(@by_antecedent, earlier, @all.size)
+    }
+
+    invariant every at, other in @all {
+      every antecedent in other.antecedents.members { is_listed(@by_antecedent, antecedent, at) }
+    }
+
     @by_antecedent.grow_to(fact + 1, [])
     @by_antecedent[fact].push(@all.size)
   }
@@ -26,4 +40,17 @@ pub fn Rules.add(edit self, take rule: Rule) {
 // Returns the positions in `all` of the rules that have this fact as an antecedent.
 pub fn Rules.using(self, fact: FactId) -> [Size] {
   if fact < @by_antecedent.size { @by_antecedent[fact] } else { [] }
+}
+
+// The rest is only for proofs.
+
+spec fn is_listed(by_antecedent: [List<Size>], fact: Int, at: Int) -> Bool {
+  0 <= fact < by_antecedent.size and by_antecedent[fact].has(at)
+}
+
+// Whether a world obeys every rule, without having the contradiction.
+pub spec fn Rules.permit(self, world: World) -> Bool {
+  not world.has(contradiction) and every rule in @all {
+    if rule.antecedents.is_in(world) { world.has(rule.conclusion) }
+  }
 }
