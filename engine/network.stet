@@ -1,7 +1,7 @@
 // The truth maintenance itself, on numbered facts. An update that fails changes nothing.
 
 import ./beliefs { Beliefs }
-import ./fact_set { FactId, FactSet }
+import ./fact_set { FactId, FactSet, World }
 import ./propagation { Propagation }
 import ./rules { Rule, Rules }
 import ./work { Work }
@@ -11,32 +11,84 @@ pub type Network {
   pub readonly rules: Rules,
   pub readonly beliefs: Beliefs,
 }
+  // Nothing is believed that doesn't have to be true.
+  claim every world: World {
+    every model: World {
+      if @is_model(model, world) {
+        every fact: FactId {
+          if @beliefs.reaches(fact, world) { model.has(fact) }
+        }
+      }
+    }
+  }
+
+  // Every assumption is believed where it's made, and no rule has anything to add.
+  claim every fact in @assumptions {
+    every world: World {
+      if world.has(fact) { @beliefs.reaches(fact, world) }
+    }
+  }
+
+  claim every rule in @rules.all {
+    every world: World {
+      if every fact in rule.antecedents.members { @beliefs.reaches(fact, world) } {
+        @beliefs.reaches(rule.conclusion, world)
+      }
+    }
+  }
 
 pub fn Network.new() -> Network {
+  claim result.assumptions.is_empty() and result.rules.all.is_empty()
+
   Network { assumptions: Set(), rules: Rules.new(), beliefs: Beliefs.new() }
 }
 
 pub fn Network.assume(edit self, fact: FactId, edit work: Work) {
+  claim if fails { identical(self, old self) }
+  claim if succeeds {
+    identical(@rules, old @rules) and every other: FactId {
+      @assumptions.has(other) == (other == fact or (old @assumptions).has(other))
+    }
+  }
+
   var propagation = Propagation.new()
   propagation.propose(fact, FactSet.of([fact]))
-  @settle(propagation, edit work)
+  settle(edit @beliefs, @rules, propagation, edit work)
   @assumptions.add(fact)
 }
 
 pub fn Network.add_rule(edit self, take rule: Rule, edit work: Work) {
+  claim if fails { identical(self, old self) }
+  claim if succeeds {
+    @rules.all == old @rules.all + [old rule] and identical(@assumptions, old @assumptions)
+  }
+
   var propagation = Propagation.new()
   propagation.fire(@beliefs, rule, none, FactSet.empty(), edit work)
 
   // The new rule needn't fire again, even in a cycle. Any set that comes back around to it contains
   // one that it has just given its conclusion.
-  @settle(propagation, edit work)
+  settle(edit @beliefs, @rules, propagation, edit work)
   @rules.add(rule)
 }
 
-fn Network.settle(edit self, take propagation: Propagation, edit work: Work) {
-  proved require propagation.found.is_empty()
+// This isn't a method, since the network's claims don't hold again until its caller has finished.
+inline fn settle(
+  edit beliefs: Beliefs,
+  rules: Rules,
+  take propagation: Propagation,
+  edit work: Work,
+) {
+  found = propagation.finish(beliefs, rules, edit work)
+  beliefs.pay_to_accept(found, edit work)
+  beliefs.accept(found)
+}
 
-  found = propagation.finish(@beliefs, @rules, edit work)
-  @beliefs.pay_to_accept(found, edit work)
-  @beliefs.accept(found)
+// The rest is only for proofs.
+
+// Whether a model has each assumption that's in a world, and obeys every rule.
+pub spec fn Network.is_model(self, model: World, world: World) -> Bool {
+  @rules.permit(model) and every fact in @assumptions {
+    if world.has(fact) { model.has(fact) }
+  }
 }

@@ -105,15 +105,77 @@ pub fn Propagation.fire(
 // Follows the queued sets through the rules, and returns the sets to add to each label.
 pub fn Propagation.finish(take self, beliefs: Beliefs, rules: Rules, edit work: Work) -> Findings {
   proved require beliefs.allows(@found)
+  proved require every rule in rules.all {
+    every world: World { @accounts_for(beliefs, rule, world) }
+  }
+
   claim if succeeds { beliefs.allows(result) }
+
+  // Nothing is missed: all that was queued is found, and no rule has anything to add.
+  claim if succeeds {
+    every fact: FactId {
+      every world: World {
+        if (old self).expects(beliefs, fact, world) { beliefs.would_reach(result, fact, world) }
+      }
+    }
+  }
+
+  claim if succeeds {
+    every rule in rules.all {
+      every world: World {
+        if every fact in rule.antecedents.members { beliefs.would_reach(result, fact, world) } {
+          beliefs.would_reach(result, rule.conclusion, world)
+        }
+      }
+    }
+  }
+
+  // Nothing is made up: all that's found follows by the rules from what was queued.
+  claim if succeeds {
+    every world: World {
+      every model: World {
+        if rules.permit(model) and (old self).stays_within(beliefs, world, model) {
+          every fact: FactId {
+            if beliefs.would_reach(result, fact, world) { model.has(fact) }
+          }
+        }
+      }
+    }
+  }
+
+  claim if succeeds {
+    every fact: FactId {
+      every world: World {
+        if (old self).is_idle_in(world) {
+          beliefs.would_reach(result, fact, world) == (old self).knows(beliefs, fact, world)
+        }
+      }
+    }
+  }
 
   while @queue.pop(goes_before) is some(Candidate { fact, set }) {
     invariant beliefs.allows(@found)
+    invariant every world: World { @comes_from(old self, beliefs, rules, world) }
+    invariant every rule in rules.all {
+      every world: World { @accounts_for(beliefs, rule, world) }
+    }
 
     if @is_redundant(beliefs, fact, set, edit work) { continue }
     work.spend(found_for(@found, fact).cost_to_add(set))
     @found.get_or_insert(fact, Label.empty()).add(set)
-    for at in rules.using(fact) { @fire(beliefs, rules.all[at], fact, set, edit work) }
+    spec found = @found
+    users = rules.using(fact)
+    for fired, at in users {
+      invariant identical(@found, found)
+      invariant every world: World { @comes_from(old self, beliefs, rules, world) }
+      invariant every position, rule in rules.all {
+        every world: World {
+          @accounts_for(beliefs, rule, world) or (set.is_in(world) and users[fired..].has(position))
+        }
+      }
+
+      @fire(beliefs, rules.all[at], fact, set, edit work)
+    }
   }
 
   take @found
@@ -226,6 +288,47 @@ pub spec fn Propagation.is_idle_in(self, world: World) -> Bool {
 
 pub spec fn Propagation.supports(self, beliefs: Beliefs, facts: [FactId], world: World) -> Bool {
   every fact in facts { @knows(beliefs, fact, world) }
+}
+
+pub spec fn Propagation.expects(self, beliefs: Beliefs, fact: FactId, world: World) -> Bool {
+  @knows(beliefs, fact, world) or @awaits(fact, world)
+}
+
+// Whether a rule has nothing to add in a world, beyond what's already queued.
+pub spec fn Propagation.accounts_for(self, beliefs: Beliefs, rule: Rule, world: World) -> Bool {
+  if @supports(beliefs, rule.antecedents.members, world) {
+    @expects(beliefs, rule.conclusion, world)
+  }
+}
+
+// Whether all that's known or queued in a world is true in a model.
+pub spec fn Propagation.stays_within(self, beliefs: Beliefs, world: World, model: World) -> Bool {
+  every fact: FactId {
+    if @expects(beliefs, fact, world) { model.has(fact) }
+  }
+}
+
+// In a world, nothing has been lost since the start, and nothing added but by the rules.
+spec fn Propagation.comes_from(
+  self,
+  start: Propagation,
+  beliefs: Beliefs,
+  rules: Rules,
+  world: World,
+) -> Bool {
+  (every fact: FactId {
+    if start.expects(beliefs, fact, world) { @expects(beliefs, fact, world) }
+  })
+    and (every model: World {
+      if rules.permit(model) and start.stays_within(beliefs, world, model) {
+        @stays_within(beliefs, world, model)
+      }
+    })
+    and if start.is_idle_in(world) {
+      @is_idle_in(world) and every fact: FactId {
+        @knows(beliefs, fact, world) == start.knows(beliefs, fact, world)
+      }
+    }
 }
 
 // What firing a rule does in one world. If the rule applies there, its conclusion is now known or
