@@ -133,6 +133,17 @@ pub proof fn set_is_in_its_own_world(set: FactSet) {
   claim set.is_in(set.world())
 }
 
+pub proof fn same_members_same_set(a: FactSet, b: FactSet) {
+  about a.is_in(b.world()), b.is_in(a.world())
+  claim if a.is_in(b.world()) and b.is_in(a.world()) { a == b }
+
+  if a.is_in(b.world()) and b.is_in(a.world()) {
+    same_members_sorted(a.members, b.members, (x, y) => x < y)
+    signature_is_monotone(a, b)
+    signature_is_monotone(b, a)
+  }
+}
+
 spec fn is_ascending(facts: [Int]) -> Bool {
   every j in 0..facts.size {
     every i in 0..j { facts[i] < facts[j] }

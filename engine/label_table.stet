@@ -139,6 +139,12 @@ fn LabelTable.dependents_of(self, assumption: FactId) -> read Set<FactId> {
 
 // The rest is only for proofs.
 
+pub spec fn LabelTable.facts_holding_in(self, world: World) -> [Int] {
+  claim every fact: FactId { result.has(fact) == @get(fact).holds_in(world) }
+
+  range_list(0, @labels.size).filter(fact => @labels[fact].holds_in(world))
+}
+
 spec fn lists(dependents: [Set<FactId>], assumption: Int, fact: Int) -> Bool {
   0 <= assumption < dependents.size and dependents[assumption].has(fact)
 }

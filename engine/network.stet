@@ -92,3 +92,29 @@ pub spec fn Network.is_model(self, model: World, world: World) -> Bool {
     if world.has(fact) { model.has(fact) }
   }
 }
+
+// Whether a fact follows from the assumptions in a world: it's in every model of them. Reasoning
+// forward builds the smallest model. If that reaches `contradiction` there's none, and all follows.
+pub spec fn Network.follows(self, fact: FactId, world: World) -> Bool {
+  every model: World {
+    if @is_model(model, world) { model.has(fact) }
+  }
+}
+
+// All that's believed in a world.
+pub spec fn Network.beliefs_in(self, world: World) -> World {
+  claim every fact: FactId {
+    @beliefs.conflicts.holds_in(world) or result.has(fact) == @beliefs.reaches(fact, world)
+  }
+
+  World { facts: @beliefs.labels.facts_holding_in(world) }
+}
+
+pub proof fn believed_exactly_if_it_follows(network: Network, fact: FactId, world: World) {
+  about network.follows(fact, world)
+  claim network.beliefs.reaches(fact, world) == network.follows(fact, world)
+
+  if not network.beliefs.conflicts.holds_in(world) {
+    prove network.is_model(network.beliefs_in(world), world)
+  }
+}
