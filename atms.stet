@@ -45,6 +45,8 @@ fn is_less<Fact: Ordered>(a: Fact, b: Fact) -> Bool { a < b }
 // Marks a fact as an assumption, which a scenario may include or leave out. Like the other updates,
 // it returns the steps that it took.
 pub fn Atms.assume(edit self, fact: Fact) -> ignorable Int fails WorkLimitExceeded {
+  claim if fails { identical(self, old self) } else { result <= @work_limit }
+
   var new_facts = NewFacts<Fact>.empty(), budget = Work.new(@work_limit)
   @network.assume(@numbering.assign(fact, edit new_facts), edit budget)
   @numbering.keep(new_facts)
@@ -55,6 +57,8 @@ pub fn Atms.assume(edit self, fact: Fact) -> ignorable Int fails WorkLimitExceed
 // true in every scenario.
 pub fn Atms.justify(edit self, antecedents: [Fact], conclusion: Fact) -> ignorable Int
     fails WorkLimitExceeded {
+  claim if fails { identical(self, old self) } else { result <= @work_limit }
+
   var new_facts = NewFacts<Fact>.empty()
   id = @numbering.assign(conclusion, edit new_facts)
   @add_rule(antecedents, id, new_facts)
@@ -62,6 +66,8 @@ pub fn Atms.justify(edit self, antecedents: [Fact], conclusion: Fact) -> ignorab
 
 // Says that these facts can't all be true. They needn't be assumptions.
 pub fn Atms.contradict(edit self, facts: [Fact]) -> ignorable Int fails WorkLimitExceeded {
+  claim if fails { identical(self, old self) } else { result <= @work_limit }
+
   @add_rule(facts, contradiction, NewFacts.empty())
 }
 

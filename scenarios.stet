@@ -4,6 +4,7 @@ part of atms
 
 // A consistent set of assumptions. It borrows the system, so make a new one after an update.
 pub type Scenario<Fact: Key + Copy + Owned> { system: read Atms<Fact>, assumptions: FactSet }
+  claim not @system.network.follows(contradiction, @assumptions.world())
 
 // A scenario named a fact that `assume` hasn't marked.
 pub data NotAnAssumption<Fact> { fact: Fact }
@@ -23,6 +24,9 @@ Inconsistent<Fact: Shown> is Shown {
 pub fn Atms.scenario(self, assumptions: [Fact]) -> Scenario<Fact>
     fails NotAnAssumption<Fact> | Inconsistent<Fact> {
   from self
+  claim if @assumption_set(assumptions) returns set {
+    fails == @network.follows(contradiction, set.world())
+  }
 
   set = @assumption_set(assumptions)
   if @first(@network.beliefs.conflicts.within(set)) is some(conflict) {
@@ -34,12 +38,20 @@ pub fn Atms.scenario(self, assumptions: [Fact]) -> Scenario<Fact>
 
 // Whether these assumptions can be made together without leading to a contradiction.
 pub fn Atms.is_consistent(self, assumptions: [Fact]) -> Bool fails NotAnAssumption<Fact> {
+  claim if succeeds and @assumption_set(assumptions) returns set {
+    result != @network.follows(contradiction, set.world())
+  }
+
   not @network.beliefs.conflicts.covers(@assumption_set(assumptions))
 }
 
 // Whether a fact follows in this scenario. It takes a subset check for each set in the fact's
 // label.
 pub fn Scenario.holds(self, fact: Fact) -> Bool {
+  claim result
+    == (@system.numbering.id(fact) is some(id)
+      and @system.network.follows(id, @assumptions.world()))
+
   id = @system.numbering.id(fact) else return false
   @system.network.beliefs.labels.get(id).covers(@assumptions)
 }

@@ -38,8 +38,18 @@ pub fn Conflicts.covers(self, set: FactSet) -> Bool {
 
 // Returns the conflicts that a set contains.
 pub fn Conflicts.within(self, set: FactSet) -> List<FactSet> {
-  @by_last_member.get(contradiction).within(set)
-    + set.members.flat_map(fact => @by_last_member.get(fact).within(set))
+  claim result.is_empty() != @holds_in(set.world())
+
+  var conflicts = @by_last_member.get(contradiction).within(set)
+  for at, fact in set.members {
+    invariant conflicts.is_empty()
+      == (not @by_last_member.get(contradiction).holds_in(set.world())
+        and every file in set.members[..at] { not @by_last_member.get(file).holds_in(set.world()) })
+
+    conflicts.append(@by_last_member.get(fact).within(set))
+  }
+
+  conflicts
 }
 
 pub fn Conflicts.pay_to_search(self, set: FactSet, edit work: Work) {

@@ -44,6 +44,7 @@ pub fn Network.new() -> Network {
 }
 
 pub fn Network.assume(edit self, fact: FactId, edit work: Work) {
+  claim terminates
   claim if fails { identical(self, old self) }
   claim if succeeds {
     identical(@rules, old @rules) and every other: FactId {
@@ -58,6 +59,7 @@ pub fn Network.assume(edit self, fact: FactId, edit work: Work) {
 }
 
 pub fn Network.add_rule(edit self, take rule: Rule, edit work: Work) {
+  claim terminates
   claim if fails { identical(self, old self) }
   claim if succeeds {
     @rules.all == old @rules.all + [old rule] and identical(@assumptions, old @assumptions)

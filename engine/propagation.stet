@@ -48,7 +48,7 @@ pub fn Propagation.fire(
   edit work: Work,
 ) {
   proved require if given is some(fact) { found_for(@found, fact).holds_in(start.world()) }
-  claim identical(@found, old @found)
+  claim identical(@found, old @found) and work.left() <= (old work).left()
   claim if succeeds {
     every world: World {
       @fired_in(
@@ -154,6 +154,7 @@ pub fn Propagation.finish(take self, beliefs: Beliefs, rules: Rules, edit work: 
   }
 
   while @queue.pop(goes_before) is some(Candidate { fact, set }) {
+    decreases work.left()
     invariant beliefs.allows(@found)
     invariant every world: World { @comes_from(old self, beliefs, rules, world) }
     invariant every rule in rules.all {
@@ -195,6 +196,7 @@ fn Propagation.is_redundant(
   edit work: Work,
 ) -> Bool {
   claim if succeeds { result == beliefs.would_reach(@found, fact, set.world()) }
+  claim if succeeds { work.left() < (old work).left() }
 
   beliefs.conflicts.pay_to_search(set, edit work)
   beliefs.conflicts.covers(set)

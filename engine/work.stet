@@ -11,12 +11,16 @@ WorkLimitExceeded is Shown {
 }
 
 pub type Work { pub readonly limit: WorkLimit, pub readonly used: Int }
+  claim 0 <= @used <= @limit
 
 pub fn Work.new(limit: WorkLimit) -> Work { Work { limit, used: 0 } }
 
+pub fn Work.left(self) -> Int { @limit - @used }
+
 pub fn Work.spend(edit self, steps: Int) fails WorkLimitExceeded {
   require steps >= 0
+  claim fails == (old @used + steps > @limit)
 
-  if steps > @limit - @used { fail WorkLimitExceeded { limit: @limit } }
+  if steps > @left() { fail WorkLimitExceeded { limit: @limit } }
   @used += steps
 }
