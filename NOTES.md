@@ -21,3 +21,18 @@
    checks alone.
 7. An explanation uses only my scenario's assumptions and my justifications, and never goes in a
    circle.
+
+## Other rules that a user would notice
+- Nothing can be retracted. To be able to withdraw a justification, give it an assumption of its own
+  as an extra antecedent.
+- An assumption can also be a conclusion, and `assume` can come before or after the rules that use it.
+- Repeating an update, or a fact within one, changes no answer. A repeated justification or
+  contradiction is still stored, and adds a little to later updates' steps.
+- If a contradiction follows from no assumptions, the only conflict is the empty set, every label is
+  empty, and every scenario is refused. Updates are still accepted.
+- An update's steps depend on what came before it, so the order of updates can decide which of them a
+  tight limit refuses.
+- The limit is for each update. Questions have none, and take time polynomial in what's stored.
+- An explanation assumes the first set of the label, or the first conflict, that the scenario contains.
+  If that set leads to the fact in several ways, which is shown can depend on the order of updates.
+- `explain` and `explain_conflict` do reason forward, from that one set. Other questions never do.

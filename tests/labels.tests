@@ -79,3 +79,16 @@ test "a variant can be the fact type, with an ordering of the caller's" {
   system.justify([:sunny, :warm], :nice)
   expect system.label(:nice) == [[:warm, :sunny]]
 }
+
+data Reading { wire: Text, volts: Int }
+
+Reading is Ordered
+
+test "an ordered record can be the fact type" {
+  (high, low) = (Reading { wire: "a", volts: 5 }, Reading { wire: "a", volts: 0 })
+  var system = Atms<Reading>.new(work_limit: 1000)
+  system.assume(high)
+  system.assume(low)
+  system.contradict([high, low, high])
+  expect system.conflicts() == [[low, high]]
+}
