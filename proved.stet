@@ -39,7 +39,7 @@ pub proof fn order_makes_no_difference(a: Network, b: Network, fact: FactId, set
   labels_are_exact(a, fact, set)
   labels_are_exact(b, fact, set)
   conflicts_are_exact(a, set)
-  conflicts_are_exact(b, set)
+  conflicts_are_exact(b, set)  // So in both networks, the sets depend only on what follows.
 }
 
 // Take any group of facts in which none is an assumption, and every rule for one of them needs one
@@ -68,7 +68,6 @@ pub proof fn circles_support_nothing(
       model.has(other) == (network.beliefs.reaches(other, world) and not circle.has(other))
     }
 
-    prove network.rules.permit(model)
     prove network.is_model(model, world)
     prove network.beliefs.reaches(fact, world)
   }

@@ -44,6 +44,7 @@ pub fn FactSet.size(self) -> Size { @members.size }
 pub inline fn FactSet.is_subset_of(self, other: FactSet) -> Bool {
   claim result == @is_in(other.world())
 
+  // The signatures never rule out a real subset.
   proof signature_is_monotone(self, other)
   (@signature & other.signature) == @signature and all_appear_in(@members, other.members)
 }
@@ -57,10 +58,7 @@ fn all_appear_in(part: [FactId], whole: [FactId]) -> Bool {
   if part.size > whole.size { return false }
 
   var at: Size = 0
-  for index, fact in part {
-    invariant at <= whole.size and every earlier in part[..index] { whole.has(earlier) }
-    invariant index == part.size or every k in 0..at { whole[k] < part[index] }
-
+  for fact in part {
     if at < whole.size and whole[at] < fact { at += whole[at..].partition_point(x => x < fact) }
     if at == whole.size or whole[at] != fact { return false }
     at += 1
@@ -88,8 +86,6 @@ fn merged(left: [FactId], right: [FactId]) -> List<FactId> {
   var members = List<FactId>(), i: Size = 0, j: Size = 0
   members.reserve(left.size + right.size)
   while i < left.size or j < right.size {
-    invariant i <= left.size and j <= right.size and is_ascending(members)
-    invariant every fact in members { left.has(fact) or right.has(fact) }
     invariant every k in 0..i { members.has(left[k]) }
     invariant every k in 0..j { members.has(right[k]) }
     invariant every fact in members {
@@ -140,7 +136,7 @@ pub proof fn same_members_same_set(a: FactSet, b: FactSet) {
   if a.is_in(b.world()) and b.is_in(a.world()) {
     same_members_sorted(a.members, b.members, (x, y) => x < y)
     signature_is_monotone(a, b)
-    signature_is_monotone(b, a)
+    signature_is_monotone(b, a)  // So each signature has all of the other's bits.
   }
 }
 

@@ -103,7 +103,6 @@ fn LabelTable.remove_supersets(edit self, conflict: FactSet) {
 
   suspects = @suspects(conflict)
   for at, suspect in suspects {
-    invariant @labels.size == old @labels.size
     invariant every fact, label in @labels {
       label.is_pruned((old @labels)[fact], [conflict])
         or (identical(label, (old @labels)[fact]) and not suspects[..at].has(fact))

@@ -26,10 +26,6 @@ pub fn Rules.add(edit self, take rule: Rule) {
       is_listed(@by_antecedent, earlier, @all.size)
     }
 
-    invariant every at, other in @all {
-      every antecedent in other.antecedents.members { is_listed(@by_antecedent, antecedent, at) }
-    }
-
     @by_antecedent.grow_to(fact + 1, [])
     @by_antecedent[fact].push(@all.size)
   }
