@@ -1,3 +1,5 @@
+import ./samples { alternatives, run_of }
+
 type Pick = Int where 0 <= it < 5
 
 fn label_of(sets: [List<Pick>]) -> Label {
@@ -34,4 +36,15 @@ test "only the sets that contain one of the other label's are removed" {
   var label = label_of([[0, 1], [1, 2, 3], [2, 4], [3, 4]])
   label.remove_covered_by(label_of([[2, 3], [0, 1], [0, 2, 4]]))
   expect listed(label) == [[2, 4], [3, 4]]
+}
+
+test "a comparison costs a step, and one more for every 16 members" {
+  label = alternatives(1, 5)
+  expect label.cost_to_compare(run_of(100, 15)) == 5
+  expect label.cost_to_compare(run_of(100, 16)) == 5 * 2
+  expect label.cost_to_compare(run_of(100, 160)) == 5 * 11
+}
+
+test "adding a set costs a comparison each way with every other, and a copy" {
+  expect alternatives(1, 5).cost_to_add(run_of(100, 32)) == 2 * 5 * 3 + (1 + 32)
 }

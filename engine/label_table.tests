@@ -1,3 +1,5 @@
+import ./samples { alternatives, steps_of }
+
 test "a conflict only visits the labels that include its rarest assumption" {
   var table = LabelTable.new()
   for fact in 100..200 { table.merge(fact, Label.of(FactSet.of([1, fact - 90]))) }
@@ -15,4 +17,26 @@ test "the empty conflict clears every label, even one that has no assumptions" {
   table.merge(2, Label.of(FactSet.of([2])))
   table.remove_supersets(FactSet.empty())
   expect table.all_sets().is_empty()
+}
+
+test "a merge pays to add each new set to the label that's there" {
+  var table = LabelTable.new()
+  table.merge(1, alternatives(100, 50))
+  expect steps_of((edit work) => table.pay_to_merge(1, alternatives(200, 7), edit work))
+    == 7 * (2 * 50 + 2)
+}
+
+test "a removal pays for each conflict's members, each label that it visits, and their sets" {
+  var table = LabelTable.new()
+  for fact in 1..=10 { table.merge(fact, alternatives(100, 30, common: [50])) }
+  table.merge(11, alternatives(200, 5))
+
+  conflicts = alternatives(100, 4, common: [50])
+  expect steps_of((edit work) => table.pay_to_remove_covered_by(conflicts, edit work))
+    == 4 * (2 + 10 + 10 * 30)
+
+  // The empty conflict visits the whole table, whose first label is empty.
+  everywhere = Label.of(FactSet.empty())
+  expect steps_of((edit work) => table.pay_to_remove_covered_by(everywhere, edit work))
+    == 12 + 10 * 30 + 5
 }

@@ -69,3 +69,24 @@ test "a refusal names the limit" {
   expect "{WorkLimitExceeded { limit: 5 }}"
     == "the update needs more than the work limit of 5 steps"
 }
+
+// One update gives the first link a set of each of these sizes. Each contains the smaller ones.
+fn steps_to_reach_a_chain(sizes: [Size], chain_size: Size) -> Int {
+  var system = Atms<Text>.new(work_limit: 1_000_000)
+  for size in sizes {
+    system.assume("extra {size}")
+    system.justify(List.filled_by(size, n => "extra {n + 1}") + ["go"], "link 0")
+  }
+
+  for n in 0..chain_size { system.justify(["link {n}"], "link {n + 1}") }
+  system.assume("go")
+}
+
+fn steps_along_the_chain(sizes: [Size]) -> Int {
+  steps_to_reach_a_chain(sizes, 100) - steps_to_reach_a_chain(sizes, 0)
+}
+
+test "no work is spent on following a set that a smaller one will replace" {
+  sizes: List<Size> = each([1, 2, 3, 4], [4, 3, 2, 1], [3, 1, 4, 2])
+  expect steps_along_the_chain(sizes) == steps_along_the_chain([1])
+}

@@ -1,0 +1,14 @@
+import ./samples { alternatives, steps_of }
+
+test "accepting pays for the new conflicts, for what they remove, and for the new sets" {
+  var beliefs = Beliefs.new()
+  beliefs.accept(Map.of_pairs([(FactId(1), alternatives(100, 50))]))
+
+  (conflicts, sets) = (alternatives(100, 3), alternatives(200, 7))
+  to_file = steps_of((edit work) => beliefs.conflicts.pay_to_add(conflicts, edit work))
+  (to_remove, to_sift, to_merge) = (3 * (1 + 1 + 50), 7 * 3, 7 * (2 * 50 + 2))
+
+  found: Findings = Map.of_pairs([(contradiction, conflicts), (FactId(1), sets)])
+  expect steps_of((edit work) => beliefs.pay_to_accept(found, edit work))
+    == to_file + to_remove + to_sift + to_merge
+}

@@ -1,0 +1,68 @@
+import ./samples { alternatives, run_of, steps_of }
+import ./work { WorkLimitExceeded }
+
+fn believing(labels: [(FactId, Label)]) -> Beliefs {
+  var beliefs = Beliefs.new()
+  beliefs.accept(Map.of_pairs(copy labels))
+  beliefs
+}
+
+// With no conflicts to compare it with, a set of one member just opens two empty files.
+const steps_to_search = 2
+
+test "each union pays for itself and for the members that it copies" {
+  (left, right) = (alternatives(100, 30), alternatives(200, 20, common: [1, 2]))
+  expect steps_of((edit work) => { _ = unions(left, right, edit work) }) == 30 * 20 * (1 + 1 + 3)
+}
+
+test "too many unions are refused as they're built" {
+  var budget = Work.new(1000)
+  expect unions(alternatives(100, 30), alternatives(200, 30), edit budget) fails WorkLimitExceeded {
+    limit: 1000,
+  }
+}
+
+test "testing a set pays to compare it with the old and new conflicts, and the old and new sets" {
+  beliefs =
+    believing([(contradiction, alternatives(10, 3, common: [500])), (1, alternatives(100, 20))])
+  var propagation = Propagation.new()
+  propagation.found[contradiction] = alternatives(200, 40)
+  propagation.found[1] = alternatives(300, 80)
+
+  expect steps_of((edit work) => {
+    expect not propagation.is_redundant(beliefs, 1, FactSet.of([500]), edit work)
+  }) == steps_to_search + 3 + 40 + 20 + 80
+}
+
+test "pruning partial results pays to compare every pair of them, each way" {
+  sets = alternatives(100, 30).sets
+  expect steps_of((edit work) => {
+    _ = Propagation.new().worth_extending(Beliefs.new(), 1, sets, edit work)
+  }) == 30 * (steps_to_search + 2) + 30 * 29
+}
+
+test "firing a rule pays to read its antecedents, even if they aren't supported" {
+  rule = Rule { antecedents: run_of(1, 40), conclusion: 100 }
+  var propagation = Propagation.new()
+  expect steps_of((edit work) => {
+    propagation.fire(Beliefs.new(), rule, none, FactSet.empty(), edit work)
+  }) == 40
+}
+
+test "firing a rule pays to copy the set that it starts from" {
+  (rule, start) = (Rule { antecedents: FactSet.of([1]), conclusion: 2 }, run_of(100, 40))
+  var propagation = Propagation.new()
+  propagation.found[1] = Label.of(start)
+  expect steps_of((edit work) => propagation.fire(Beliefs.new(), rule, 1, start, edit work))
+    == 1 + 40
+}
+
+test "each set that's found pays to be tested, and then to be added to the earlier ones" {
+  var propagation = Propagation.new()
+  for set in alternatives(100, 30).sets { propagation.propose(1, set) }
+
+  (to_test, to_add) = (30 * steps_to_search + 30 * 29 / 2, 30 * 2 + 30 * 29)
+  expect steps_of((edit work) => {
+    _ = propagation.finish(Beliefs.new(), Rules.new(), edit work)
+  }) == to_test + to_add
+}
