@@ -1,6 +1,7 @@
 // Works out which sets an update adds to which labels. It only reads the network, so it can stop at
 // the work limit with nothing to undo.
 
+import cost
 import ./beliefs { Beliefs, Findings, found_for }
 import ./conflicts { contradiction }
 import ./fact_set { FactId, FactSet, World }
@@ -27,6 +28,7 @@ pub fn Propagation.new() -> Propagation {
 // Queues a set that supports a fact.
 pub fn Propagation.propose(edit self, fact: FactId, take set: FactSet) {
   claim identical(@found, old @found)
+  claim cost.steps() <= 500
   claim every other: FactId {
     every world: World {
       @awaits(other, world)
@@ -49,6 +51,8 @@ pub fn Propagation.fire(
 ) {
   proved require if given is some(fact) { found_for(@found, fact).holds_in(start.world()) }
   claim identical(@found, old @found) and work.left() <= (old work).left()
+  claim cost.steps() <= 2000 * (work.used - old work.used) + 2000
+  claim if succeeds { work.used - old work.used >= rule.antecedents.size() }
   claim if succeeds {
     every world: World {
       @fired_in(
@@ -69,6 +73,9 @@ pub fn Propagation.fire(
   work.spend(start.size())
   var sets: List<FactSet> = [start]
   for at, fact in antecedents {
+    invariant work.used - old work.used >= antecedents.size
+    invariant cost.steps() + 700 * (sets.size + antecedents.size - at)
+      <= 2000 * (work.used - old work.used) + 2000
     invariant every world: World {
       if any_is_in(sets, world) {
         start.is_in(world) and @supports(beliefs, antecedents[..at], world)
@@ -90,6 +97,7 @@ pub fn Propagation.fire(
   spec proposed = sets
   for at, set in take sets {
     invariant identical(@found, old @found)
+    invariant cost.steps() + 600 * (proposed.size - at) <= 2000 * (work.used - old work.used) + 2000
     invariant every fact: FactId {
       every world: World {
         @awaits(fact, world)
@@ -161,12 +169,16 @@ pub fn Propagation.finish(take self, beliefs: Beliefs, rules: Rules, edit work: 
       every world: World { @accounts_for(beliefs, rule, world) }
     }
 
+    // Stet has no useful bound for a Heap's `pop`, so this loop's cost is proved a pass at a time,
+    // without it. Each pass counts at least one step, and a `pop` takes logarithmic time.
+    spec (steps, used) = (cost.steps(), work.used)
     if @is_redundant(beliefs, fact, set, edit work) { continue }
     work.spend(found_for(@found, fact).cost_to_add(set))
     @found.get_or_insert(fact, Label.empty()).add(set)
     spec found = @found
     users = rules.using(fact)
     for fired, at in users {
+      invariant cost.steps() - steps <= 5000 * (work.used - used)
       invariant identical(@found, found)
       invariant every world: World { @comes_from(old self, beliefs, rules, world) }
       invariant every position, rule in rules.all {
@@ -177,6 +189,9 @@ pub fn Propagation.finish(take self, beliefs: Beliefs, rules: Rules, edit work: 
 
       @fire(beliefs, rules.all[at], fact, set, edit work)
     }
+
+    // The work of this pass has been counted.
+    prove cost.steps() - steps <= 5000 * (work.used - used)
   }
 
   take @found
@@ -197,6 +212,7 @@ fn Propagation.is_redundant(
 ) -> Bool {
   claim if succeeds { result == beliefs.would_reach(@found, fact, set.world()) }
   claim if succeeds { work.left() < (old work).left() }
+  claim cost.steps() <= 1200 * (work.used - old work.used) + 100
 
   beliefs.conflicts.pay_to_search(set, edit work)
   beliefs.conflicts.covers(set)
@@ -227,6 +243,9 @@ fn Propagation.worth_extending(
     }
   }
 
+  claim cost.steps() <= 1400 * (work.used - old work.used) + 2 * old sets.size + 200
+  claim if succeeds { result.size() <= work.used - old work.used }
+
   var useful = Label.empty()
   for at, set in take sets {
     invariant every world: World {
@@ -250,6 +269,9 @@ fn unions(left: Label, right: Label, edit work: Work) -> List<FactSet> {
       any_is_in(result, world) == (left.holds_in(world) and right.holds_in(world))
     }
   }
+
+  claim cost.steps() <= 20 * (work.used - old work.used) + left.size() + 10
+  claim if succeeds { result.size <= work.used - old work.used }
 
   var sets = List<FactSet>()
   for i, a in left.sets {

@@ -15,6 +15,10 @@ pub type Rules {
     every fact in rule.antecedents.members { is_listed(@by_antecedent, fact, at) }
   }
 
+  claim every fact, users in @by_antecedent {
+    every at in users { at < @all.size and @all[at].antecedents.members.has(fact) }
+  }
+
 pub fn Rules.new() -> Rules { Rules { all: [], unconditional: [], by_antecedent: [] } }
 
 pub fn Rules.add(edit self, take rule: Rule) {
