@@ -13,6 +13,8 @@ import ./engine/network { Network }
 import ./engine/rules { Rule }
 import ./engine/work { Work }
 import ./numbering { NewFacts, Numbering }
+import ./theory { Statement, Theory }
+import ./translation { encodes, encodes_assumptions, encodes_rule }
 
 // The most steps that one update may take. A step compares two small sets, or reads or copies one
 // member, so the limit bounds both the update's time and the memory that it adds.
@@ -27,7 +29,9 @@ pub type Atms<Fact: Key + Copy + Owned> {
   before: fn(Fact, Fact) -> Bool,
   numbering: Numbering<Fact>,
   network: Network,
+  theory: ProofOnly<Theory<Fact>>,  // The claims on the questions are stated in terms of this.
 }
+  claim encodes(@numbering, @network, @theory)
 
 // Starts an empty system for facts that have `<`, such as texts, numbers and tuples.
 pub fn Atms.new<Fact: Key + Copy + Owned + Ordered>(work_limit: WorkLimit) -> Atms<Fact> {
@@ -37,7 +41,15 @@ pub fn Atms.new<Fact: Key + Copy + Owned + Ordered>(work_limit: WorkLimit) -> At
 // Starts an empty system for any facts, such as a variant's cases. Answers are sorted by `before`,
 // which has to put one of any two different facts first.
 pub fn Atms.ordered_by(take before: fn(Fact, Fact) -> Bool, work_limit: WorkLimit) -> Atms<Fact> {
-  Atms { work_limit, before, numbering: Numbering.new(), network: Network.new() }
+  claim result.theory == Theory<Fact>.empty() and result.work_limit == work_limit
+
+  Atms {
+    work_limit,
+    before,
+    numbering: Numbering.new(),
+    network: Network.new(),
+    theory: proof_only(Theory<Fact>.empty()),
+  }
 }
 
 fn is_less<Fact: Ordered>(a: Fact, b: Fact) -> Bool { a < b }
@@ -46,10 +58,15 @@ fn is_less<Fact: Ordered>(a: Fact, b: Fact) -> Bool { a < b }
 // it returns the steps that it took.
 pub fn Atms.assume(edit self, fact: Fact) -> ignorable Int fails WorkLimitExceeded {
   claim if fails { identical(self, old self) } else { result <= @work_limit }
+  claim if succeeds { @theory == (old @theory).assuming(fact) }
 
   var new_facts = NewFacts<Fact>.empty(), budget = Work.new(@work_limit)
   @network.assume(@numbering.assign(fact, edit new_facts), edit budget)
   @numbering.keep(new_facts)
+  prove encodes_assumptions(@numbering, old @network.assumptions, @theory.assumptions)
+  prove @numbering.id(fact) is some(id) and @network.assumptions.has(id)
+  prove encodes_assumptions(@numbering, @network.assumptions, @theory.assumptions + [fact])
+  @theory = proof_only(@theory.assuming(fact))
   budget.used
 }
 
@@ -58,29 +75,44 @@ pub fn Atms.assume(edit self, fact: Fact) -> ignorable Int fails WorkLimitExceed
 pub fn Atms.justify(edit self, antecedents: [Fact], conclusion: Fact) -> ignorable Int
     fails WorkLimitExceeded {
   claim if fails { identical(self, old self) } else { result <= @work_limit }
+  claim if succeeds { @theory == (old @theory).stating(antecedents, conclusion) }
 
-  var new_facts = NewFacts<Fact>.empty()
-  id = @numbering.assign(conclusion, edit new_facts)
-  @add_rule(antecedents, id, new_facts)
+  @add_rule(antecedents, conclusion)
 }
 
 // Says that these facts can't all be true. They needn't be assumptions.
 pub fn Atms.contradict(edit self, facts: [Fact]) -> ignorable Int fails WorkLimitExceeded {
   claim if fails { identical(self, old self) } else { result <= @work_limit }
+  claim if succeeds { @theory == (old @theory).stating(facts, none) }
 
-  @add_rule(facts, contradiction, NewFacts.empty())
+  @add_rule(facts, none)
 }
 
-fn Atms.add_rule(
-  edit self,
-  antecedents: [Fact],
-  conclusion: FactId,
-  take new_facts: NewFacts<Fact>,
-) -> Int {
-  var budget = Work.new(@work_limit)
-  ids = antecedents.map(fact => @numbering.assign(fact, edit new_facts))
-  @network.add_rule(Rule { antecedents: FactSet.of(ids), conclusion }, edit budget)
+// A rule with no conclusion is a contradiction.
+fn Atms.add_rule(edit self, antecedents: [Fact], conclusion: Fact?) -> Int {
+  claim if fails { identical(self, old self) } else { result <= @work_limit }
+  claim if succeeds { @theory == (old @theory).stating(antecedents, conclusion) }
+
+  var new_facts = NewFacts<Fact>.empty(), budget = Work.new(@work_limit)
+  id = if conclusion is some(fact) {
+    @numbering.assign(fact, edit new_facts)
+  } else {
+    contradiction
+  }
+
+  ids = @numbering.assign_all(antecedents, edit new_facts)
+  @network.add_rule(Rule { antecedents: FactSet.of(ids), conclusion: id }, edit budget)
   @numbering.keep(new_facts)
+  spec rule = @network.rules.all[@network.rules.all.size - 1]
+  prove @numbering.translates(antecedents, ids)
+  prove @numbering.translates(antecedents, rule.antecedents.members)
+  prove encodes_rule(@numbering, rule, Statement<Fact> { antecedents, conclusion })
+  prove encodes_assumptions(@numbering, @network.assumptions, @theory.assumptions)
+  prove every at, earlier in old @network.rules.all {
+    encodes_rule(@numbering, earlier, @theory.statements[at])
+  }
+
+  @theory = proof_only(@theory.stating(antecedents, conclusion))
   budget.used
 }
 

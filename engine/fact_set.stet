@@ -20,6 +20,7 @@ pub fn FactSet.empty() -> FactSet {
 
 // Returns the set of these facts, which may be in any order and may repeat.
 pub fn FactSet.of(facts: [FactId]) -> FactSet {
+  claim every fact: FactId { result.members.has(fact) == facts.has(fact) }
   claim every world: World {
     result.is_in(world) == every fact in facts { world.has(fact) }
   }
