@@ -13,8 +13,8 @@ import ./engine/network { Network }
 import ./engine/rules { Rule }
 import ./engine/work { Work }
 import ./numbering { NewFacts, Numbering }
-import ./theory { Statement, Theory }
-import ./translation { encodes, encodes_assumptions, encodes_rule }
+import ./theory { Facts, Statement, Theory, is_part_of }
+import ./translation { encodes, encodes_assumptions, encodes_rule, same_consequences }
 
 // The most steps that one update may take. A step compares two small sets, or reads or copies one
 // member, so the limit bounds both the update's time and the memory that it adds.

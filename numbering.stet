@@ -1,7 +1,7 @@
 // Translates between the user's facts and the numbers that the engine knows them by.
 
 import ./engine/conflicts { contradiction }
-import ./engine/fact_set { FactId }
+import ./engine/fact_set { FactId, World }
 
 const first_id = contradiction + 1
 
@@ -84,6 +84,29 @@ pub spec fn Numbering.translates(self, facts: [Fact], ids: [FactId]) -> Bool {
     and every id in ids { @is_used(id) and facts.has(@facts[id - first_id]) }
 }
 
+// Of the facts that have numbers, the world has just these.
+pub spec fn Numbering.agree(self, facts: [Fact], world: World) -> Bool {
+  every fact, id in @ids { world.has(id) == facts.has(fact) }
+}
+
+pub spec fn Numbering.world_of(self, facts: [Fact]) -> World {
+  claim if @is_valid() { @agree(facts, result) and not result.has(contradiction) }
+
+  World {
+    facts: facts
+      .map(fact => Int(@ids.get(fact) else contradiction))
+      .filter(id => id != contradiction),
+  }
+}
+
+pub spec fn Numbering.facts_of(self, world: World) -> [Fact] {
+  claim if @is_valid() {
+    @agree(result, world) and every fact in result { @ids.has(fact) }
+  }
+
+  @facts.filter(fact => @ids.get(fact) is some(id) and world.has(id))
+}
+
 // Every fact that had a number still has it.
 pub spec fn Numbering.extends(self, earlier: Numbering<Fact>) -> Bool {
   @is_valid() and earlier.is_valid() and every fact, id in earlier.ids { @ids.get(fact) == id }
@@ -97,4 +120,15 @@ pub proof fn translations_last<Fact: Key + Copy + Owned>(
 ) {
   about now.extends(earlier), earlier.translates(facts, ids)
   claim if now.extends(earlier) and earlier.translates(facts, ids) { now.translates(facts, ids) }
+}
+
+pub proof fn translations_agree<Fact: Key + Copy + Owned>(
+  numbering: Numbering<Fact>,
+  facts: [Fact],
+  ids: [FactId],
+) {
+  about numbering.translates(facts, ids)
+  claim if numbering.is_valid() and numbering.translates(facts, ids) {
+    numbering.agree(facts, World { facts: ids })
+  }
 }

@@ -3,7 +3,12 @@
 part of atms
 
 // A consistent set of assumptions. It borrows the system, so make a new one after an update.
-pub type Scenario<Fact: Key + Copy + Owned> { system: read Atms<Fact>, assumptions: FactSet }
+pub type Scenario<Fact: Key + Copy + Owned> {
+  system: read Atms<Fact>,
+  assumptions: FactSet,
+  made: ProofOnly<Facts<Fact>>,
+}
+  claim @system.numbering.translates(@made.list, @assumptions.members)
   claim not @system.network.follows(contradiction, @assumptions.world())
 
 // A scenario named a fact that `assume` hasn't marked.
@@ -24,8 +29,14 @@ Inconsistent<Fact: Shown> is Shown {
 pub fn Atms.scenario(self, assumptions: [Fact]) -> Scenario<Fact>
     fails NotAnAssumption<Fact> | Inconsistent<Fact> {
   from self
-  claim if @assumption_set(assumptions) returns set {
-    fails == @network.follows(contradiction, set.world())
+  claim succeeds
+    == (is_part_of(assumptions, @theory.assumptions) and @theory.is_consistent(assumptions))
+  claim if succeeds {
+    result.made.list == assumptions and result.system.theory == @theory
+  }
+
+  claim if fails NotAnAssumption { fact } {
+    assumptions.has(fact) and not @theory.assumptions.has(fact)
   }
 
   set = @assumption_set(assumptions)
@@ -33,14 +44,13 @@ pub fn Atms.scenario(self, assumptions: [Fact]) -> Scenario<Fact>
     fail Inconsistent { conflict: @facts_in(conflict) }
   }
 
-  Scenario { system: self, assumptions: set }
+  Scenario { system: self, assumptions: set, made: proof_only(Facts<Fact> { list: assumptions }) }
 }
 
 // Whether these assumptions can be made together without leading to a contradiction.
 pub fn Atms.is_consistent(self, assumptions: [Fact]) -> Bool fails NotAnAssumption<Fact> {
-  claim if succeeds and @assumption_set(assumptions) returns set {
-    result != @network.follows(contradiction, set.world())
-  }
+  claim succeeds == is_part_of(assumptions, @theory.assumptions)
+  claim if succeeds { result == @theory.is_consistent(assumptions) }
 
   not @network.beliefs.conflicts.covers(@assumption_set(assumptions))
 }
@@ -48,10 +58,15 @@ pub fn Atms.is_consistent(self, assumptions: [Fact]) -> Bool fails NotAnAssumpti
 // Whether a fact follows in this scenario. It takes a subset check for each set in the fact's
 // label.
 pub fn Scenario.holds(self, fact: Fact) -> Bool {
-  claim result
-    == (@system.numbering.id(fact) is some(id)
-      and @system.network.follows(id, @assumptions.world()))
+  claim result == @system.theory.follows(fact, @made.list)
 
+  proof same_consequences(
+    @system.numbering,
+    @system.network,
+    @system.theory,
+    @made.list,
+    @assumptions.world(),
+  )
   id = @system.numbering.id(fact) else return false
   @system.network.beliefs.labels.get(id).covers(@assumptions)
 }
@@ -62,14 +77,26 @@ pub fn Scenario.facts(self) -> List<Fact> {
 }
 
 fn Atms.assumption_set(self, facts: [Fact]) -> FactSet fails NotAnAssumption<Fact> {
+  claim succeeds == is_part_of(facts, @theory.assumptions)
+  claim if fails NotAnAssumption { fact } { facts.has(fact) and not @theory.assumptions.has(fact) }
+  claim if succeeds { @numbering.translates(facts, result.members) }
+  claim if succeeds {
+    @theory.is_consistent(facts) != @network.follows(contradiction, result.world())
+  }
+
   var ids = List<FactId>()
-  for fact in facts {
+  for at, fact in facts {
+    invariant is_part_of(facts[..at], @theory.assumptions)
+      and @numbering.translates(facts[..at], ids)
+
     id = @numbering.id(fact) else fail NotAnAssumption<Fact> { fact }
     if not @network.assumptions.has(id) { fail NotAnAssumption<Fact> { fact } }
     ids.push(id)
   }
 
-  FactSet.of(ids)
+  set = FactSet.of(ids)
+  proof same_consequences(@numbering, @network, @theory, facts, set.world())
+  set
 }
 
 // Returns the set that would be listed first, so that the choice doesn't depend on the order in

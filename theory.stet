@@ -16,3 +16,32 @@ pub spec fn Theory.assuming(self, fact: Fact) -> Theory<Fact> {
 pub spec fn Theory.stating(self, antecedents: [Fact], conclusion: Fact?) -> Theory<Fact> {
   Theory { ..self, statements: @statements + [Statement { antecedents, conclusion }] }
 }
+
+// Any collection of facts.
+pub spec data Facts<Fact> { list: [Fact] }
+
+pub spec fn is_part_of<Fact: Equal>(part: [Fact], whole: [Fact]) -> Bool {
+  every fact in part { whole.has(fact) }
+}
+
+// Whether a model has the assumptions that are made, and obeys every statement.
+pub spec fn Theory.is_model<Fact: Equal>(self, model: Facts<Fact>, made: [Fact]) -> Bool {
+  (every fact in made {
+    if @assumptions.has(fact) { model.list.has(fact) }
+  }) and every statement in @statements { statement.is_true_of(model.list) }
+}
+
+pub spec fn Statement.is_true_of<Fact: Equal>(self, facts: [Fact]) -> Bool {
+  if is_part_of(@antecedents, facts) { @conclusion is some(fact) and facts.has(fact) }
+}
+
+pub spec fn Theory.is_consistent<Fact: Equal>(self, made: [Fact]) -> Bool {
+  any model: Facts<Fact> { @is_model(model, made) }
+}
+
+// Whether a fact is in every model. Reasoning forward builds the smallest one.
+pub spec fn Theory.follows<Fact: Equal>(self, fact: Fact, made: [Fact]) -> Bool {
+  every model: Facts<Fact> {
+    if @is_model(model, made) { model.list.has(fact) }
+  }
+}

@@ -1,11 +1,11 @@
 // How a theory, in the user's facts, corresponds to a network, in numbers. It's only for proofs.
 
 import ./engine/conflicts { contradiction }
-import ./engine/fact_set { FactId }
+import ./engine/fact_set { FactId, World }
 import ./engine/network { Network }
 import ./engine/rules { Rule }
 import ./numbering { Numbering }
-import ./theory { Statement, Theory }
+import ./theory { Facts, Statement, Theory, is_part_of }
 
 // The network has the theory's assumptions and statements, and no others.
 pub spec fn encodes<Fact: Key + Copy + Owned>(
@@ -40,4 +40,79 @@ pub spec fn encodes_rule<Fact: Key + Copy + Owned>(
     } else {
       rule.conclusion == contradiction
     }
+}
+
+// What follows in the network is what follows in the theory.
+pub proof fn same_consequences<Fact: Key + Copy + Owned>(
+  numbering: Numbering<Fact>,
+  network: Network,
+  theory: Theory<Fact>,
+  made: [Fact],
+  world: World,
+) {
+  require encodes(numbering, network, theory), numbering.agree(made, world)
+  claim theory.is_consistent(made) != network.follows(contradiction, world)
+  claim every fact: Fact {
+    theory.follows(fact, made) == network.follows(numbering.id(fact) else contradiction, world)
+  }
+
+  prove every model: Facts<Fact> {
+    if theory.is_model(model, made) { network.is_model(numbering.world_of(model.list), world) }
+  } by {
+    same_models(numbering, network, theory, made, world, model, numbering.world_of(model.list))
+  }
+
+  prove every ids: World {
+    if network.is_model(ids, world) {
+      theory.is_model(Facts<Fact> { list: numbering.facts_of(ids) }, made)
+    }
+  } by {
+    same_models(
+      numbering,
+      network,
+      theory,
+      made,
+      world,
+      Facts<Fact> { list: numbering.facts_of(ids) },
+      ids,
+    )
+  }
+}
+
+proof fn same_models<Fact: Key + Copy + Owned>(
+  numbering: Numbering<Fact>,
+  network: Network,
+  theory: Theory<Fact>,
+  made: [Fact],
+  world: World,
+  model: Facts<Fact>,
+  ids: World,
+) {
+  require encodes(numbering, network, theory), numbering.agree(made, world)
+  require numbering.agree(model.list, ids), not ids.has(contradiction)
+  claim theory.is_model(model, made) == network.is_model(ids, world)
+
+  prove every at, rule in network.rules.all {
+    theory.statements[at].is_true_of(model.list)
+      == (not rule.antecedents.is_in(ids) or ids.has(rule.conclusion))
+  } by {
+    prove is_part_of(theory.statements[at].antecedents, model.list) == rule.antecedents.is_in(ids)
+  }
+
+  prove every id in network.assumptions {
+    numbering.id(numbering.fact(id)) == id
+      and theory.assumptions.has(numbering.fact(id))
+      and world.has(id) == made.has(numbering.fact(id))
+      and ids.has(id) == model.list.has(numbering.fact(id))
+  }
+
+  prove (every fact in made {
+    if theory.assumptions.has(fact) { model.list.has(fact) }
+  })
+    == every id in network.assumptions {
+      if world.has(id) { ids.has(id) }
+    }
+
+  prove (every statement in theory.statements { statement.is_true_of(model.list) })
+    == network.rules.permit(ids)
 }
