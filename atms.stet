@@ -9,12 +9,17 @@ part scenarios, explanations
 import ./engine/conflicts { contradiction }
 import ./engine/derivation { Inference, derive }
 import ./engine/fact_set { FactId, FactSet }
+import ./engine/label { any_is_in }
 import ./engine/network { Network }
 import ./engine/rules { Rule }
 import ./engine/work { Work }
 import ./numbering { NewFacts, Numbering }
+import ./ordering { Ordering }
 import ./theory { Facts, Statement, Theory, is_part_of }
-import ./translation { encodes, encodes_assumptions, encodes_rule, same_consequences }
+import ./translation {
+  encodes, encodes_assumptions, encodes_rule, same_consequences, same_parts, conflict_is_minimal,
+  label_set_is_a_minimal_support,
+}
 
 // The most steps that one update may take. A step compares two small sets, or reads or copies one
 // member, so the limit bounds both the update's time and the memory that it adds.
@@ -26,7 +31,7 @@ pub type WorkLimitExceeded = work.WorkLimitExceeded
 // A fact needn't be declared. Until something supports it, its label is empty.
 pub type Atms<Fact: Key + Copy + Owned> {
   pub work_limit: WorkLimit,
-  before: fn(Fact, Fact) -> Bool,
+  ordering: Ordering<Fact>,
   numbering: Numbering<Fact>,
   network: Network,
   theory: ProofOnly<Theory<Fact>>,  // The claims on the questions are stated in terms of this.
@@ -45,7 +50,7 @@ pub fn Atms.ordered_by(take before: fn(Fact, Fact) -> Bool, work_limit: WorkLimi
 
   Atms {
     work_limit,
-    before,
+    ordering: Ordering { before },
     numbering: Numbering.new(),
     network: Network.new(),
     theory: proof_only(Theory<Fact>.empty()),
@@ -119,33 +124,104 @@ fn Atms.add_rule(edit self, antecedents: [Fact], conclusion: Fact?) -> Int {
 // Returns the minimal consistent sets of assumptions that support a fact. That's `[]` if there are
 // none, and `[[]]` if it needs no assumptions. Each set is sorted, and the smallest come first.
 pub fn Atms.label(self, fact: Fact) -> List<List<Fact>> {
+  claim every set in result { @theory.is_minimal_support(set, fact) }
+  claim every made: Facts<Fact> {
+    if @theory.supports(made.list, fact) {
+      any set in result { is_part_of(set, made.list) }
+    }
+  }
+
+  prove every made: Facts<Fact> {
+    if @theory.supports(made.list, fact) {
+      @numbering.id(fact) is some(id)
+        and @network.beliefs.labels.get(id).holds_in(@numbering.world_of(made.list))
+    }
+  } by {
+    same_consequences(@numbering, @network, @theory, made.list, @numbering.world_of(made.list))
+  }
+
   id = @numbering.id(fact) else return []
-  @listed(@network.beliefs.labels.get(id).sets)
-}
+  sets = @network.beliefs.labels.get(id).sets
+  lists = @listed(sets)
+  prove every list in lists {
+    every set in sets {
+      if @numbering.translates(list, set.members) { @theory.is_minimal_support(list, fact) }
+    }
+  } by {
+    label_set_is_a_minimal_support(@numbering, @network, @theory, fact, id, list, set)
+  }
 
-// Returns the minimal sets of assumptions that lead to a contradiction, sorted as a label is.
-pub fn Atms.conflicts(self) -> List<List<Fact>> { @listed(@network.beliefs.conflicts.list()) }
-
-fn Atms.listed(self, sets: [FactSet]) -> List<List<Fact>> {
-  var lists = sets.map(set => @facts_in(set))
-  lists.sort_with((a, b) => @set_goes_before(a, b))
   lists
 }
 
-fn Atms.facts_in(self, set: FactSet) -> List<Fact> { @sorted_facts(set.members) }
-
-fn Atms.sorted_facts(self, ids: [FactId]) -> List<Fact> {
-  var facts: List<Fact> = ids.map(id => @numbering.fact(id))
-  facts.sort_with((a, b) => @before(a, b))
-  facts
-}
-
-// Orders sorted sets by their size, and then by the first fact in which they differ.
-fn Atms.set_goes_before(self, a: [Fact], b: [Fact]) -> Bool {
-  if a.size != b.size { return a.size < b.size }
-  for at, fact in a {
-    if fact != b[at] { return @before(fact, b[at]) }
+// Returns the minimal sets of assumptions that lead to a contradiction, sorted as a label is.
+pub fn Atms.conflicts(self) -> List<List<Fact>> {
+  claim every set in result { @theory.is_minimal_conflict(set) }
+  claim every made: Facts<Fact> {
+    if not @theory.is_consistent(made.list) {
+      any set in result { is_part_of(set, made.list) }
+    }
   }
 
-  false
+  sets = @network.beliefs.conflicts.list()
+  prove every made: Facts<Fact> {
+    if not @theory.is_consistent(made.list) { any_is_in(sets, @numbering.world_of(made.list)) }
+  } by {
+    same_consequences(@numbering, @network, @theory, made.list, @numbering.world_of(made.list))
+  }
+
+  lists = @listed(sets)
+  prove every list in lists {
+    every set in sets {
+      if @numbering.translates(list, set.members) { @theory.is_minimal_conflict(list) }
+    }
+  } by {
+    conflict_is_minimal(@numbering, @network, @theory, list, set)
+  }
+
+  lists
+}
+
+fn Atms.listed(self, sets: [FactSet]) -> List<List<Fact>> {
+  claim every list in result {
+    any set in sets { @numbering.translates(list, set.members) }
+  }
+
+  claim every made: Facts<Fact> {
+    if any_is_in(sets, @numbering.world_of(made.list)) {
+      any list in result { is_part_of(list, made.list) }
+    }
+  }
+
+  var lists = sets.map(set => @facts_in(set))
+  spec unsorted = lists
+  prove every at, set in sets { @numbering.translates(unsorted[at], set.members) }
+  prove every made: Facts<Fact> {
+    every at, set in sets {
+      set.is_in(@numbering.world_of(made.list)) == is_part_of(unsorted[at], made.list)
+    }
+  } by {
+    same_parts(@numbering, unsorted[at], set, made.list)
+  }
+
+  @ordering.sort_sets(edit lists)
+  proof permutation_has_same_items(lists, unsorted)
+  lists
+}
+
+fn Atms.facts_in(self, set: FactSet) -> List<Fact> {
+  claim @numbering.translates(result, set.members)
+
+  @sorted_facts(set.members)
+}
+
+fn Atms.sorted_facts(self, ids: [FactId]) -> List<Fact> {
+  claim @numbering.translates(result, ids)
+
+  var facts: List<Fact> = ids.map(id => @numbering.fact(id))
+  spec unsorted = facts
+  prove @numbering.translates(unsorted, ids)
+  @ordering.sort_facts(edit facts)
+  proof permutation_has_same_items(facts, unsorted)
+  facts
 }

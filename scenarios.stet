@@ -104,7 +104,7 @@ fn Atms.assumption_set(self, facts: [Fact]) -> FactSet fails NotAnAssumption<Fac
 fn Atms.first(self, take sets: List<FactSet>) -> FactSet? {
   var best = try sets.pop()
   for set in take sets {
-    if @set_goes_before(@facts_in(set), @facts_in(best)) { best = set }
+    if @ordering.set_goes_before(@facts_in(set), @facts_in(best)) { best = set }
   }
 
   best

@@ -45,3 +45,19 @@ pub spec fn Theory.follows<Fact: Equal>(self, fact: Fact, made: [Fact]) -> Bool 
     if @is_model(model, made) { model.list.has(fact) }
   }
 }
+
+pub spec fn Theory.supports<Fact: Equal>(self, made: [Fact], fact: Fact) -> Bool {
+  @is_consistent(made) and @follows(fact, made)
+}
+
+pub spec fn Theory.is_minimal_support<Fact: Equal>(self, set: [Fact], fact: Fact) -> Bool {
+  @supports(set, fact) and every part: Facts<Fact> {
+    if is_part_of(part.list, set) and @follows(fact, part.list) { is_part_of(set, part.list) }
+  }
+}
+
+pub spec fn Theory.is_minimal_conflict<Fact: Equal>(self, set: [Fact]) -> Bool {
+  not @is_consistent(set) and every part: Facts<Fact> {
+    if is_part_of(part.list, set) and not @is_consistent(part.list) { is_part_of(set, part.list) }
+  }
+}

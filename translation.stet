@@ -1,7 +1,7 @@
 // How a theory, in the user's facts, corresponds to a network, in numbers. It's only for proofs.
 
 import ./engine/conflicts { contradiction }
-import ./engine/fact_set { FactId, World }
+import ./engine/fact_set { FactId, FactSet, World }
 import ./engine/network { Network }
 import ./engine/rules { Rule }
 import ./numbering { Numbering }
@@ -76,6 +76,78 @@ pub proof fn same_consequences<Fact: Key + Copy + Owned>(
       Facts<Fact> { list: numbering.facts_of(ids) },
       ids,
     )
+  }
+}
+
+pub proof fn label_set_is_a_minimal_support<Fact: Key + Copy + Owned>(
+  numbering: Numbering<Fact>,
+  network: Network,
+  theory: Theory<Fact>,
+  fact: Fact,
+  id: FactId,
+  facts: [Fact],
+  set: FactSet,
+) {
+  require encodes(numbering, network, theory), numbering.id(fact) == id
+  require network.beliefs.labels.get(id).sets.has(set), numbering.translates(facts, set.members)
+  claim theory.is_minimal_support(facts, fact)
+
+  same_consequences(numbering, network, theory, facts, set.world())
+  prove theory.supports(facts, fact)
+  prove every part: Facts<Fact> {
+    if is_part_of(part.list, facts) and theory.follows(fact, part.list) {
+      is_part_of(facts, part.list)
+    }
+  } by {
+    world = numbering.world_of(part.list)
+    same_consequences(numbering, network, theory, part.list, world)
+    same_parts(numbering, facts, set, part.list)
+    prove network.follows(id, world)
+    prove not network.beliefs.conflicts.holds_in(world)
+    prove network.beliefs.labels.get(id).holds_in(world)
+    prove set.is_in(world)
+  }
+}
+
+pub proof fn conflict_is_minimal<Fact: Key + Copy + Owned>(
+  numbering: Numbering<Fact>,
+  network: Network,
+  theory: Theory<Fact>,
+  facts: [Fact],
+  set: FactSet,
+) {
+  require encodes(numbering, network, theory)
+  require network.beliefs.conflicts.has(set), numbering.translates(facts, set.members)
+  claim theory.is_minimal_conflict(facts)
+
+  same_consequences(numbering, network, theory, facts, set.world())
+  prove not theory.is_consistent(facts)
+  prove every part: Facts<Fact> {
+    if is_part_of(part.list, facts) and not theory.is_consistent(part.list) {
+      is_part_of(facts, part.list)
+    }
+  } by {
+    world = numbering.world_of(part.list)
+    same_consequences(numbering, network, theory, part.list, world)
+    same_parts(numbering, facts, set, part.list)
+    prove network.beliefs.conflicts.holds_in(world)
+    prove set.is_in(world)
+  }
+}
+
+// One set contains another in numbers just as it does in facts.
+pub proof fn same_parts<Fact: Key + Copy + Owned>(
+  numbering: Numbering<Fact>,
+  facts: [Fact],
+  set: FactSet,
+  others: [Fact],
+) {
+  require numbering.is_valid(), numbering.translates(facts, set.members)
+  claim set.is_in(numbering.world_of(others)) == is_part_of(facts, others)
+  claim if is_part_of(others, facts) {
+    every part: FactSet {
+      if part.is_in(numbering.world_of(others)) { part.is_in(set.world()) }
+    }
   }
 }
 
