@@ -39,9 +39,16 @@ pub fn Atms.scenario(self, assumptions: [Fact]) -> Scenario<Fact>
     assumptions.has(fact) and not @theory.assumptions.has(fact)
   }
 
+  claim if fails Inconsistent { conflict } {
+    is_part_of(conflict, assumptions) and @theory.is_minimal_conflict(conflict)
+  }
+
   set = @assumption_set(assumptions)
-  if @first(@network.beliefs.conflicts.within(set)) is some(conflict) {
-    fail Inconsistent { conflict: @facts_in(conflict) }
+  if @first(@network.beliefs.conflicts.within(set)) is some(found) {
+    conflict = @facts_in(found)
+    proof conflict_is_minimal(@numbering, @network, @theory, conflict, found)
+    prove is_part_of(conflict, assumptions)
+    fail Inconsistent { conflict }
   }
 
   Scenario { system: self, assumptions: set, made: proof_only(Facts<Fact> { list: assumptions }) }
@@ -73,6 +80,15 @@ pub fn Scenario.holds(self, fact: Fact) -> Bool {
 
 // Returns every fact that holds in this scenario, in order.
 pub fn Scenario.facts(self) -> List<Fact> {
+  claim every fact: Fact { result.has(fact) == @system.theory.follows(fact, @made.list) }
+
+  proof same_consequences(
+    @system.numbering,
+    @system.network,
+    @system.theory,
+    @made.list,
+    @assumptions.world(),
+  )
   @system.sorted_facts(@system.network.beliefs.labels.facts_covering(@assumptions))
 }
 
@@ -102,8 +118,12 @@ fn Atms.assumption_set(self, facts: [Fact]) -> FactSet fails NotAnAssumption<Fac
 // Returns the set that would be listed first, so that the choice doesn't depend on the order in
 // which updates arrived.
 fn Atms.first(self, take sets: List<FactSet>) -> FactSet? {
+  claim if result is some(set) { (old sets).has(set) } else { (old sets).is_empty() }
+
   var best = try sets.pop()
   for set in take sets {
+    invariant (old sets).has(best)
+
     if @ordering.set_goes_before(@facts_in(set), @facts_in(best)) { best = set }
   }
 

@@ -37,8 +37,14 @@ pub fn LabelTable.all_sets(self) -> List<FactSet> {
 
 // Returns the facts whose labels cover this set.
 pub fn LabelTable.facts_covering(self, set: FactSet) -> List<FactId> {
+  claim every fact: FactId { result.has(fact) == @get(fact).holds_in(set.world()) }
+
   var facts = List<FactId>()
   for fact, label in @labels {
+    invariant every other: FactId {
+      facts.has(other) == (other < fact and @get(other).holds_in(set.world()))
+    }
+
     if label.covers(set) { facts.push(fact) }
   }
 
