@@ -7,7 +7,7 @@ pub module
 part scenarios, explanations
 
 import ./engine/conflicts { contradiction }
-import ./engine/derivation { Inference, derive }
+import ./engine/derivation { Inference, derive, is_derivation }
 import ./engine/fact_set { FactId, FactSet }
 import ./engine/label { any_is_in }
 import ./engine/network { Network }
@@ -17,8 +17,8 @@ import ./numbering { NewFacts, Numbering }
 import ./ordering { Ordering }
 import ./theory { Facts, Statement, Theory, is_part_of }
 import ./translation {
-  encodes, encodes_assumptions, encodes_rule, same_consequences, same_parts, conflict_is_minimal,
-  label_set_is_a_minimal_support,
+  encodes, encodes_assumptions, encodes_rule, rule_is_stated, same_consequences, same_parts,
+  conflict_is_minimal, label_set_is_a_minimal_support,
 }
 
 // The most steps that one update may take. A step compares two small sets, or reads or copies one

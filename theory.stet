@@ -24,6 +24,15 @@ pub spec fn is_part_of<Fact: Equal>(part: [Fact], whole: [Fact]) -> Bool {
   every fact in part { whole.has(fact) }
 }
 
+// Whether an update said this, with these antecedents in some order.
+pub spec fn Theory.states<Fact: Equal>(self, antecedents: [Fact], conclusion: Fact?) -> Bool {
+  any statement in @statements {
+    statement.conclusion == conclusion
+      and is_part_of(antecedents, statement.antecedents)
+      and is_part_of(statement.antecedents, antecedents)
+  }
+}
+
 // Whether a model has the assumptions that are made, and obeys every statement.
 pub spec fn Theory.is_model<Fact: Equal>(self, model: Facts<Fact>, made: [Fact]) -> Bool {
   (every fact in made {

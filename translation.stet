@@ -135,6 +135,26 @@ pub proof fn conflict_is_minimal<Fact: Key + Copy + Owned>(
   }
 }
 
+pub proof fn rule_is_stated<Fact: Key + Copy + Owned>(
+  numbering: Numbering<Fact>,
+  network: Network,
+  theory: Theory<Fact>,
+  rule: Rule,
+  antecedents: [Fact],
+  conclusion: Fact?,
+) {
+  require encodes(numbering, network, theory), network.rules.all.has(rule)
+  require encodes_rule(numbering, rule, Statement<Fact> { antecedents, conclusion })
+  claim theory.states(antecedents, conclusion)
+
+  if network.rules.all.find(rule) is some(at) {
+    prove encodes_rule(numbering, rule, theory.statements[at])
+    prove theory.statements[at].conclusion == conclusion
+    prove is_part_of(antecedents, theory.statements[at].antecedents)
+    prove is_part_of(theory.statements[at].antecedents, antecedents)
+  }
+}
+
 // One set contains another in numbers just as it does in facts.
 pub proof fn same_parts<Fact: Key + Copy + Owned>(
   numbering: Numbering<Fact>,

@@ -149,7 +149,7 @@ pub proof fn same_members_same_set(a: FactSet, b: FactSet) {
   }
 }
 
-spec fn is_ascending(facts: [Int]) -> Bool {
+pub spec fn is_ascending(facts: [Int]) -> Bool {
   every j in 0..facts.size {
     every i in 0..j { facts[i] < facts[j] }
   }

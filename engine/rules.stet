@@ -1,7 +1,7 @@
 // The justifications that a network has been given, indexed by their antecedents.
 
 import ./conflicts { contradiction }
-import ./fact_set { FactId, FactSet, World }
+import ./fact_set { FactId, FactSet, World, is_ascending }
 
 // The antecedents together imply the conclusion.
 pub data Rule { antecedents: FactSet, conclusion: FactId }
@@ -19,6 +19,12 @@ pub type Rules {
     every at in users { at < @all.size and @all[at].antecedents.members.has(fact) }
   }
 
+  claim every users in @by_antecedent { is_ascending(users) }
+  claim every at in @unconditional { at < @all.size and @all[at].antecedents.members.is_empty() }
+  claim every at, rule in @all {
+    if rule.antecedents.members.is_empty() { @unconditional.has(at) }
+  }
+
 pub fn Rules.new() -> Rules { Rules { all: [], unconditional: [], by_antecedent: [] } }
 
 pub fn Rules.add(edit self, take rule: Rule) {
@@ -30,6 +36,12 @@ pub fn Rules.add(edit self, take rule: Rule) {
       is_listed(@by_antecedent, earlier, @all.size)
     }
 
+    invariant every other, users in @by_antecedent {
+      is_ascending(users) and every at in users {
+        at < @all.size or (at == @all.size and rule.antecedents.members[..done].has(other))
+      }
+    }
+
     @by_antecedent.grow_to(fact + 1, [])
     @by_antecedent[fact].push(@all.size)
   }
@@ -39,6 +51,10 @@ pub fn Rules.add(edit self, take rule: Rule) {
 
 // Returns the positions in `all` of the rules that have this fact as an antecedent.
 pub fn Rules.using(self, fact: FactId) -> [Size] {
+  claim is_ascending(result)
+  claim every at in result { at < @all.size }
+  claim every at, rule in @all { result.has(at) == rule.antecedents.members.has(fact) }
+
   if fact < @by_antecedent.size { @by_antecedent[fact] } else { [] }
 }
 
