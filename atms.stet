@@ -7,7 +7,7 @@ pub module
 part scenarios, explanations
 
 import ./engine/conflicts { contradiction }
-import ./engine/derivation { Inference, derive, is_derivation }
+import ./engine/derivation { Inference, derive, has_a_model, is_derivation }
 import ./engine/fact_set { FactId, FactSet }
 import ./engine/label { any_is_in }
 import ./engine/network { Network }

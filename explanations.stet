@@ -27,8 +27,11 @@ pub fn Scenario.explain(self, fact: Fact) -> List<Step<Fact>>? {
   )
   id = try @system.numbering.id(fact)
   support = try @system.first(@system.network.beliefs.labels.get(id).within(@assumptions))
-  inferences =
-    derive(@system.network.rules, support, id) else panic("a label's sets lead to its fact")
+  derived = derive(@system.network.rules, support, id)
+  proof support_has_a_model(@system.network, @assumptions, support)
+  prove @system.network.follows(id, support.world())
+  prove derived is not none  // So this never panics.
+  inferences = derived else panic("a label's sets lead to its fact")
   steps = @system.steps(inferences)
   proof derivation_explains(@system, @made.list, @assumptions, support, inferences, steps)
   steps
@@ -48,13 +51,17 @@ pub fn Atms.explain_conflict(self, assumptions: [Fact]) -> Contradiction<Fact>?
 
   set = @assumption_set(assumptions)
   conflict = try @first(@network.beliefs.conflicts.within(set))
-  var inferences = derive(@network.rules, conflict, contradiction)
-    else panic("a conflict leads to a contradiction")
-  spec all = inferences
+  derived = derive(@network.rules, conflict, contradiction)
+  prove @network.follows(contradiction, conflict.world())
+
+  // So neither of these panics.
+  prove derived is some(all) and all.last()?.antecedents is not none
+  var inferences = derived else panic("a conflict leads to a contradiction")
+  spec whole = inferences
   facts = inferences.pop()?.antecedents else panic("a contradiction comes from a rule")
   found = Contradiction { steps: @steps(inferences), facts: @facts_in(facts) }
   proof derivation_explains(self, assumptions, set, conflict, inferences, found.steps)
-  proof same_facts_are_reached(@numbering, all, found.steps, found.steps.size, found.facts, facts)
+  proof same_facts_are_reached(@numbering, whole, found.steps, found.steps.size, found.facts, facts)
   proof rule_is_stated(
     @numbering,
     @network,
@@ -113,6 +120,17 @@ spec fn is_step_for<Fact: Key + Copy + Owned>(
     :implied_by(facts) =>
       inference.antecedents is some(set) and numbering.translates(facts, set.members)
   }
+}
+
+proof fn support_has_a_model(network: Network, assumptions: FactSet, support: FactSet) {
+  require every id in assumptions.members { network.assumptions.has(id) }
+  require not network.follows(contradiction, assumptions.world()),
+    support.is_in(assumptions.world())
+  claim has_a_model(network.rules, support)
+
+  // What's believed in the scenario is one.
+  model = network.beliefs_in(assumptions.world())
+  prove network.is_model(model, assumptions.world()) and support.is_in(model)
 }
 
 proof fn derivation_explains<Fact: Key + Copy + Owned>(

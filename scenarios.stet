@@ -9,6 +9,7 @@ pub type Scenario<Fact: Key + Copy + Owned> {
   made: ProofOnly<Facts<Fact>>,
 }
   claim @system.numbering.translates(@made.list, @assumptions.members)
+  claim every id in @assumptions.members { @system.network.assumptions.has(id) }
   claim not @system.network.follows(contradiction, @assumptions.world())
 
 // A scenario named a fact that `assume` hasn't marked.
@@ -96,6 +97,10 @@ fn Atms.assumption_set(self, facts: [Fact]) -> FactSet fails NotAnAssumption<Fac
   claim succeeds == is_part_of(facts, @theory.assumptions)
   claim if fails NotAnAssumption { fact } { facts.has(fact) and not @theory.assumptions.has(fact) }
   claim if succeeds { @numbering.translates(facts, result.members) }
+  claim if succeeds {
+    every id in result.members { @network.assumptions.has(id) }
+  }
+
   claim if succeeds {
     @theory.is_consistent(facts) != @network.follows(contradiction, result.world())
   }

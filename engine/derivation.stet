@@ -1,7 +1,8 @@
 // Reconstructs how a fact follows from a set of assumptions. Labels don't record that, since it
 // would cost memory for each of their sets.
 
-import ./fact_set { FactId, FactSet, is_ascending }
+import ./conflicts { contradiction }
+import ./fact_set { FactId, FactSet, World, is_ascending }
 import ./rules { Rules }
 
 // A fact, and the antecedents of the rule that gave it. Those are none if it was assumed.
@@ -14,8 +15,20 @@ pub fn derive(rules: Rules, assumptions: FactSet, goal: FactId) -> List<Inferenc
     is_derivation(rules, assumptions, inferences) and inferences.last()?.fact == goal
   }
 
+  claim if result is none and (goal == contradiction or has_a_model(rules, assumptions)) {
+    any model: World {
+      rules.permit(model) and assumptions.is_in(model) and not model.has(goal)
+    }
+  }
+
   reasons = reason_forward(rules, assumptions, goal)
-  if not reasons.has(goal) { return none }
+  if not reasons.has(goal) {
+    spec reached = World { facts: reasons.entry_list().map(entry => Int(entry.key)) }
+    prove every fact: FactId { reached.has(fact) == reasons.has(fact) }
+    prove assumptions.is_in(reached) and not reached.has(goal)
+    prove if not reasons.has(contradiction) { rules.permit(reached) }
+    return none
+  }
 
   var needed = Set.of([goal]), inferences = List<Inference>()
   facts = reasons.keys()
@@ -50,14 +63,35 @@ pub fn derive(rules: Rules, assumptions: FactSet, goal: FactId) -> List<Inferenc
 fn reason_forward(rules: Rules, assumptions: FactSet, goal: FactId) -> Map<FactId, Size?> {
   claim is_well_founded(rules, assumptions, result)
   claim if result.has(goal) { result.entry_list().last()?.key == goal }
+  claim result.has(goal) or is_complete(rules, assumptions, result, [])
+  claim if has_a_model(rules, assumptions) { not result.has(contradiction) }
 
   var reasons = Map<FactId, Size?>(), queue = Deque<(FactId, Size?)>()
-  for fact in assumptions.members { queue.push_back((fact, none)) }
-  for at in rules.unconditional { queue.push_back((rules.all[at].conclusion, at)) }
+  for done, fact in assumptions.members {
+    invariant every earlier in assumptions.members[..done] { is_queued(queue.items(), earlier) }
+
+    queue.push_back((fact, none))
+  }
+
+  for done, at in rules.unconditional {
+    invariant every fact in assumptions.members { is_queued(queue.items(), fact) }
+    invariant every earlier in rules.unconditional[..done] {
+      is_queued(queue.items(), rules.all[earlier].conclusion)
+    }
+
+    queue.push_back((rules.all[at].conclusion, at))
+  }
 
   var missing_antecedents = Map<Size, Int>()
   while not reasons.has(goal) and queue.pop_front() is some((fact, reason)) {
     invariant is_well_founded(rules, assumptions, reasons)
+    invariant is_complete(rules, assumptions, reasons, queue.items())
+    invariant every model: World {
+      if rules.permit(model) and assumptions.is_in(model) {
+        every reached, _ in reasons { model.has(reached) }
+      }
+    }
+
     invariant if reasons.has(goal) { reasons.entry_list().last()?.key == goal }
     invariant every item in queue.items() { is_ready(rules, assumptions, reasons, item.0, item.1) }
     invariant every at, rule in rules.all {
@@ -78,6 +112,17 @@ fn reason_forward(rules: Rules, assumptions: FactSet, goal: FactId) -> Map<FactI
 
     users = rules.using(fact)
     for done, at in users {
+      invariant every assumption in assumptions.members {
+        reasons.has(assumption) or is_queued(queue.items(), assumption)
+      }
+
+      invariant every position, rule in rules.all {
+        unreached(rule.antecedents.members, reasons) > 0
+          or users[done..].has(position)
+          or reasons.has(rule.conclusion)
+          or is_queued(queue.items(), rule.conclusion)
+      }
+
       invariant every item in queue.items() {
         is_ready(rules, assumptions, reasons, item.0, item.1)
       }
@@ -154,6 +199,29 @@ spec fn is_well_founded(rules: Rules, assumptions: FactSet, reasons: Map<FactId,
         any earlier in 0..at { entries[earlier].key == antecedent }
       }
   }
+}
+
+pub spec fn has_a_model(rules: Rules, assumptions: FactSet) -> Bool {
+  any model: World { rules.permit(model) and assumptions.is_in(model) }
+}
+
+spec fn is_queued(queue: [(FactId, Size?)], fact: FactId) -> Bool {
+  any item in queue { item.0 == fact }
+}
+
+// Each assumption has been reached or queued, and so has the conclusion of each rule that applies.
+spec fn is_complete(
+  rules: Rules,
+  assumptions: FactSet,
+  reasons: Map<FactId, Size?>,
+  queue: [(FactId, Size?)],
+) -> Bool {
+  (every fact in assumptions.members { reasons.has(fact) or is_queued(queue, fact) })
+    and every rule in rules.all {
+      unreached(rule.antecedents.members, reasons) > 0
+        or reasons.has(rule.conclusion)
+        or is_queued(queue, rule.conclusion)
+    }
 }
 
 spec fn unreached(facts: [FactId], reasons: Map<FactId, Size?>) -> Int {
