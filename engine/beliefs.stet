@@ -1,5 +1,6 @@
 // What follows from what: every fact's label, and the conflicts.
 
+import cost
 import ./conflicts { Conflicts, contradiction }
 import ./fact_set { FactId, FactSet, World }
 import ./label { Label, no_sets }
@@ -62,13 +63,16 @@ pub fn Beliefs.accept(edit self, take found: Findings) {
 }
 
 pub fn Beliefs.pay_to_accept(self, found: Findings, edit work: Work) {
+  claim cost.steps()
+    <= 200 * (1 + work.used - old work.used + found.size + found_for(found, contradiction).size())
+
   new_conflicts = found_for(found, contradiction)
   @conflicts.pay_to_add(new_conflicts, edit work)
   @labels.pay_to_remove_covered_by(new_conflicts, edit work)
   for fact, label in found {
     if fact == contradiction { continue }
-    for set in label.sets { work.spend(new_conflicts.cost_to_compare(set)) }
     @labels.pay_to_merge(fact, label, edit work)
+    for set in label.sets { work.spend(new_conflicts.cost_to_compare(set)) }
   }
 }
 

@@ -98,6 +98,9 @@ pub fn Conflicts.add(edit self, found: Label) {
 }
 
 pub fn Conflicts.pay_to_add(self, found: Label, edit work: Work) {
+  claim cost.steps() <= 100 * (1 + work.used - old work.used + found.size())
+  claim work.used >= old work.used
+
   @by_last_member.pay_to_remove_covered_by(found, edit work)
   for conflict in found.sets {
     // At worst, all the new conflicts end up in the same file.

@@ -1,5 +1,6 @@
 // A label for every fact. All of them start empty.
 
+import cost
 import ./fact_set { FactId, FactSet, World }
 import ./label { Label, no_sets }
 import ./work { Work }
@@ -88,6 +89,9 @@ fn index(edit dependents: List<Set<FactId>>, fact: FactId, sets: [FactSet]) {
 }
 
 pub fn LabelTable.pay_to_merge(self, fact: FactId, label: Label, edit work: Work) {
+  claim cost.steps() <= 10 * (1 + work.used - old work.used)
+  claim work.used >= old work.used + if succeeds { label.size() } else { 0 }
+
   for set in label.sets { work.spend(@get(fact).cost_to_add(set)) }
 }
 
@@ -119,9 +123,13 @@ fn LabelTable.remove_supersets(edit self, conflict: FactSet) {
 }
 
 pub fn LabelTable.pay_to_remove_covered_by(self, conflicts: Label, edit work: Work) {
+  claim cost.steps() <= 50 * (work.used - old work.used + conflicts.size())
+  claim work.used >= old work.used
+
   for conflict in conflicts.sets {
     work.spend(conflict.size())
-    for fact in @suspects(conflict) { work.spend(1 + @get(fact).cost_to_compare(conflict)) }
+    work.spend(@suspect_count(conflict))
+    for fact in @suspects(conflict) { work.spend(@get(fact).cost_to_compare(conflict)) }
   }
 }
 
@@ -133,9 +141,20 @@ fn LabelTable.suspects(self, conflict: FactSet) -> List<FactId> {
     }
   }
 
-  rarest = conflict.members.min_by(assumption => @dependents_of(assumption).size)
-    else return List.filled_by(@labels.size, fact => FactId(fact))
+  claim cost.steps() <= 10 * (1 + conflict.size() + @suspect_count(conflict))
+  claim result.size == @suspect_count(conflict)
+
+  rarest = @rarest(conflict) else return List.filled_by(@labels.size, fact => FactId(fact))
   @dependents_of(rarest).keys()
+}
+
+fn LabelTable.suspect_count(self, conflict: FactSet) -> Size {
+  if @rarest(conflict) is some(rarest) { @dependents_of(rarest).size } else { @labels.size }
+}
+
+// Returns the member that the fewest labels have included.
+fn LabelTable.rarest(self, conflict: FactSet) -> FactId? {
+  conflict.members.min_by(assumption => @dependents_of(assumption).size)
 }
 
 fn LabelTable.dependents_of(self, assumption: FactId) -> read Set<FactId> {
