@@ -1,8 +1,9 @@
 // Runs generated updates through the package and the model, and compares every answer.
 
-import atms { Atms, Inconsistent, NotAnAssumption, Step, WorkLimitExceeded }
+import atms { Atms, Inconsistent, NotAnAssumption, WorkLimitExceeded }
 import random
-import ./model { Fact, Model, Update, Updates, all_facts }
+import ./checks { expect_derives, first_within }
+import ./model { Fact, Model, Update, Updates, all_facts, record }
 
 const no_limit = Int.max_value()
 
@@ -24,13 +25,13 @@ fn system_of(updates: [Update]) -> Atms<Fact> {
   system
 }
 
-fn model_of(updates: [Update]) -> Model {
-  var model = Model {}
-  for update in updates { model.apply(update) }
+fn model_of(updates: [Update]) -> Model<Fact> {
+  var model = Model<Fact> {}
+  for update in updates { record(edit model, update) }
   model
 }
 
-fn expect_agrees(system: Atms<Fact>, model: Model) {
+fn expect_agrees(system: Atms<Fact>, model: Model<Fact>) {
   for fact in all_facts() { expect system.label(fact) == model.label(fact) }
   expect system.conflicts() == model.conflicts()
 }
@@ -40,15 +41,11 @@ fn expect_same_answers(first: Atms<Fact>, second: Atms<Fact>) {
   expect first.conflicts() == second.conflicts()
 }
 
-fn first_within(sets: [List<Fact>], assumptions: [Fact]) -> List<Fact>? {
-  sets.first_where(set => set.all(fact => assumptions.has(fact)))
-}
-
 test "after each update, the labels are those found by trying everything" (updates: Updates) {
-  var system = Atms<Fact>.new(no_limit), model = Model {}
+  var system = Atms<Fact>.new(no_limit), model = Model<Fact> {}
   for update in updates {
     apply(edit system, update)
-    model.apply(update)
+    record(edit model, update)
     expect_agrees(system, model)
   }
 }
@@ -108,29 +105,6 @@ test "whatever holds or conflicts has a valid explanation, and nothing else does
   }
 }
 
-// Checks that the steps assume exactly `support`, and reach the goals by the model's
-// justifications, with no step that's circular, repeated or unused.
-fn expect_derives(model: Model, steps: [Step<Fact>], support: [Fact], goals: [Fact]) {
-  var known = Set<Fact>(), assumed = Set<Fact>(), used = Set.of(goals)
-  for step in steps {
-    match step.reason {
-      :assumed => assumed.add(step.fact)
-      :implied_by(antecedents) => {
-        expect antecedents.all(fact => known.has(fact))
-        expect model.justifications.any(each => {
-          each.conclusion == step.fact and Set.of(each.antecedents) == Set.of(antecedents)
-        })
-
-        used.extend(antecedents)
-      }
-    }
-
-    expect known.add(step.fact)
-  }
-
-  expect assumed == Set.of(support) and known == used
-}
-
 type Percent = Int where 0 <= it <= 100
 
 test "an update is refused exactly if it needs more than the limit, and then changes nothing" (
@@ -153,10 +127,10 @@ test "an update is refused exactly if it needs more than the limit, and then cha
 }
 
 test "refused updates leave no trace in later answers" (updates: Updates, limit: Percent) {
-  var system = Atms<Fact>.new(limit), model = Model {}
+  var system = Atms<Fact>.new(limit), model = Model<Fact> {}
   for update in updates {
     _ = apply(edit system, update) catch _ { continue }
-    model.apply(update)
+    record(edit model, update)
   }
 
   expect_agrees(system, model)

@@ -18,35 +18,35 @@ pub type Update =
 // Much longer runs would only end with every fact true.
 pub type Updates = List<Update> where it.size <= 24
 
-pub data Justification { antecedents: List<Fact>, conclusion: Fact }
-
-pub data Model {
-  assumptions: Set<Fact> = Set(),
-  justifications: List<Justification> = [],
-  contradictions: List<List<Fact>> = [],
-}
-
 pub fn all_facts() -> List<Fact> { List.filled_by(fact_count, n => Fact(n)) }
 
-pub fn Model.apply(edit self, update: Update) {
+pub data Justification<T> { antecedents: List<T>, conclusion: T }
+
+pub data Model<T: Key + Copy + Owned + Ordered> {
+  assumptions: Set<T> = Set(),
+  justifications: List<Justification<T>> = [],
+  contradictions: List<List<T>> = [],
+}
+
+pub fn record(edit model: Model<Fact>, update: Update) {
   match update {
-    :assume(fact) => @assumptions.add(fact)
-    :state(fact) => @justify([], fact)
-    :imply(a, fact) => @justify([a], fact)
-    :imply_by_two(a, b, fact) => @justify([a, b], fact)
-    :imply_by_three(a, b, c, fact) => @justify([a, b, c], fact)
-    :contradict_two(a, b) => @contradictions.push([a, b])
-    :contradict_three(a, b, c) => @contradictions.push([a, b, c])
+    :assume(fact) => model.assumptions.add(fact)
+    :state(fact) => model.justify([], fact)
+    :imply(a, fact) => model.justify([a], fact)
+    :imply_by_two(a, b, fact) => model.justify([a, b], fact)
+    :imply_by_three(a, b, c, fact) => model.justify([a, b, c], fact)
+    :contradict_two(a, b) => model.contradictions.push([a, b])
+    :contradict_three(a, b, c) => model.contradictions.push([a, b, c])
   }
 }
 
-fn Model.justify(edit self, antecedents: [Fact], conclusion: Fact) {
+pub fn Model.justify(edit self, antecedents: [T], conclusion: T) {
   @justifications.push(Justification { antecedents, conclusion })
 }
 
 // Returns every combination of the assumptions, sorted as the package sorts a label.
-pub fn Model.scenarios(self) -> List<List<Fact>> {
-  var scenarios: List<List<Fact>> = [[]]
+pub fn Model.scenarios(self) -> List<List<T>> {
+  var scenarios: List<List<T>> = [[]]
   for fact in @assumptions.keys().sorted() {
     scenarios += scenarios.map(scenario => scenario + [fact])
   }
@@ -54,7 +54,7 @@ pub fn Model.scenarios(self) -> List<List<Fact>> {
   scenarios.sorted_by(scenario => (scenario.size, scenario))
 }
 
-pub fn Model.consequences(self, scenario: [Fact]) -> Set<Fact> {
+pub fn Model.consequences(self, scenario: [T]) -> Set<T> {
   var known = Set.of(scenario)
   loop {
     count = known.size
@@ -66,19 +66,19 @@ pub fn Model.consequences(self, scenario: [Fact]) -> Set<Fact> {
   }
 }
 
-pub fn Model.is_consistent(self, scenario: [Fact]) -> Bool {
+pub fn Model.is_consistent(self, scenario: [T]) -> Bool {
   known = @consequences(scenario)
   not @contradictions.any(facts => facts.all(fact => known.has(fact)))
 }
 
-pub fn Model.label(self, fact: Fact) -> List<List<Fact>> {
+pub fn Model.label(self, fact: T) -> List<List<T>> {
   minimal(@scenarios().filter(each => @is_consistent(each) and @consequences(each).has(fact)))
 }
 
-pub fn Model.conflicts(self) -> List<List<Fact>> {
+pub fn Model.conflicts(self) -> List<List<T>> {
   minimal(@scenarios().filter(scenario => not @is_consistent(scenario)))
 }
 
-fn minimal(sets: [List<Fact>]) -> List<List<Fact>> {
+fn minimal<T: Equal + Copy + Owned>(sets: [List<T>]) -> List<List<T>> {
   sets.filter(set => not sets.any(other => other != set and other.all(fact => set.has(fact))))
 }
