@@ -76,7 +76,13 @@ pub fn Scenario.holds(self, fact: Fact) -> Bool {
     @assumptions.world(),
   )
   id = @system.numbering.id(fact) else return false
-  @system.network.beliefs.labels.get(id).covers(@assumptions)
+  spec steps_to_find = cost.steps()
+  label = @system.network.beliefs.labels.get(id)
+  is_supported = label.covers(@assumptions)
+
+  // Nothing is derived again. The cost depends only on this one label and the scenario.
+  prove cost.steps() - steps_to_find <= 10 + 1100 * label.comparison_steps(@assumptions)
+  is_supported
 }
 
 // Returns every fact that holds in this scenario, in order.
