@@ -71,7 +71,6 @@ pub fn Atms.assume(edit self, fact: Fact) -> ignorable Int fails WorkLimitExceed
   @numbering.keep(new_facts)
   prove encodes_assumptions(@numbering, old @network.assumptions, @theory.assumptions)
   prove @numbering.id(fact) is some(id) and @network.assumptions.has(id)
-  prove encodes_assumptions(@numbering, @network.assumptions, @theory.assumptions + [fact])
   @theory = proof_only(@theory.assuming(fact))
   budget.used
 }
@@ -112,11 +111,10 @@ fn Atms.add_rule(edit self, antecedents: [Fact], conclusion: Fact?) -> Int {
   spec rule = @network.rules.all[@network.rules.all.size - 1]
   prove @numbering.translates(antecedents, ids)
   prove @numbering.translates(antecedents, rule.antecedents.members)
+
+  // The rule that was stored is the one that was given.
   prove encodes_rule(@numbering, rule, Statement<Fact> { antecedents, conclusion })
   prove encodes_assumptions(@numbering, @network.assumptions, @theory.assumptions)
-  prove every at, earlier in old @network.rules.all {
-    encodes_rule(@numbering, earlier, @theory.statements[at])
-  }
 
   @theory = proof_only(@theory.stating(antecedents, conclusion))
   budget.used
@@ -202,11 +200,11 @@ fn Atms.listed(self, sets: [FactSet]) -> List<List<Fact>> {
       set.is_in(@numbering.world_of(made.list)) == is_part_of(unsorted[at], made.list)
     }
   } by {
+    // A scenario contains a list of facts just when it contains their numbers.
     same_parts(@numbering, unsorted[at], set, made.list)
   }
 
   @ordering.sort_sets(edit lists)
-  proof permutation_has_same_items(lists, unsorted)
   lists
 }
 
@@ -220,9 +218,7 @@ fn Atms.sorted_facts(self, ids: [FactId]) -> List<Fact> {
   claim @numbering.translates(result, ids)
 
   var facts: List<Fact> = ids.map(id => @numbering.fact(id))
-  spec unsorted = facts
-  prove @numbering.translates(unsorted, ids)
+  prove @numbering.translates(facts, ids)
   @ordering.sort_facts(edit facts)
-  proof permutation_has_same_items(facts, unsorted)
   facts
 }

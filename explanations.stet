@@ -175,12 +175,4 @@ proof fn same_facts_are_reached<Fact: Key + Copy + Owned>(
   }
 
   claim are_reached(facts, steps, count)
-
-  prove every fact in facts {
-    every at in 0..count {
-      if numbering.id(fact) == inferences[at].fact { steps[at].fact == fact }
-    }
-  } by {
-    prove numbering.id(steps[at].fact) == inferences[at].fact
-  }
 }

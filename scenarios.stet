@@ -48,7 +48,6 @@ pub fn Atms.scenario(self, assumptions: [Fact]) -> Scenario<Fact>
   if @first(@network.beliefs.conflicts.within(set)) is some(found) {
     conflict = @facts_in(found)
     proof conflict_is_minimal(@numbering, @network, @theory, conflict, found)
-    prove is_part_of(conflict, assumptions)
     fail Inconsistent { conflict }
   }
 
@@ -133,8 +132,6 @@ fn Atms.first(self, take sets: List<FactSet>) -> FactSet? {
 
   var best = try sets.pop()
   for set in take sets {
-    invariant (old sets).has(best)
-
     if @ordering.set_goes_before(@facts_in(set), @facts_in(best)) { best = set }
   }
 

@@ -102,10 +102,8 @@ pub proof fn label_set_is_a_minimal_support<Fact: Key + Copy + Owned>(
     world = numbering.world_of(part.list)
     same_consequences(numbering, network, theory, part.list, world)
     same_parts(numbering, facts, set, part.list)
-    prove network.follows(id, world)
     prove not network.beliefs.conflicts.holds_in(world)
     prove network.beliefs.labels.get(id).holds_in(world)
-    prove set.is_in(world)
   }
 }
 
@@ -149,9 +147,6 @@ pub proof fn rule_is_stated<Fact: Key + Copy + Owned>(
 
   if network.rules.all.find(rule) is some(at) {
     prove encodes_rule(numbering, rule, theory.statements[at])
-    prove theory.statements[at].conclusion == conclusion
-    prove is_part_of(antecedents, theory.statements[at].antecedents)
-    prove is_part_of(theory.statements[at].antecedents, antecedents)
   }
 }
 

@@ -51,7 +51,6 @@ pub fn Conflicts.within(self, set: FactSet) -> List<FactSet> {
 
   var conflicts = @by_last_member.get(contradiction).within(set)
   for at, fact in set.members {
-    invariant every conflict in conflicts { @has(conflict) and conflict.is_in(set.world()) }
     invariant conflicts.is_empty()
       == (not @by_last_member.get(contradiction).holds_in(set.world())
         and every file in set.members[..at] { not @by_last_member.get(file).holds_in(set.world()) })

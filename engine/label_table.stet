@@ -42,10 +42,6 @@ pub fn LabelTable.facts_covering(self, set: FactSet) -> List<FactId> {
 
   var facts = List<FactId>()
   for fact, label in @labels {
-    invariant every other: FactId {
-      facts.has(other) == (other < fact and @get(other).holds_in(set.world()))
-    }
-
     if label.covers(set) { facts.push(fact) }
   }
 
