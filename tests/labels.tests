@@ -92,3 +92,12 @@ test "an ordered record can be the fact type" {
   system.contradict([high, low, high])
   expect system.conflicts() == [[low, high]]
 }
+
+fn none_first(a: Int?, b: Int?) -> Bool { (a else -1) < (b else -1) }
+
+test "none can be a fact, and concluding it isn't a contradiction" {
+  var system = Atms<Int?>.ordered_by(none_first, work_limit: 1000)
+  system.assume(1)
+  system.justify([1], none)
+  expect system.label(none) == [[1]] and system.conflicts() == []
+}
