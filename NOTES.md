@@ -8,6 +8,9 @@
   scenario is refused, with the conflict that it contains, and gets neither a yes nor a no.
 - **What is a unit of work?** Here it's a step on one member of one set, so that a limit bounds an
   update's time and memory, and means the same on every machine.
+- **Should the limit cover growing the tables that have a place for each fact?** Here it doesn't, so
+  in a system of a million facts, an update of six steps can add 110 MB, once. Charging for that would
+  make a small update's steps depend on the size of the whole system.
 
 ## Rules that must always hold
 1. Every set in a fact's label really does lead to that fact, so circular reasoning supports nothing

@@ -47,7 +47,7 @@ Each set is sorted by your ordering, and the smallest sets come first. A call th
 ## The work limit
 Labels can grow exponentially. If `assume`, `justify` or `contradict` would take more than `work_limit` steps, it fails with `WorkLimitExceeded` and changes nothing. You can then set `system.work_limit` higher and try again. An update that succeeds returns the steps that it took.
 
-In our measurements a step took from 1 to about 100 ns, and up to about 16 bytes, so a limit of 10 million allows roughly a second and 160 MB at worst. An update's steps depend on the labels that it touches, and not on the size of the whole system, but building a label takes steps in proportion to the square of its size. These are from [test/large.stet](test/large.stet):
+In our measurements a step took from 1 to about 100 ns, and up to about 40 bytes, so a limit of 10 million allows roughly a second and 400 MB. An update's steps depend on the labels that it touches, and not on the size of the whole system, but building a label takes steps in proportion to the square of its size. These are from [test/large.stet](test/large.stet):
 
 | Problem | Steps in all | Time |
 |-|-:|-:|
@@ -56,18 +56,34 @@ In our measurements a step took from 1 to about 100 ns, and up to about 16 bytes
 | A ring of 500,000 facts | 5 million | 0.6 s |
 | One label of 32,768 sets | 2 billion | 2 s |
 
-## What's proved
-The engine works on numbered facts. After any sequence of updates:
-- A label has exactly the minimal consistent sets of assumptions from which its fact follows, and the conflicts are exactly the minimal inconsistent sets. A fact *follows* if it's in every collection of facts that has those assumptions, obeys every justification and has no contradiction.
-- The order of the accepted updates makes no difference to which sets those are, and circular reasoning supports nothing by itself.
-- `holds` is true exactly when the fact follows. `is_consistent` is false, and `scenario` refuses a set of assumptions, exactly when they lead to a contradiction.
-- The engine's updates always end. One that's refused changes nothing at all, and one that's accepted has counted no more steps than the limit.
+Two costs aren't counted. One is reading and sorting the facts that you pass in. The other is growing the tables that have a place for each fact, which one small update may do for all the facts that earlier ones mentioned. That took about 110 bytes a fact.
 
-The first two are stated in [proved.stet](proved.stet). The claims on the public calls are checked with Int as the fact type, and the engine's don't depend on the type.
+## What's proved
+The claims on the public calls are about your own facts, and the arguments of the updates that were accepted. A set of assumptions is *consistent* if some collection of facts has them, obeys every justification and has no contradiction. A fact *follows* if it's in every such collection. [theory.stet](theory.stet) has those definitions, and shares no code with the engine.
+
+After any sequence of updates:
+- An accepted update records just what you gave it, and different facts are never confused.
+- `label` returns the minimal consistent sets of assumptions from which the fact follows, all of them and no others. `conflicts` does the same for the minimal inconsistent sets.
+- A `Scenario` has just the assumptions that you asked for. `scenario` refuses exactly when one of them isn't an assumption, and names it, or when they're inconsistent, and names a minimal conflict among them. `is_consistent` says rightly whether they are.
+- `holds` is true exactly when the fact follows, and `facts` has exactly those that do. Once `holds` has looked the fact up, its cost is limited by the sizes of that one label and the scenario.
+- `explain` has an answer exactly when the fact follows, and `explain_conflict` exactly when the assumptions are inconsistent. Each step is one of the scenario's assumptions, or one of your justifications whose antecedents are all earlier steps. The steps end with the fact, or reach all the facts of one of your contradictions.
+- An update that's refused changes nothing at all, and one that's accepted has counted no more steps than the limit.
+
+These are proved of the engine, on its numbered facts:
+- The order of the accepted updates makes no difference to the labels and conflicts, and circular reasoning supports nothing by itself ([proved.stet](proved.stet)).
+- Updates always end.
+- While an update works out its new sets, which is where they can multiply, the comparing, joining and queuing that it does is within a fixed multiple of the steps that it counts. That's by Stet's model of cost, and the multiple is in the thousands. So it rules out uncounted work that grows with the problem, and says little about real time. It's proved for each set that's taken from the queue, and leaves out taking it.
+
+The public claims are proved with Int, a tuple and a variant as the fact type. Your own first release proves part of them again for yours, which took about 10 seconds for each type, on top of the engine's share.
 
 ## What's only tested
-These are compared with a model that tries every combination of assumptions and reasons forward ([tests/model.tests](tests/model.tests)):
-- Translating your facts to the engine's numbers and back, and sorting the answers.
-- Explanations, `scenario.facts()`, and which conflict `Inconsistent` names.
+These are compared with a model that reasons forward ([tests/model.tests](tests/model.tests)), for every combination of assumptions among 7 facts, and for sampled ones among 150:
+- The order of an answer's sets and facts, and that none is listed twice.
+- Which conflict `Inconsistent` names, which set an explanation assumes, and that none of its steps is repeated or unused.
 
-That an update within the limit is accepted is tested too. That the steps reflect its real time and memory is only measured. A few internal indexes are checked at run time, as is that a label's set can be explained.
+Of the work limit, these are tested:
+- An update within the limit is accepted.
+- What each part of an update is charged. That's the only check on the charges for storing the new sets and removing inconsistent ones.
+- Small sets are followed first, so that no work is spent on one that would be replaced.
+
+The time and memory of a step are only measured. The claims are about calls that return, and a few internal indexes and sums are checked at run time.
