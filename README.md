@@ -65,14 +65,14 @@ After any sequence of updates:
 - An accepted update records just what you gave it, and different facts are never confused.
 - `label` returns the minimal consistent sets of assumptions from which the fact follows, all of them and no others. `conflicts` does the same for the minimal inconsistent sets.
 - A `Scenario` has just the assumptions that you asked for. `scenario` refuses exactly when one of them isn't an assumption, and names it, or when they're inconsistent, and names a minimal conflict among them. `is_consistent` says rightly whether they are.
-- `holds` is true exactly when the fact follows, and `facts` has exactly those that do. Once `holds` has looked the fact up, its cost is limited by the sizes of that one label and the scenario.
+- `holds` is true exactly when the fact follows, and `facts` has exactly those that do. The compiler also checks that `holds` allocates nothing.
 - `explain` has an answer exactly when the fact follows, and `explain_conflict` exactly when the assumptions are inconsistent. Each step is one of the scenario's assumptions, or one of your justifications whose antecedents are all earlier steps. The steps end with the fact, or reach all the facts of one of your contradictions.
 - An update that's refused changes nothing at all, and one that's accepted has counted no more steps than the limit.
 
 These are proved of the engine, on its numbered facts:
 - The order of the accepted updates makes no difference to the labels and conflicts, and circular reasoning supports nothing by itself ([proved.stet](proved.stet)).
 - Updates always end.
-- While an update works out its new sets, which is where they can multiply, the comparing, joining and queuing that it does is within a fixed multiple of the steps that it counts. That's by Stet's model of cost, and the multiple is in the thousands. So it rules out uncounted work that grows with the problem, and says little about real time. It's proved for each set that's taken from the queue, and leaves out taking it.
+- Firing a rule, which is where sets multiply, pays a step for each set and each member that it joins or queues, apart from one step for the set that it starts from. So those can't outgrow the limit, even in an update that goes on to be refused.
 
 The public claims are proved with Int, a tuple and a variant as the fact type. Your own first release proves part of them again for yours, which took about 10 seconds for each type, on top of the engine's share.
 
@@ -83,7 +83,7 @@ These are compared with a model that reasons forward ([tests/model.tests](tests/
 
 Of the work limit, these are tested:
 - An update within the limit is accepted.
-- What each part of an update is charged. That's the only check on the charges for storing the new sets and removing inconsistent ones.
+- What each part of an update is charged. That's the only check on the charges for comparing sets, storing the new ones and removing inconsistent ones.
 - Small sets are followed first, so that no work is spent on one that would be replaced.
 
 The time and memory of a step are only measured. The claims are about calls that return, and a few internal indexes and sums are checked at run time.

@@ -6,7 +6,6 @@ pub module
 
 part scenarios, explanations
 
-import cost
 import ./engine/conflicts { contradiction }
 import ./engine/derivation { Inference, derive, has_a_model, is_derivation }
 import ./engine/fact_set { FactId, FactSet }

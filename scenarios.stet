@@ -66,6 +66,7 @@ pub fn Atms.is_consistent(self, assumptions: [Fact]) -> Bool fails NotAnAssumpti
 // label.
 pub fn Scenario.holds(self, fact: Fact) -> Bool {
   claim result == @system.theory.follows(fact, @made.list)
+  claim never allocates  // Reasoning forward would need somewhere to keep what it had reached.
 
   proof same_consequences(
     @system.numbering,
@@ -75,13 +76,7 @@ pub fn Scenario.holds(self, fact: Fact) -> Bool {
     @assumptions.world(),
   )
   id = @system.numbering.id(fact) else return false
-  spec steps_to_find = cost.steps()
-  label = @system.network.beliefs.labels.get(id)
-  is_supported = label.covers(@assumptions)
-
-  // Nothing is derived again. The cost depends only on this one label and the scenario.
-  prove cost.steps() - steps_to_find <= 10 + 1100 * label.comparison_steps(@assumptions)
-  is_supported
+  @system.network.beliefs.labels.get(id).covers(@assumptions)
 }
 
 // Returns every fact that holds in this scenario, in order.

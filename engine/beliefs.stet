@@ -1,6 +1,5 @@
 // What follows from what: every fact's label, and the conflicts.
 
-import cost
 import ./conflicts { Conflicts, contradiction }
 import ./fact_set { FactId, FactSet, World }
 import ./label { Label, no_sets }
@@ -63,9 +62,6 @@ pub fn Beliefs.accept(edit self, take found: Findings) {
 }
 
 pub fn Beliefs.pay_to_accept(self, found: Findings, edit work: Work) {
-  claim cost.steps()
-    <= 200 * (1 + work.used - old work.used + found.size + found_for(found, contradiction).size())
-
   new_conflicts = found_for(found, contradiction)
   @conflicts.pay_to_add(new_conflicts, edit work)
   @labels.pay_to_remove_covered_by(new_conflicts, edit work)

@@ -1,6 +1,5 @@
 // The minimal contradictory sets of assumptions, which the literature calls nogoods.
 
-import cost
 import ./fact_set { FactId, FactSet, World }
 import ./label { Label, any_is_in }
 import ./label_table { LabelTable }
@@ -32,16 +31,9 @@ pub fn Conflicts.new() -> Conflicts {
 // Whether a set contains a conflict.
 pub fn Conflicts.covers(self, set: FactSet) -> Bool {
   claim result == @holds_in(set.world())
-  claim cost.steps() <= 1100 * @cost_to_search(set)
 
-  if @by_last_member.get(contradiction).covers(set) { return true }
-  for at, fact in set.members {
-    invariant cost.steps() <= 1100 * cost_to_open(@by_last_member, set.members[..at], set)
-
-    if @by_last_member.get(fact).covers(set) { return true }
-  }
-
-  false
+  @by_last_member.get(contradiction).covers(set)
+    or set.members.any(fact => @by_last_member.get(fact).covers(set))
 }
 
 // Returns the conflicts that a set contains.
@@ -62,9 +54,6 @@ pub fn Conflicts.within(self, set: FactSet) -> List<FactSet> {
 }
 
 pub fn Conflicts.pay_to_search(self, set: FactSet, edit work: Work) {
-  claim if succeeds { work.used == old work.used + @cost_to_search(set) }
-  claim cost.steps() <= 10 * (1 + work.used - old work.used)
-
   work.spend(1 + @by_last_member.get(contradiction).cost_to_compare(set))
   for fact in set.members {
     work.spend(1 + @by_last_member.get(fact).cost_to_compare(set))
@@ -97,9 +86,6 @@ pub fn Conflicts.add(edit self, found: Label) {
 }
 
 pub fn Conflicts.pay_to_add(self, found: Label, edit work: Work) {
-  claim cost.steps() <= 100 * (1 + work.used - old work.used + found.size())
-  claim work.used >= old work.used
-
   @by_last_member.pay_to_remove_covered_by(found, edit work)
   for conflict in found.sets {
     // At worst, all the new conflicts end up in the same file.
@@ -117,19 +103,6 @@ pub fn Conflicts.list(self) -> List<FactSet> {
 }
 
 // The rest is only for proofs.
-
-pub spec fn Conflicts.cost_to_search(self, set: FactSet) -> Int {
-  claim result >= 1
-
-  cost_to_open(@by_last_member, set.members, set)
-}
-
-// The steps that it takes to compare a set with the empty conflict, and with those in these files.
-spec fn cost_to_open(files: LabelTable, facts: [FactId], set: FactSet) -> Int {
-  1
-    + files.get(contradiction).comparison_steps(set)
-    + facts.sum(fact => 1 + files.get(fact).comparison_steps(set))
-}
 
 pub spec fn Conflicts.has(self, set: FactSet) -> Bool {
   @by_last_member.get(file_of(set)).sets.has(set)

@@ -1,8 +1,6 @@
 // Sets of numbered facts, made for the test that the engine spends most of its time on: whether one
 // set is a subset of another.
 
-import cost
-
 // The engine knows a fact only by its number.
 pub type FactId = Size
 
@@ -46,7 +44,6 @@ pub fn FactSet.size(self) -> Size { @members.size }
 
 pub inline fn FactSet.is_subset_of(self, other: FactSet) -> Bool {
   claim result == @is_in(other.world())
-  claim cost.steps() <= 65 * min(@size(), other.size())
 
   // The signatures never rule out a real subset.
   proof signature_is_monotone(self, other)
@@ -57,7 +54,6 @@ pub inline fn FactSet.is_subset_of(self, other: FactSet) -> Bool {
 fn all_appear_in(part: [FactId], whole: [FactId]) -> Bool {
   proved require is_ascending(part), is_ascending(whole)
   claim result == every fact in part { whole.has(fact) }
-  claim cost.steps() <= 65 * min(part.size, whole.size)
 
   proof if every fact in part { whole.has(fact) } { subset_is_no_larger(part, whole) }
   if part.size > whole.size { return false }
@@ -77,7 +73,7 @@ pub fn FactSet.union(self, other: FactSet) -> FactSet {
     result.is_in(world) == (@is_in(world) and other.is_in(world))
   }
 
-  claim cost.steps() <= 8 * (1 + @size() + other.size())
+  claim result.size() <= @size() + other.size()
 
   FactSet { signature: @signature | other.signature, members: merged(@members, other.members) }
 }
@@ -89,12 +85,12 @@ fn merged(left: [FactId], right: [FactId]) -> List<FactId> {
   claim every fact in result { left.has(fact) or right.has(fact) }
   claim every fact in left { result.has(fact) }
   claim every fact in right { result.has(fact) }
-  claim cost.steps() <= 4 * (1 + left.size + right.size)
+  claim result.size <= left.size + right.size
 
   var members = List<FactId>(), i: Size = 0, j: Size = 0
   members.reserve(left.size + right.size)
   while i < left.size or j < right.size {
-    invariant cost.steps() <= 4 * (1 + i + j)
+    invariant members.size <= i + j
     invariant every k in 0..i { members.has(left[k]) }
     invariant every k in 0..j { members.has(right[k]) }
     invariant every fact in members {

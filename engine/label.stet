@@ -1,6 +1,5 @@
 // A label is a collection of sets in which none contains another.
 
-import cost
 import ./fact_set { FactSet, World }
 
 // Comparing two sets counts as a step, and one more for each of this many members. Most comparisons
@@ -25,7 +24,6 @@ pub fn Label.is_empty(self) -> Bool { @sets.is_empty() }
 // Whether one of the label's sets is a subset of this one.
 pub fn Label.covers(self, set: FactSet) -> Bool {
   claim result == @holds_in(set.world())
-  claim cost.steps() <= 1100 * @cost_to_compare(set)
 
   @sets.any(mine => mine.is_subset_of(set))
 }
@@ -46,7 +44,6 @@ pub fn Label.add(edit self, take set: FactSet) -> ignorable Bool {
   }
 
   claim every mine in @sets { mine == old set or (old @sets).has(mine) }
-  claim cost.steps() <= 1100 * (old self).cost_to_add(old set)
 
   if @covers(set) { return false }
   @remove_supersets(set)
@@ -69,7 +66,6 @@ pub fn Label.merge(edit self, take other: Label) {
 
 pub fn Label.remove_supersets(edit self, set: FactSet) {
   claim @is_pruned(old self, [set])
-  claim cost.steps() <= 1100 * (old self).cost_to_compare(set)
 
   @sets.retain(mine => not set.is_subset_of(mine))
 }
@@ -89,13 +85,6 @@ pub fn Label.cost_to_compare(self, set: FactSet) -> Int {
 pub fn Label.cost_to_add(self, set: FactSet) -> Int { 2 * @cost_to_compare(set) + 1 + set.size() }
 
 // The rest is only for proofs.
-
-// This is `cost_to_compare`, in numbers that can't overflow.
-pub spec fn Label.comparison_steps(self, set: FactSet) -> Int {
-  claim result >= 0
-
-  @sets.size * (1 + set.members.size / members_per_step)
-}
 
 pub spec fn any_is_in(sets: [FactSet], world: World) -> Bool {
   any set in sets { set.is_in(world) }

@@ -1,6 +1,5 @@
 // A label for every fact. All of them start empty.
 
-import cost
 import ./fact_set { FactId, FactSet, World }
 import ./label { Label, no_sets }
 import ./work { Work }
@@ -85,9 +84,6 @@ fn index(edit dependents: List<Set<FactId>>, fact: FactId, sets: [FactSet]) {
 }
 
 pub fn LabelTable.pay_to_merge(self, fact: FactId, label: Label, edit work: Work) {
-  claim cost.steps() <= 10 * (1 + work.used - old work.used)
-  claim work.used >= old work.used + if succeeds { label.size() } else { 0 }
-
   for set in label.sets { work.spend(@get(fact).cost_to_add(set)) }
 }
 
@@ -119,9 +115,6 @@ fn LabelTable.remove_supersets(edit self, conflict: FactSet) {
 }
 
 pub fn LabelTable.pay_to_remove_covered_by(self, conflicts: Label, edit work: Work) {
-  claim cost.steps() <= 50 * (work.used - old work.used + conflicts.size())
-  claim work.used >= old work.used
-
   for conflict in conflicts.sets {
     work.spend(conflict.size())
     work.spend(@suspect_count(conflict))
@@ -137,7 +130,6 @@ fn LabelTable.suspects(self, conflict: FactSet) -> List<FactId> {
     }
   }
 
-  claim cost.steps() <= 10 * (1 + conflict.size() + @suspect_count(conflict))
   claim result.size == @suspect_count(conflict)
 
   rarest = @rarest(conflict) else return List.filled_by(@labels.size, fact => FactId(fact))

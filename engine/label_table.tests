@@ -1,4 +1,5 @@
 import ./samples { alternatives, steps_of }
+import ./work { WorkLimitExceeded }
 
 test "a conflict only visits the labels that include its rarest assumption" {
   var table = LabelTable.new()
@@ -39,4 +40,14 @@ test "a removal pays for each conflict's members, each label that it visits, and
   everywhere = Label.of(FactSet.empty())
   expect steps_of((edit work) => table.pay_to_remove_covered_by(everywhere, edit work))
     == 12 + 10 * 30 + 5
+}
+
+test "a conflict with too many labels to visit is refused before any is listed" {
+  var table = LabelTable.new(), budget = Work.new(100)
+  for fact in 1..=1000 { table.merge(fact, alternatives(1, 1)) }
+  expect table.pay_to_remove_covered_by(alternatives(1, 1), edit budget) fails WorkLimitExceeded {
+    limit: 100,
+  }
+
+  expect budget.used == 1
 }

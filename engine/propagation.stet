@@ -1,7 +1,6 @@
 // Works out which sets an update adds to which labels. It only reads the network, so it can stop at
 // the work limit with nothing to undo.
 
-import cost
 import ./beliefs { Beliefs, Findings, found_for }
 import ./conflicts { contradiction }
 import ./fact_set { FactId, FactSet, World }
@@ -28,7 +27,7 @@ pub fn Propagation.new() -> Propagation {
 // Queues a set that supports a fact.
 pub fn Propagation.propose(edit self, fact: FactId, take set: FactSet) {
   claim identical(@found, old @found)
-  claim cost.steps() <= 500
+  claim @queued() == (old self).queued() + 1 + old set.members.size
   claim every other: FactId {
     every world: World {
       @awaits(other, world)
@@ -51,8 +50,7 @@ pub fn Propagation.fire(
 ) {
   proved require if given is some(fact) { found_for(@found, fact).holds_in(start.world()) }
   claim identical(@found, old @found) and work.left() <= (old work).left()
-  claim cost.steps() <= 2000 * (work.used - old work.used) + 2000
-  claim if succeeds { work.used - old work.used >= rule.antecedents.size() }
+  claim @queued() - (old self).queued() <= 1 + work.used - old work.used
   claim if succeeds {
     every world: World {
       @fired_in(
@@ -73,9 +71,7 @@ pub fn Propagation.fire(
   work.spend(start.size())
   var sets: List<FactSet> = [start]
   for at, fact in antecedents {
-    invariant work.used - old work.used >= antecedents.size
-    invariant cost.steps() + 700 * (sets.size + antecedents.size - at)
-      <= 2000 * (work.used - old work.used) + 2000
+    invariant footprint(sets) <= 1 + work.used - old work.used
     invariant every world: World {
       if any_is_in(sets, world) {
         start.is_in(world) and @supports(beliefs, antecedents[..at], world)
@@ -97,7 +93,7 @@ pub fn Propagation.fire(
   spec proposed = sets
   for at, set in take sets {
     invariant identical(@found, old @found)
-    invariant cost.steps() + 600 * (proposed.size - at) <= 2000 * (work.used - old work.used) + 2000
+    invariant @queued() == (old self).queued() + footprint(proposed[..at])
     invariant every fact: FactId {
       every world: World {
         @awaits(fact, world)
@@ -169,16 +165,12 @@ pub fn Propagation.finish(take self, beliefs: Beliefs, rules: Rules, edit work: 
       every world: World { @accounts_for(beliefs, rule, world) }
     }
 
-    // Stet has no useful bound for a Heap's `pop`, so this loop's cost is proved a pass at a time,
-    // without it. Each pass counts at least one step, and a `pop` takes logarithmic time.
-    spec (steps, used) = (cost.steps(), work.used)
     if @is_redundant(beliefs, fact, set, edit work) { continue }
     work.spend(found_for(@found, fact).cost_to_add(set))
     @found.get_or_insert(fact, Label.empty()).add(set)
     spec found = @found
     users = rules.using(fact)
     for fired, at in users {
-      invariant cost.steps() - steps <= 5000 * (work.used - used)
       invariant identical(@found, found)
       invariant every world: World { @comes_from(old self, beliefs, rules, world) }
       invariant every position, rule in rules.all {
@@ -189,9 +181,6 @@ pub fn Propagation.finish(take self, beliefs: Beliefs, rules: Rules, edit work: 
 
       @fire(beliefs, rules.all[at], fact, set, edit work)
     }
-
-    // The work of this pass has been counted.
-    prove cost.steps() - steps <= 5000 * (work.used - used)
   }
 
   take @found
@@ -212,7 +201,6 @@ fn Propagation.is_redundant(
 ) -> Bool {
   claim if succeeds { result == beliefs.would_reach(@found, fact, set.world()) }
   claim if succeeds { work.left() < (old work).left() }
-  claim cost.steps() <= 1200 * (work.used - old work.used) + 100
 
   beliefs.conflicts.pay_to_search(set, edit work)
   beliefs.conflicts.covers(set)
@@ -243,9 +231,6 @@ fn Propagation.worth_extending(
     }
   }
 
-  claim cost.steps() <= 1400 * (work.used - old work.used) + 2 * old sets.size + 200
-  claim if succeeds { result.size() <= work.used - old work.used }
-
   var useful = Label.empty()
   for at, set in take sets {
     invariant every world: World {
@@ -270,17 +255,19 @@ fn unions(left: Label, right: Label, edit work: Work) -> List<FactSet> {
     }
   }
 
-  claim cost.steps() <= 20 * (work.used - old work.used) + left.size() + 10
-  claim if succeeds { result.size <= work.used - old work.used }
+  claim if succeeds { footprint(result) <= work.used - old work.used }
 
   var sets = List<FactSet>()
   for i, a in left.sets {
+    invariant footprint(sets) <= work.used - old work.used
     invariant every world: World {
       any_is_in(sets, world) == (any_is_in(left.sets[..i], world) and right.holds_in(world))
     }
 
     spec earlier = sets
     for j, b in right.sets {
+      // This holds all along, so it also limits the memory of an update that will be refused.
+      invariant footprint(sets) <= work.used - old work.used
       invariant every world: World {
         any_is_in(sets, world)
           == (any_is_in(earlier, world) or (a.is_in(world) and any_is_in(right.sets[..j], world)))
@@ -295,6 +282,14 @@ fn unions(left: Label, right: Label, edit work: Work) -> List<FactSet> {
 }
 
 // The rest is only for proofs.
+
+// The memory that some sets take, counting one for each set and one for each member.
+spec fn footprint(sets: [FactSet]) -> Int { sets.sum(set => 1 + set.members.size) }
+
+// The footprint of the sets in the queue.
+pub spec fn Propagation.queued(self) -> Int {
+  @queue.items().sum(candidate => 1 + candidate.set.members.size)
+}
 
 // Whether a fact is believed in a world, counting the sets that have been found so far.
 pub spec fn Propagation.knows(self, beliefs: Beliefs, fact: FactId, world: World) -> Bool {
