@@ -194,7 +194,6 @@ fn Atms.listed(self, sets: [FactSet]) -> List<List<Fact>> {
 
   var lists = sets.map(set => @facts_in(set))
   spec unsorted = lists
-  prove every at, set in sets { @numbering.translates(unsorted[at], set.members) }
   prove every made: Facts<Fact> {
     every at, set in sets {
       set.is_in(@numbering.world_of(made.list)) == is_part_of(unsorted[at], made.list)

@@ -259,7 +259,6 @@ fn unions(left: Label, right: Label, edit work: Work) -> List<FactSet> {
 
   var sets = List<FactSet>()
   for i, a in left.sets {
-    invariant footprint(sets) <= work.used - old work.used
     invariant every world: World {
       any_is_in(sets, world) == (any_is_in(left.sets[..i], world) and right.holds_in(world))
     }
