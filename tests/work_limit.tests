@@ -90,3 +90,11 @@ test "no work is spent on following a set that a smaller one will replace" {
   sizes: List<Size> = each([1, 2, 3, 4], [4, 3, 2, 1], [3, 1, 4, 2])
   expect steps_along_the_chain(sizes) == steps_along_the_chain([1])
 }
+
+test "saying a justification again doesn't get a later update refused" {
+  var system = Atms<Text>.new(work_limit: 10_000)
+  antecedents = add_choices(edit system, 5) + ["go"]
+  for _ in 0..10 { system.justify(antecedents, "all") }
+  expect system.assume("go") succeeds
+  expect system.label("all").size == 32
+}
