@@ -65,6 +65,9 @@ fn is_less<Fact: Ordered>(a: Fact, b: Fact) -> Bool { a < b }
 pub fn Atms.assume(edit self, fact: Fact) -> ignorable Int fails WorkLimitExceeded {
   claim if fails { identical(self, old self) } else { result <= @work_limit }
   claim if succeeds { @theory == (old @theory).assuming(fact) }
+  claim if (old @theory).assumptions.has(fact) {
+    succeeds and result == 0 and identical(self, old self)
+  }
 
   var new_facts = NewFacts<Fact>.empty(), budget = Work.new(@work_limit)
   @network.assume(@numbering.assign(fact, edit new_facts), edit budget)
@@ -81,6 +84,9 @@ pub fn Atms.justify(edit self, antecedents: [Fact], conclusion: Fact) -> ignorab
     fails WorkLimitExceeded {
   claim if fails { identical(self, old self) } else { result <= @work_limit }
   claim if succeeds { @theory == (old @theory).stating(antecedents, conclusion) }
+  claim if (old @theory).states(antecedents, conclusion) {
+    succeeds and result == 0 and identical(self, old self)
+  }
 
   @add_rule(antecedents, conclusion)
 }
@@ -89,6 +95,9 @@ pub fn Atms.justify(edit self, antecedents: [Fact], conclusion: Fact) -> ignorab
 pub fn Atms.contradict(edit self, facts: [Fact]) -> ignorable Int fails WorkLimitExceeded {
   claim if fails { identical(self, old self) } else { result <= @work_limit }
   claim if succeeds { @theory == (old @theory).stating(facts, none) }
+  claim if (old @theory).states(facts, none) {
+    succeeds and result == 0 and identical(self, old self)
+  }
 
   @add_rule(facts, none)
 }
@@ -97,6 +106,9 @@ pub fn Atms.contradict(edit self, facts: [Fact]) -> ignorable Int fails WorkLimi
 fn Atms.add_rule(edit self, antecedents: [Fact], conclusion: Fact?) -> Int {
   claim if fails { identical(self, old self) } else { result <= @work_limit }
   claim if succeeds { @theory == (old @theory).stating(antecedents, conclusion) }
+  claim if (old @theory).states(antecedents, conclusion) {
+    succeeds and result == 0 and identical(self, old self)
+  }
 
   var new_facts = NewFacts<Fact>.empty(), budget = Work.new(@work_limit)
   id = if conclusion is some(fact) {

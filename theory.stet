@@ -4,16 +4,22 @@
 // The antecedents together imply the conclusion. If that's none, they can't all be true.
 pub spec data Statement<Fact> { antecedents: [Fact], conclusion: Fact? }
 
-// The arguments of every update that was accepted.
+// The arguments of every update that was accepted, apart from repeats.
 pub spec data Theory<Fact> { assumptions: [Fact], statements: [Statement<Fact>] }
 
 pub spec fn Theory.empty() -> Theory<Fact> { Theory { assumptions: [], statements: [] } }
 
-pub spec fn Theory.assuming(self, fact: Fact) -> Theory<Fact> {
+pub spec fn Theory.assuming<Fact: Equal>(self, fact: Fact) -> Theory<Fact> {
+  if @assumptions.has(fact) { return self }
   Theory { ..self, assumptions: @assumptions + [fact] }
 }
 
-pub spec fn Theory.stating(self, antecedents: [Fact], conclusion: Fact?) -> Theory<Fact> {
+pub spec fn Theory.stating<Fact: Equal>(
+  self,
+  antecedents: [Fact],
+  conclusion: Fact?,
+) -> Theory<Fact> {
+  if @states(antecedents, conclusion) { return self }
   Theory { ..self, statements: @statements + [Statement { antecedents, conclusion }] }
 }
 

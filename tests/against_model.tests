@@ -135,3 +135,25 @@ test "refused updates leave no trace in later answers" (updates: Updates, limit:
 
   expect_agrees(system, model)
 }
+
+// Says the same thing, with its facts in another order or one of them twice.
+fn reworded(update: Update) -> Update {
+  match update {
+    :imply(a, fact) => :imply_by_two(a, a, fact)
+    :imply_by_two(a, b, fact) => :imply_by_three(b, a, b, fact)
+    :imply_by_three(a, b, c, fact) => :imply_by_three(c, a, b, fact)
+    :contradict_two(a, b) => :contradict_three(b, a, b)
+    :contradict_three(a, b, c) => :contradict_three(c, a, b)
+    :assume(_) | :state(_) => update
+  }
+}
+
+test "repeating updates takes no steps, and adds none to later ones" (updates: Updates) {
+  var once = Atms<Fact>.new(no_limit), repeated = Atms<Fact>.new(no_limit)
+  for at, update in updates {
+    expect apply(edit repeated, update) == apply(edit once, update)
+    for earlier in updates[..at + 1] { expect apply(edit repeated, reworded(earlier)) == 0 }
+  }
+
+  expect_same_answers(repeated, once)
+}
