@@ -29,8 +29,7 @@
 - Nothing can be retracted. To be able to withdraw a justification, give it an assumption of its own
   as an extra antecedent.
 - An assumption can also be a conclusion, and `assume` can come before or after the rules that use it.
-- Repeating an update, or a fact within one, changes no answer. A repeated justification or
-  contradiction is still stored, and adds a little to later updates' steps.
+- The order of an update's facts makes no difference, and nor does giving one of them twice.
 - If a contradiction follows from no assumptions, the only conflict is the empty set, every label is
   empty, and every scenario is refused. Updates are still accepted.
 - An update's steps depend on what came before it, so the order of updates can decide which of them a

@@ -45,7 +45,7 @@ fn main() {
 Each set is sorted by your ordering, and the smallest sets come first. A call that takes assumptions fails with `NotAnAssumption` if it's given any other fact. A `Scenario` borrows its system, so the compiler won't let you use one after an update.
 
 ## The work limit
-Labels can grow exponentially. If `assume`, `justify` or `contradict` would take more than `work_limit` steps, it fails with `WorkLimitExceeded` and changes nothing. You can then set `system.work_limit` higher and try again. An update that succeeds returns the steps that it took.
+Labels can grow exponentially. If `assume`, `justify` or `contradict` would take more than `work_limit` steps, it fails with `WorkLimitExceeded` and changes nothing. You can then set `system.work_limit` higher and try again. An update that succeeds returns the steps that it took. Repeating one takes none.
 
 In our measurements a step took from 1 to about 100 ns, and up to about 40 bytes, so a limit of 10 million allows roughly a second and 400 MB. An update's steps depend on the labels that it touches, and not on the size of the whole system, but building a label takes steps in proportion to the square of its size. These are from [test/large.stet](test/large.stet):
 
@@ -62,7 +62,7 @@ Two costs aren't counted. One is reading and sorting the facts that you pass in.
 The claims on the public calls are about your own facts, and the arguments of the updates that were accepted. A set of assumptions is *consistent* if some collection of facts has them, obeys every justification and has no contradiction. A fact *follows* if it's in every such collection. [theory.stet](theory.stet) has those definitions, and shares no code with the engine.
 
 After any sequence of updates:
-- An accepted update records just what you gave it, and different facts are never confused.
+- An accepted update records just what you gave it, and different facts are never confused. Repeating it, with its facts in any order, is accepted at any limit and changes nothing at all.
 - `label` returns the minimal consistent sets of assumptions from which the fact follows, all of them and no others. `conflicts` does the same for the minimal inconsistent sets.
 - A `Scenario` has just the assumptions that you asked for. `scenario` refuses exactly when one of them isn't an assumption, and names it, or when they're inconsistent, and names a minimal conflict among them. `is_consistent` says rightly whether they are.
 - `holds` is true exactly when the fact follows, and `facts` has exactly those that do. The compiler also checks that `holds` allocates nothing.

@@ -17,8 +17,8 @@ import ./numbering { NewFacts, Numbering }
 import ./ordering { Ordering }
 import ./theory { Facts, Statement, Theory, is_part_of }
 import ./translation {
-  encodes, encodes_assumptions, encodes_rule, rule_is_stated, same_consequences, same_parts,
-  conflict_is_minimal, label_set_is_a_minimal_support,
+  encodes, encodes_assumptions, encodes_rule, rule_is_stated, stored_just_if_stated,
+  same_consequences, same_parts, conflict_is_minimal, label_set_is_a_minimal_support,
 }
 
 // The most steps that one update may take. A step compares two small sets, or reads or copies one
@@ -61,7 +61,7 @@ pub fn Atms.ordered_by(take before: fn(Fact, Fact) -> Bool, work_limit: WorkLimi
 fn is_less<Fact: Ordered>(a: Fact, b: Fact) -> Bool { a < b }
 
 // Marks a fact as an assumption, which a scenario may include or leave out. Like the other updates,
-// it returns the steps that it took.
+// it returns the steps that it took, which is 0 if it has been said before.
 pub fn Atms.assume(edit self, fact: Fact) -> ignorable Int fails WorkLimitExceeded {
   claim if fails { identical(self, old self) } else { result <= @work_limit }
   claim if succeeds { @theory == (old @theory).assuming(fact) }
@@ -70,10 +70,13 @@ pub fn Atms.assume(edit self, fact: Fact) -> ignorable Int fails WorkLimitExceed
   }
 
   var new_facts = NewFacts<Fact>.empty(), budget = Work.new(@work_limit)
-  @network.assume(@numbering.assign(fact, edit new_facts), edit budget)
+  id = @numbering.assign(fact, edit new_facts)
+  if @network.assumptions.has(id) { return 0 }
+
+  @network.assume(id, edit budget)
   @numbering.keep(new_facts)
   prove encodes_assumptions(@numbering, old @network.assumptions, @theory.assumptions)
-  prove @numbering.id(fact) is some(id) and @network.assumptions.has(id)
+  prove @numbering.id(fact) == id and @network.assumptions.has(id)
   @theory = proof_only(@theory.assuming(fact))
   budget.used
 }
@@ -118,14 +121,20 @@ fn Atms.add_rule(edit self, antecedents: [Fact], conclusion: Fact?) -> Int {
   }
 
   ids = @numbering.assign_all(antecedents, edit new_facts)
-  @network.add_rule(Rule { antecedents: FactSet.of(ids), conclusion: id }, edit budget)
+  rule = Rule { antecedents: FactSet.of(ids), conclusion: id }
+  proof stored_just_if_stated(
+    @numbering, new_facts, @network, @theory, rule, antecedents, conclusion,
+  )
+  if @network.rules.has(rule) { return 0 }
+
+  spec added = rule
+  @network.add_rule(rule, edit budget)
   @numbering.keep(new_facts)
-  spec rule = @network.rules.all[@network.rules.all.size - 1]
   prove @numbering.translates(antecedents, ids)
-  prove @numbering.translates(antecedents, rule.antecedents.members)
+  prove @numbering.translates(antecedents, added.antecedents.members)
 
   // The rule that was stored is the one that was given.
-  prove encodes_rule(@numbering, rule, Statement<Fact> { antecedents, conclusion })
+  prove encodes_rule(@numbering, added, Statement<Fact> { antecedents, conclusion })
   prove encodes_assumptions(@numbering, @network.assumptions, @theory.assumptions)
 
   @theory = proof_only(@theory.stating(antecedents, conclusion))

@@ -4,7 +4,7 @@ import ./engine/conflicts { contradiction }
 import ./engine/fact_set { FactId, FactSet, World }
 import ./engine/network { Network }
 import ./engine/rules { Rule }
-import ./numbering { Numbering }
+import ./numbering { NewFacts, Numbering }
 import ./theory { Facts, Statement, Theory, is_part_of }
 
 // The network has the theory's assumptions and statements, and no others.
@@ -147,6 +147,64 @@ pub proof fn rule_is_stated<Fact: Key + Copy + Owned>(
 
   if network.rules.all.find(rule) is some(at) {
     prove encodes_rule(numbering, rule, theory.statements[at])
+  }
+}
+
+// A rule, in the numbers that its facts are about to have, is in the network just if an earlier
+// update said the same.
+pub proof fn stored_just_if_stated<Fact: Key + Copy + Owned>(
+  numbering: Numbering<Fact>,
+  new: NewFacts<Fact>,
+  network: Network,
+  theory: Theory<Fact>,
+  rule: Rule,
+  antecedents: [Fact],
+  conclusion: Fact?,
+) {
+  require encodes(numbering, network, theory), numbering.can_keep(new)
+  require every fact in antecedents {
+    numbering.planned(new, fact) is some(id) and rule.antecedents.members.has(id)
+  }
+
+  require every id in rule.antecedents.members {
+    any fact in antecedents { numbering.planned(new, fact) == id }
+  }
+
+  require if conclusion is some(fact) {
+    numbering.planned(new, fact) == rule.conclusion
+  } else {
+    rule.conclusion == contradiction
+  }
+
+  claim network.rules.all.has(rule) == theory.states(antecedents, conclusion)
+
+  statement = Statement<Fact> { antecedents, conclusion }
+  prove every fact: Fact {
+    if numbering.planned(new, fact) is some(id) and (id == contradiction or numbering.is_used(id)) {
+      numbering.id(fact) == id
+    }
+  }
+
+  if network.rules.all.find(rule) is some(at) {
+    prove encodes_rule(numbering, rule, theory.statements[at])
+    prove encodes_rule(numbering, rule, statement)
+    rule_is_stated(numbering, network, theory, rule, antecedents, conclusion)
+  }
+
+  prove every at, stored in network.rules.all {
+    if theory.statements[at].conclusion == conclusion
+        and is_part_of(antecedents, theory.statements[at].antecedents)
+        and is_part_of(theory.statements[at].antecedents, antecedents) {
+      stored == rule
+    }
+  } by {
+    if theory.statements[at].conclusion == conclusion
+        and is_part_of(antecedents, theory.statements[at].antecedents)
+        and is_part_of(theory.statements[at].antecedents, antecedents) {
+      prove encodes_rule(numbering, stored, theory.statements[at])
+      prove stored.antecedents.is_in(rule.antecedents.world())
+      prove rule.antecedents.is_in(stored.antecedents.world())
+    }
   }
 }
 

@@ -49,7 +49,7 @@ pub fn derive(rules: Rules, assumptions: FactSet, goal: FactId) -> List<Inferenc
     }
 
     if not needed.has(fact) { continue }
-    antecedents = reasons[fact].map(at => rules.all[at].antecedents)
+    antecedents = reasons[fact].map(at => rules.at(at).antecedents)
     if antecedents is some(set) { needed.extend(set.members) }
     inferences.push(Inference { fact, antecedents })
   }
@@ -79,7 +79,7 @@ fn reason_forward(rules: Rules, assumptions: FactSet, goal: FactId) -> Map<FactI
       is_queued(queue.items(), rules.all[earlier].conclusion)
     }
 
-    queue.push_back((rules.all[at].conclusion, at))
+    queue.push_back((rules.at(at).conclusion, at))
   }
 
   var missing_antecedents = Map<Size, Int>()
@@ -133,7 +133,7 @@ fn reason_forward(rules: Rules, assumptions: FactSet, goal: FactId) -> Map<FactI
             + if users[done..].has(position) { 1 } else { 0 }
       }
 
-      rule = rules.all[at]
+      rule = rules.at(at)
       edit missing = missing_antecedents.get_or_insert(at, rule.antecedents.size())
       missing -= 1
       if missing == 0 { queue.push_back((rule.conclusion, at)) }

@@ -59,6 +59,7 @@ pub fn Network.assume(edit self, fact: FactId, edit work: Work) {
 }
 
 pub fn Network.add_rule(edit self, take rule: Rule, edit work: Work) {
+  proved require not @rules.all.has(rule)
   claim terminates
   claim if fails { identical(self, old self) }
   claim if succeeds {

@@ -179,7 +179,7 @@ pub fn Propagation.finish(take self, beliefs: Beliefs, rules: Rules, edit work: 
         }
       }
 
-      @fire(beliefs, rules.all[at], fact, set, edit work)
+      @fire(beliefs, rules.at(at), fact, set, edit work)
     }
   }
 

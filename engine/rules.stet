@@ -7,10 +7,12 @@ import ./fact_set { FactId, FactSet, World, is_ascending }
 pub data Rule { antecedents: FactSet, conclusion: FactId }
 
 pub type Rules {
-  pub readonly all: List<Rule>,
-  pub readonly unconditional: List<Size>,  // The positions of the rules that have no antecedents.
+  stored: Set<Rule>,
+  pub readonly all: ProofOnly<List<Rule>>,  // The stored rules, in the order they were added.
+  pub readonly unconditional: List<Size>,   // The positions of the rules that have no antecedents.
   by_antecedent: List<List<Size>>,
 }
+  claim @all == @stored.keys()
   claim every at, rule in @all {
     every fact in rule.antecedents.members { is_listed(@by_antecedent, fact, at) }
   }
@@ -25,12 +27,27 @@ pub type Rules {
     if rule.antecedents.members.is_empty() { @unconditional.has(at) }
   }
 
-pub fn Rules.new() -> Rules { Rules { all: [], unconditional: [], by_antecedent: [] } }
+pub fn Rules.new() -> Rules {
+  Rules { stored: Set(), all: proof_only([]), unconditional: [], by_antecedent: [] }
+}
+
+pub fn Rules.has(self, rule: Rule) -> Bool {
+  claim result == @all.has(rule)
+
+  @stored.has(rule)
+}
+
+pub fn Rules.at(self, position: Size) -> read Rule {
+  claim position < @all.size and result == @all[position]
+
+  @stored.key_at(position)
+}
 
 pub fn Rules.add(edit self, take rule: Rule) {
+  proved require not @all.has(rule)
   claim @all == old @all + [old rule]
 
-  if rule.antecedents.size() == 0 { @unconditional.push(@all.size) }
+  if rule.antecedents.size() == 0 { @unconditional.push(@stored.size) }
   for done, fact in rule.antecedents.members {
     invariant every earlier in rule.antecedents.members[..done] {
       is_listed(@by_antecedent, earlier, @all.size)
@@ -43,13 +60,14 @@ pub fn Rules.add(edit self, take rule: Rule) {
     }
 
     @by_antecedent.grow_to(fact + 1, [])
-    @by_antecedent[fact].push(@all.size)
+    @by_antecedent[fact].push(@stored.size)
   }
 
-  @all.push(rule)
+  @all = proof_only(@all + [rule])
+  @stored.put(rule)
 }
 
-// Returns the positions in `all` of the rules that have this fact as an antecedent.
+// Returns the positions of the rules that have this fact as an antecedent.
 pub fn Rules.using(self, fact: FactId) -> [Size] {
   claim is_ascending(result)
   claim every at in result { at < @all.size }

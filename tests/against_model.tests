@@ -105,6 +105,13 @@ test "whatever holds or conflicts has a valid explanation, and nothing else does
   }
 }
 
+// What an update says, whatever the order of its facts.
+fn meaning(update: Update) -> (Set<Fact>, List<(Set<Fact>, Fact)>, List<Set<Fact>>) {
+  model = model_of([update])
+  justifications = model.justifications.map(each => (Set.of(each.antecedents), each.conclusion))
+  (model.assumptions, justifications, model.contradictions.map(facts => Set.of(facts)))
+}
+
 type Percent = Int where 0 <= it <= 100
 
 test "an update is refused exactly if it needs more than the limit, and then changes nothing" (
@@ -116,10 +123,13 @@ test "an update is refused exactly if it needs more than the limit, and then cha
   var accepted = copy original, system = copy original
   needed = apply(edit accepted, update)
 
-  limit = (needed - 1) * share / 100
-  system.work_limit = limit
-  expect apply(edit system, update) fails WorkLimitExceeded { limit }
-  expect_same_answers(system, original)
+  // No limit is too low for a repeat.
+  if not earlier.any(other => meaning(other) == meaning(update)) {
+    limit = (needed - 1) * share / 100
+    system.work_limit = limit
+    expect apply(edit system, update) fails WorkLimitExceeded { limit }
+    expect_same_answers(system, original)
+  }
 
   system.work_limit = needed
   expect apply(edit system, update) == needed
