@@ -98,3 +98,11 @@ test "saying a justification again doesn't get a later update refused" {
   expect system.assume("go") succeeds
   expect system.label("all").size == 32
 }
+
+test "a conflict among 3,000 assumptions fits the limit that README suggests" {
+  var system = Atms<Int>.new(work_limit: 10_000_000)
+  parts = List.filled_by(3000, n => n)
+  for part in parts { system.assume(part) }
+  expect system.contradict(parts) succeeds
+  expect system.conflicts() == [parts]
+}
