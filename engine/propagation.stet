@@ -63,28 +63,46 @@ pub fn Propagation.fire(
     }
   }
 
-  work.spend(rule.antecedents.size())
-  if rule.antecedents.members.any(fact => @support_count(beliefs, fact) == 0) { return }
+  if @lacks_support(beliefs, rule.antecedents.members, given, edit work) { return }
 
-  // Antecedents with few sets go first, so that they can rule out combinations of the others.
-  antecedents = rule.antecedents.members.sorted_by(fact => @support_count(beliefs, fact))
-  work.spend(start.size())
-  var sets: List<FactSet> = [start]
-  for at, fact in antecedents {
+  // Antecedents with just one set are joined together, to save copying the result for each.
+  others = rule.antecedents.members.filter(fact => fact != given)
+  settled = others.filter(fact => @support_count(beliefs, fact) == 1)
+  if not settled.is_empty() and @is_redundant(beliefs, rule.conclusion, start, edit work) { return }
+  var sets: List<FactSet> = [@joined(beliefs, start, settled, edit work)]
+
+  // Of the rest, those with few sets go first, since they can rule out combinations of the others.
+  var choices = others.filter(fact => @support_count(beliefs, fact) != 1)
+  choices.sort_by(fact => @support_count(beliefs, fact))
+  prove every fact: FactId {
+    fact == given or rule.antecedents.members.has(fact) == (settled.has(fact) or choices.has(fact))
+  }
+
+  prove every world: World {
+    if start.is_in(world) {
+      @supports(beliefs, rule.antecedents.members, world)
+        == (@supports(beliefs, settled, world) and @supports(beliefs, choices, world))
+    }
+  }
+
+  for at, fact in choices {
     invariant footprint(sets) <= 1 + work.used - old work.used
     invariant every world: World {
       if any_is_in(sets, world) {
-        start.is_in(world) and @supports(beliefs, antecedents[..at], world)
+        start.is_in(world)
+          and @supports(beliefs, settled, world)
+          and @supports(beliefs, choices[..at], world)
       }
     }
 
     invariant every world: World {
-      if start.is_in(world) and @supports(beliefs, antecedents[..at], world) {
+      if start.is_in(world)
+          and @supports(beliefs, settled, world)
+          and @supports(beliefs, choices[..at], world) {
         any_is_in(sets, world) or @knows(beliefs, rule.conclusion, world)
       }
     }
 
-    if fact == given { continue }
     useful = @worth_extending(beliefs, rule.conclusion, sets, edit work)
     sets = unions(useful, beliefs.labels.get(fact), edit work)
     sets.append(unions(useful, found_for(@found, fact), edit work))
@@ -190,6 +208,80 @@ fn Propagation.support_count(self, beliefs: Beliefs, fact: FactId) -> Int {
   beliefs.labels.get(fact).size() + found_for(@found, fact).size()
 }
 
+// Whether one of a rule's antecedents has no sets. The search goes outward from `given`, so that it
+// doesn't pass over the same ones again and again as they get their sets one by one.
+fn Propagation.lacks_support(
+  self,
+  beliefs: Beliefs,
+  antecedents: [FactId],
+  given: FactId?,
+  edit work: Work,
+) -> Bool {
+  claim work.continues(old work)
+  claim if succeeds and result {
+    any fact in antecedents { @support_count(beliefs, fact) == 0 }
+  }
+
+  middle = if given is some(fact) { antecedents.partition_point(other => other < fact) } else { 0 }
+  for distance in 0..antecedents.size {
+    work.spend(1)
+    for at in [middle - distance, middle + distance] {
+      if antecedents.get(at) is some(fact) and @support_count(beliefs, fact) == 0 { return true }
+    }
+  }
+
+  false
+}
+
+// Returns the union of `start` and the one set that each of these facts has.
+fn Propagation.joined(
+  self,
+  beliefs: Beliefs,
+  start: FactSet,
+  facts: [FactId],
+  edit work: Work,
+) -> FactSet {
+  proved require every fact in facts { @support_count(beliefs, fact) == 1 }
+  claim work.continues(old work)
+  claim if succeeds { result.size() <= work.used - old work.used }
+  claim if succeeds {
+    every world: World {
+      if result.is_in(world) { start.is_in(world) and @supports(beliefs, facts, world) }
+    }
+  }
+
+  claim if succeeds {
+    every world: World {
+      if start.is_in(world) and @supports(beliefs, facts, world) {
+        result.is_in(world) or @knows(beliefs, contradiction, world)
+      }
+    }
+  }
+
+  work.spend(start.size())
+  var members = copy start.members
+  for at, fact in facts {
+    invariant members.size <= work.used - old work.used
+    invariant every world: World {
+      if every member in members { world.has(member) } {
+        start.is_in(world) and @supports(beliefs, facts[..at], world)
+      }
+    }
+
+    invariant every world: World {
+      if start.is_in(world) and @supports(beliefs, facts[..at], world) {
+        (every member in members { world.has(member) }) or @knows(beliefs, contradiction, world)
+      }
+    }
+
+    set = beliefs.labels.get(fact).sets.first() else found_for(@found, fact).sets[0]
+    work.spend(1 + set.size())
+    members.extend(set.members)
+  }
+
+  FactSet.of(members)
+}
+
 // Whether adding this set, or any that contains it, would leave a fact's label as it is, because
 // it's contradictory or isn't minimal.
 fn Propagation.is_redundant(
@@ -201,6 +293,7 @@ fn Propagation.is_redundant(
 ) -> Bool {
   claim if succeeds { result == beliefs.would_reach(@found, fact, set.world()) }
   claim if succeeds { work.left() < (old work).left() }
+  claim work.continues(old work)
 
   beliefs.conflicts.pay_to_search(set, edit work)
   beliefs.conflicts.covers(set)
@@ -223,6 +316,7 @@ fn Propagation.worth_extending(
   take sets: List<FactSet>,
   edit work: Work,
 ) -> Label {
+  claim work.continues(old work)
   claim if succeeds {
     every world: World {
       if result.holds_in(world) != any_is_in(old sets, world) {
@@ -249,6 +343,7 @@ fn Propagation.worth_extending(
 
 // Returns the union of each set of one label with each set of the other.
 fn unions(left: Label, right: Label, edit work: Work) -> List<FactSet> {
+  claim work.continues(old work)
   claim if succeeds {
     every world: World {
       any_is_in(result, world) == (left.holds_in(world) and right.holds_in(world))

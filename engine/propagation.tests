@@ -41,12 +41,35 @@ test "pruning partial results pays to compare every pair of them, each way" {
   }) == 30 * (steps_to_search + 2) + 30 * 29
 }
 
-test "firing a rule pays to read its antecedents, even if they aren't supported" {
-  rule = Rule { antecedents: run_of(1, 40), conclusion: 100 }
+test "firing a rule pays to read its antecedents, as far as the nearest that isn't supported" {
+  (rule, start) = (Rule { antecedents: run_of(1, 40), conclusion: 100 }, run_of(200, 1))
+  (given, unsupported, steps) = each((none, 40, 40), (some(30), 34, 5), (some(30), 1, 30))
   var propagation = Propagation.new()
+  for fact in rule.antecedents.members {
+    if fact != unsupported { propagation.found[fact] = Label.of(start) }
+  }
+
   expect steps_of((edit work) => {
-    propagation.fire(Beliefs.new(), rule, none, FactSet.empty(), edit work)
-  }) == 40
+    propagation.fire(Beliefs.new(), rule, given.map(fact => FactId(fact)), start, edit work)
+  }) == steps
+}
+
+test "joining antecedents that have one set pays for each of them, and for each member" {
+  beliefs = believing([(1, Label.of(run_of(100, 20)))])
+  var propagation = Propagation.new()
+  propagation.found[2] = Label.of(run_of(110, 30))
+  expect steps_of((edit work) => {
+    expect propagation.joined(beliefs, run_of(95, 5), [1, 2], edit work) == run_of(95, 45)
+  }) == 5 + (1 + 20) + (1 + 30)
+}
+
+test "nothing is joined to a set that would add nothing to the conclusion" {
+  (rule, start) = (Rule { antecedents: FactSet.of([1, 2]), conclusion: 3 }, run_of(50, 1))
+  beliefs = believing([(2, Label.of(run_of(100, 1000))), (3, Label.of(start))])
+  var propagation = Propagation.new()
+  propagation.found[1] = Label.of(start)
+  expect steps_of((edit work) => propagation.fire(beliefs, rule, 1, start, edit work))
+    == 2 + steps_to_search + 1
 }
 
 test "firing a rule pays to copy the set that it starts from" {

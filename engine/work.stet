@@ -24,3 +24,10 @@ pub fn Work.spend(edit self, steps: Int) fails WorkLimitExceeded {
   if steps > @left() { fail WorkLimitExceeded { limit: @limit } }
   @used += steps
 }
+
+// The rest is only for proofs.
+
+// This is the same budget, and nothing has been given back to it.
+pub spec fn Work.continues(self, earlier: Work) -> Bool {
+  @limit == earlier.limit and @used >= earlier.used
+}

@@ -66,7 +66,7 @@ fn options(count: Size) -> Int {
 }
 
 fn wide(count: Size) -> Int {
-  var system = Atms<Fact>.new(no_limit)
+  var system = Atms<Fact>.new(1_000_000)
   parts: List<Fact> = List.filled_by(count, n => ("part", n))
   var steps = system.justify(parts, ("whole", 0))
   for part in parts { steps += system.assume(part) }
