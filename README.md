@@ -64,10 +64,10 @@ The claims on the public calls are about your own facts, and the arguments of th
 After any sequence of updates:
 - An accepted update records just what you gave it, and different facts are never confused. Repeating it, with its facts in any order, is accepted at any limit and changes nothing at all.
 - `label` returns the minimal consistent sets of assumptions from which the fact follows, all of them and no others. `conflicts` does the same for the minimal inconsistent sets.
-- A `Scenario` has just the assumptions that you asked for. `scenario` refuses exactly when one of them isn't an assumption, and names it, or when they're inconsistent, and names a minimal conflict among them. `is_consistent` says rightly whether they are.
+- A `Scenario` has just the assumptions that you asked for. `scenario` refuses exactly when one of them isn't an assumption, and names it, or when they're inconsistent, and names a minimal conflict among them. `is_consistent` says rightly whether they are. It and `explain_conflict` also name a fact that isn't an assumption.
 - `holds` is true exactly when the fact follows, and `facts` has exactly those that do. The compiler also checks that `holds` allocates nothing.
 - `explain` has an answer exactly when the fact follows, and `explain_conflict` exactly when the assumptions are inconsistent. Each step is one of the scenario's assumptions, or one of your justifications whose antecedents are all earlier steps. The steps end with the fact, or reach all the facts of one of your contradictions.
-- An update that's refused changes nothing at all, and one that's accepted has counted no more steps than the limit.
+- An update that's refused changes nothing at all, and one that's accepted has counted no more steps than the limit. No update changes the limit.
 
 These are proved of the engine, on its numbered facts:
 - The order of the accepted updates makes no difference to the labels and conflicts, and circular reasoning supports nothing by itself ([proved.stet](proved.stet)).

@@ -64,6 +64,7 @@ fn is_less<Fact: Ordered>(a: Fact, b: Fact) -> Bool { a < b }
 // it returns the steps that it took, which is 0 if it has been said before.
 pub fn Atms.assume(edit self, fact: Fact) -> ignorable Int fails WorkLimitExceeded {
   claim if fails { identical(self, old self) } else { result <= @work_limit }
+  claim @work_limit == old @work_limit
   claim if succeeds { @theory == (old @theory).assuming(fact) }
   claim if (old @theory).assumptions.has(fact) {
     succeeds and result == 0 and identical(self, old self)
@@ -86,6 +87,7 @@ pub fn Atms.assume(edit self, fact: Fact) -> ignorable Int fails WorkLimitExceed
 pub fn Atms.justify(edit self, antecedents: [Fact], conclusion: Fact) -> ignorable Int
     fails WorkLimitExceeded {
   claim if fails { identical(self, old self) } else { result <= @work_limit }
+  claim @work_limit == old @work_limit
   claim if succeeds { @theory == (old @theory).stating(antecedents, conclusion) }
   claim if (old @theory).states(antecedents, conclusion) {
     succeeds and result == 0 and identical(self, old self)
@@ -97,6 +99,7 @@ pub fn Atms.justify(edit self, antecedents: [Fact], conclusion: Fact) -> ignorab
 // Says that these facts can't all be true. They needn't be assumptions.
 pub fn Atms.contradict(edit self, facts: [Fact]) -> ignorable Int fails WorkLimitExceeded {
   claim if fails { identical(self, old self) } else { result <= @work_limit }
+  claim @work_limit == old @work_limit
   claim if succeeds { @theory == (old @theory).stating(facts, none) }
   claim if (old @theory).states(facts, none) {
     succeeds and result == 0 and identical(self, old self)
@@ -108,6 +111,7 @@ pub fn Atms.contradict(edit self, facts: [Fact]) -> ignorable Int fails WorkLimi
 // A rule with no conclusion is a contradiction.
 fn Atms.add_rule(edit self, antecedents: [Fact], conclusion: Fact?) -> Int {
   claim if fails { identical(self, old self) } else { result <= @work_limit }
+  claim @work_limit == old @work_limit
   claim if succeeds { @theory == (old @theory).stating(antecedents, conclusion) }
   claim if (old @theory).states(antecedents, conclusion) {
     succeeds and result == 0 and identical(self, old self)

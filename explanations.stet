@@ -43,6 +43,10 @@ pub fn Atms.explain_conflict(self, assumptions: [Fact]) -> Contradiction<Fact>?
     fails NotAnAssumption<Fact> {
   claim succeeds == is_part_of(assumptions, @theory.assumptions)
   claim if succeeds { (result is none) == @theory.is_consistent(assumptions) }
+  claim if fails NotAnAssumption { fact } {
+    assumptions.has(fact) and not @theory.assumptions.has(fact)
+  }
+
   claim if succeeds and result is some(found) {
     is_explanation(@theory, assumptions, found.steps)
       and @theory.states(found.facts, none)

@@ -58,6 +58,9 @@ pub fn Atms.scenario(self, assumptions: [Fact]) -> Scenario<Fact>
 pub fn Atms.is_consistent(self, assumptions: [Fact]) -> Bool fails NotAnAssumption<Fact> {
   claim succeeds == is_part_of(assumptions, @theory.assumptions)
   claim if succeeds { result == @theory.is_consistent(assumptions) }
+  claim if fails NotAnAssumption { fact } {
+    assumptions.has(fact) and not @theory.assumptions.has(fact)
+  }
 
   not @network.beliefs.conflicts.covers(@assumption_set(assumptions))
 }

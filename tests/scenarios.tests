@@ -31,7 +31,8 @@ test "a scenario can't name a derived or unknown fact" {
   system = car()
   fact: Text = each("carries bikes", "sunrof")
   expect system.scenario(["tow bar", fact]) fails NotAnAssumption { fact }
-  expect system.is_consistent([fact]) fails NotAnAssumption { fact }
+  expect system.is_consistent(["tow bar", fact]) fails NotAnAssumption { fact }
+  expect system.explain_conflict(["tow bar", fact]) fails NotAnAssumption { fact }
 }
 
 test "a refused scenario says why" {
