@@ -11,6 +11,9 @@
 - **Should the limit cover growing the tables that have a place for each fact?** Here it doesn't, so
   in a system of a million facts, an update of six steps can add 110 MB, once. Charging for that would
   make a small update's steps depend on the size of the whole system.
+- **May an update be refused when the labels that it would leave are small?** Here it may, at any
+  practical limit. README has an example, and an order of updates that avoids it. Putting off the rules
+  that multiply would accept that example, but not every such update, and would make others cost more.
 
 ## Rules that must always hold
 1. Every set in a fact's label really does lead to that fact, so circular reasoning supports nothing
@@ -32,8 +35,8 @@
 - The order of an update's facts makes no difference, and nor does giving one of them twice.
 - If a contradiction follows from no assumptions, the only conflict is the empty set, every label is
   empty, and every scenario is refused. Updates are still accepted.
-- An update's steps depend on what came before it, so the order of updates can decide which of them a
-  tight limit refuses.
+- An update's steps depend on what came before it, so the order of updates can decide which of them are
+  refused, even under a generous limit.
 - The limit is for each update. Questions have none, and take time polynomial in what's stored.
 - An explanation assumes the first set of the label, or the first conflict, that the scenario contains.
   If that set leads to the fact in several ways, which is shown can depend on the order of updates.

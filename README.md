@@ -47,7 +47,7 @@ Each set is sorted by your ordering, and the smallest sets come first. A call th
 ## The work limit
 Labels can grow exponentially. If `assume`, `justify` or `contradict` would take more than `work_limit` steps, it fails with `WorkLimitExceeded` and changes nothing. You can then set `system.work_limit` higher and try again. An update that succeeds returns the steps that it took. Repeating one takes none.
 
-In our measurements a step took from 1 to about 100 ns, and up to about 40 bytes, so a limit of 10 million allows roughly a second and 400 MB. An update's steps depend on the labels that it touches, and not on the size of the whole system, but building a label takes steps in proportion to the square of its size. These are from [test/large.stet](test/large.stet):
+In our measurements a step took from 1 to about 100 ns, and up to about 40 bytes, so a limit of 10 million allows roughly a second and 400 MB. An update's steps depend on the labels that it touches, and not on the size of the whole system, but building a label takes steps in proportion to the square of its number of sets. These are from [test/large.stet](test/large.stet):
 
 | Problem | Steps in all | Time |
 |-|-:|-:|
@@ -55,6 +55,8 @@ In our measurements a step took from 1 to about 100 ns, and up to about 40 bytes
 | 20,000 options with 100,000 conflicts | 6 million | 0.2 s |
 | A ring of 500,000 facts | 5 million | 0.6 s |
 | One label of 32,768 sets | 2 billion | 2 s |
+
+An update can be refused even though its labels would be small, since a rule builds all its combinations before the same update's other results can rule them out. Suppose that `go` and 30 two-way choices imply `all`, and so does `go` alone. That label has one set, but if `assume("go")` comes last, it builds 2^30 others first. So make your assumptions first, then give your contradictions and simple justifications, and leave those with many alternatives until last.
 
 Two costs aren't counted. One is reading and sorting the facts that you pass in. The other is growing the tables that have a place for each fact, which one small update may do for all the facts that earlier ones mentioned. That took about 110 bytes a fact.
 
@@ -84,6 +86,7 @@ These are compared with a model that reasons forward ([tests/model.tests](tests/
 Of the work limit, these are tested:
 - An update within the limit is accepted.
 - What each part of an update is charged. That's the only check on the charges for comparing sets, storing the new ones and removing inconsistent ones.
-- Small sets are followed first, so that no work is spent on one that would be replaced.
+- Small sets are followed first, so one that would be replaced isn't passed on to further rules.
+- A rule whose antecedents each have one set takes steps in proportion to its width and those sets, tried with 600 antecedents in any order of updates.
 
 The time and memory of a step are only measured. The claims are about calls that return, and a few internal indexes and sums are checked at run time.

@@ -11,8 +11,8 @@ import ./work { Work }
 // A set that supports a fact, but may not be minimal.
 type Candidate { fact: FactId, set: FactSet }
 
-// Smaller sets go first. Whatever is derived from a set is at least as large, so no work is spent
-// on a set that a later one would replace.
+// Smaller sets go first. Whatever is derived from a set is at least as large, so a set that a later
+// one would replace is never followed through the rules, though it may already have been built.
 fn goes_before(a: Candidate, b: Candidate) -> Bool { a.set.size() < b.set.size() }
 
 pub type Propagation { pub readonly found: Findings, queue: Heap<Candidate> }

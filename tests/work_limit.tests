@@ -32,6 +32,16 @@ test "an antecedent that settles the choices is used before they multiply" {
   expect system.label("all") == system.label("preset")
 }
 
+test "choices don't multiply if an earlier update ruled them out or made them needless" {
+  var system = Atms<Text>.new(work_limit: 1000)
+  choices = add_choices(edit system, 30)
+  system.assume("go")
+  is_ruled_out = each(false, true)
+  if is_ruled_out { system.contradict(["go"]) } else { system.justify(["go"], "all") }
+  system.justify(choices + ["go"], "all")
+  expect system.label("all").size == if is_ruled_out { 0 } else { 1 }
+}
+
 test "a refused assumption can be made later, with a higher limit" {
   var system = Atms<Text>.new(work_limit: 1000)
   system.justify(add_choices(edit system, 7) + ["go"], "all")
