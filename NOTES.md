@@ -2,15 +2,15 @@
 
 ## Open questions
 - **Does the ordering decide when two facts are the same?** Here it doesn't: `==` does, and the
-  ordering only sorts the answers. A variant can't have `<` in Stet, so an ordering can also be given
-  as a function.
+  ordering only sorts the answers. Facts are hashed, so a type that holds a float can't be used, even
+  if it's ordered. A variant can't have `<` in Stet, so an ordering can also be given as a function.
 - **What holds in an inconsistent scenario?** The spec only asks about consistent ones. Here such a
   scenario is refused, with the conflict that it contains, and gets neither a yes nor a no.
 - **What is a unit of work?** Here it's a step on one member of one set, so that a limit bounds an
   update's time and memory, and means the same on every machine.
-- **Should the limit cover growing the tables that have a place for each fact?** Here it doesn't, so
-  in a system of a million facts, an update of six steps can add 110 MB, once. Charging for that would
-  make a small update's steps depend on the size of the whole system.
+- **Should the limit cover growing the system's tables?** Here it doesn't, so now and then a small
+  update adds half as much memory again as the system has. Charging for that would refuse a small
+  update because of the size of the whole system, and go on refusing it until the limit was raised.
 - **May an update be refused when the labels that it would leave are small?** Here it may, at any
   practical limit. README has an example, and an order of updates that avoids it. Putting off the rules
   that multiply would accept that example, but not every such update, and would make others cost more.

@@ -42,23 +42,24 @@ fn main() {
 | `scenario.holds(fact)`, `scenario.facts()` | Say what's true in the scenario, by subset checks alone. |
 | `scenario.explain(fact)` | Returns the steps that derive a fact, each of which is `:assumed` or `:implied_by` earlier ones, or none. |
 
-Each set is sorted by your ordering, and the smallest sets come first. A call that takes assumptions fails with `NotAnAssumption` if it's given any other fact. A `Scenario` borrows its system, so the compiler won't let you use one after an update.
+Facts have to be usable as a Map's keys, so they can't hold a float: use a Decimal for a measurement. Each set is sorted by your ordering, and the smallest sets come first. A call that takes assumptions fails with `NotAnAssumption` if it's given any other fact. A `Scenario` borrows its system, so the compiler won't let you use one after an update.
 
 ## The work limit
 Labels can grow exponentially. If `assume`, `justify` or `contradict` would take more than `work_limit` steps, it fails with `WorkLimitExceeded` and changes nothing. You can then set `system.work_limit` higher and try again. An update that succeeds returns the steps that it took. Repeating one takes none.
 
-In our measurements a step took from 1 to about 100 ns, and up to about 40 bytes, so a limit of 10 million allows roughly a second and 400 MB. An update's steps depend on the labels that it touches, and not on the size of the whole system, but building a label takes steps in proportion to the square of its number of sets. These are from [test/large.stet](test/large.stet):
+In our measurements a step took from 1 to about 100 ns, and up to about 40 bytes, so a limit of 10 million allows roughly a second and 400 MB. Steps that compared sets of thousands of members took up to about 1 µs. An update's steps depend on the labels that it touches, and not on the size of the whole system, but building a label takes steps in proportion to the square of its number of sets. These are from [test/large.stet](test/large.stet):
 
 | Problem | Steps in all | Time |
 |-|-:|-:|
 | The 92 ways to place 8 queens | 2 million | 3 ms |
-| 20,000 options with 100,000 conflicts | 6 million | 0.2 s |
+| A justification with 10,000 antecedents | 140,000 | 4 ms |
+| 20,000 options with 100,000 conflicts | 5 million | 0.2 s |
 | A ring of 500,000 facts | 5 million | 0.6 s |
 | One label of 32,768 sets | 2 billion | 2 s |
 
 An update can be refused even though its labels would be small, since a rule builds all its combinations before the same update's other results can rule them out. Suppose that `go` and 30 two-way choices imply `all`, and so does `go` alone. That label has one set, but if `assume("go")` comes last, it builds 2^30 others first. So make your assumptions first, then give your contradictions and simple justifications, and leave those with many alternatives until last.
 
-Two costs aren't counted. One is reading and sorting the facts that you pass in. The other is growing the tables that have a place for each fact, which one small update may do for all the facts that earlier ones mentioned. That took about 110 bytes a fact.
+Two costs aren't counted. One is reading and sorting the facts that you pass in. The other is growing the system's tables, which one small update may do on behalf of many earlier ones. It evens out over a run, but it means that the limit doesn't cap any one update's time or memory in a large system. After a million facts had been mentioned, the first assumption added 80 MB and the first conflict 110 MB. With 16,000 facts that each rested on 1,000 assumptions, an update of 4,000 steps took 0.1 s, and grew the system from 660 MB to 1,000 MB.
 
 ## What's proved
 The claims on the public calls are about your own facts, and the arguments of the updates that were accepted. A set of assumptions is *consistent* if some collection of facts has them, obeys every justification and has no contradiction. A fact *follows* if it's in every such collection. [theory.stet](theory.stet) has those definitions, and shares no code with the engine.
@@ -76,7 +77,7 @@ These are proved of the engine, on its numbered facts:
 - Updates always end.
 - Firing a rule, which is where sets multiply, pays a step for each set and each member that it joins or queues, apart from one step for the set that it starts from. So those can't outgrow the limit, even in an update that goes on to be refused.
 
-The public claims are proved with Int, a tuple and a variant as the fact type. Your own first release proves part of them again for yours, which took about 10 seconds for each type, on top of the engine's share.
+Each public claim is proved with at least one of Int, a tuple and a variant as the fact type. Your own first release proves part of them again for yours, which took about 10 seconds for each type, on top of the engine's share.
 
 ## What's only tested
 These are compared with a model that reasons forward ([tests/model.tests](tests/model.tests)), for every combination of assumptions among 7 facts, and for sampled ones among 150:

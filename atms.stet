@@ -23,7 +23,7 @@ import ./translation {
 
 // The most steps that one update may take. A step compares two small sets, or reads or copies one
 // member, so the limit bounds both the update's time and the memory that it adds, apart from
-// reading its arguments and growing the tables that have a place for each fact.
+// reading its arguments and growing the tables that earlier updates have filled.
 pub type WorkLimit = work.WorkLimit
 
 // An update that fails with this has changed nothing, and can be tried again with a higher limit.
