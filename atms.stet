@@ -134,7 +134,6 @@ fn Atms.add_rule(edit self, antecedents: [Fact], conclusion: Fact?) -> Int {
   spec added = rule
   @network.add_rule(rule, edit budget)
   @numbering.keep(new_facts)
-  prove @numbering.translates(antecedents, ids)
   prove @numbering.translates(antecedents, added.antecedents.members)
 
   // The rule that was stored is the one that was given.
@@ -242,7 +241,6 @@ fn Atms.sorted_facts(self, ids: [FactId]) -> List<Fact> {
   claim @numbering.translates(result, ids)
 
   var facts: List<Fact> = ids.map(id => @numbering.fact(id))
-  prove @numbering.translates(facts, ids)
   @ordering.sort_facts(edit facts)
   facts
 }

@@ -178,19 +178,12 @@ pub proof fn stored_just_if_stated<Fact: Key + Copy + Owned>(
 
   claim network.rules.all.has(rule) == theory.states(antecedents, conclusion)
 
-  statement = Statement<Fact> { antecedents, conclusion }
-  prove every fact: Fact {
-    if numbering.planned(new, fact) is some(id) and (id == contradiction or numbering.is_used(id)) {
-      numbering.id(fact) == id
-    }
-  }
-
   if network.rules.all.find(rule) is some(at) {
     prove encodes_rule(numbering, rule, theory.statements[at])
-    prove encodes_rule(numbering, rule, statement)
-    rule_is_stated(numbering, network, theory, rule, antecedents, conclusion)
+    prove encodes_rule(numbering, rule, Statement<Fact> { antecedents, conclusion })
   }
 
+  // An earlier update that said the same was stored as this very rule.
   prove every at, stored in network.rules.all {
     if theory.statements[at].conclusion == conclusion
         and is_part_of(antecedents, theory.statements[at].antecedents)
@@ -257,7 +250,4 @@ proof fn same_models<Fact: Key + Copy + Owned>(
     == every id in network.assumptions {
       if world.has(id) { ids.has(id) }
     }
-
-  prove (every statement in theory.statements { statement.is_true_of(model.list) })
-    == network.rules.permit(ids)
 }

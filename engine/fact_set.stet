@@ -140,7 +140,7 @@ pub proof fn same_members_same_set(a: FactSet, b: FactSet) {
 
   if a.is_in(b.world()) and b.is_in(a.world()) {
     same_members_sorted(a.members, b.members, (x, y) => x < y)
-    signature_is_monotone(a, b)
+    signature_is_monotone(a, b)  // Each is a subset of the other.
     signature_is_monotone(b, a)  // So each signature has all of the other's bits.
   }
 }

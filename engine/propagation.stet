@@ -177,7 +177,6 @@ pub fn Propagation.finish(take self, beliefs: Beliefs, rules: Rules, edit work: 
 
   while @queue.pop(goes_before) is some(Candidate { fact, set }) {
     decreases work.left()
-    invariant beliefs.allows(@found)
     invariant every world: World { @comes_from(old self, beliefs, rules, world) }
     invariant every rule in rules.all {
       every world: World { @accounts_for(beliefs, rule, world) }
@@ -186,10 +185,8 @@ pub fn Propagation.finish(take self, beliefs: Beliefs, rules: Rules, edit work: 
     if @is_redundant(beliefs, fact, set, edit work) { continue }
     work.spend(found_for(@found, fact).cost_to_add(set))
     @found.get_or_insert(fact, Label.empty()).add(set)
-    spec found = @found
     users = rules.using(fact)
     for fired, at in users {
-      invariant identical(@found, found)
       invariant every world: World { @comes_from(old self, beliefs, rules, world) }
       invariant every position, rule in rules.all {
         every world: World {
@@ -327,6 +324,7 @@ fn Propagation.worth_extending(
 
   var useful = Label.empty()
   for at, set in take sets {
+    // The only worlds that are dropped are those in which the conclusion is already known.
     invariant every world: World {
       if useful.holds_in(world) != any_is_in((old sets)[..at], world) {
         any_is_in((old sets)[..at], world) and @knows(beliefs, conclusion, world)
@@ -354,6 +352,7 @@ fn unions(left: Label, right: Label, edit work: Work) -> List<FactSet> {
 
   var sets = List<FactSet>()
   for i, a in left.sets {
+    // Each earlier set on the left has met every set on the right.
     invariant every world: World {
       any_is_in(sets, world) == (any_is_in(left.sets[..i], world) and right.holds_in(world))
     }
