@@ -47,7 +47,7 @@ Facts have to be usable as a Map's keys, so they can't hold a float: use a Decim
 ## The work limit
 Labels can grow exponentially. If `assume`, `justify` or `contradict` would take more than `work_limit` steps, it fails with `WorkLimitExceeded` and changes nothing. You can then set `system.work_limit` higher and try again. An update that succeeds returns the steps that it took. Repeating one takes none.
 
-In our measurements a step took from 1 to about 100 ns, and up to about 40 bytes, so a limit of 10 million allows roughly a second and 400 MB. Steps that compared sets of thousands of members took up to about 1 µs. An update's steps depend on the labels that it touches, and not on the size of the whole system, but building a label takes steps in proportion to the square of its number of sets. These are from [test/large.stet](test/large.stet):
+In our measurements a step took from 1 to about 100 ns, and up to about 40 bytes, so a limit of 10 million allows roughly a second and 400 MB. Steps that compared sets of thousands of members took up to about 1 µs. An update's steps depend on the labels that it touches, and not on the size of the whole system, but building a label takes steps in proportion to the square of its number of sets. And a rule is worked through again for each further set that an antecedent gets, so changing all of a wide rule's antecedents takes at least the square of its width. These are from [test/large.stet](test/large.stet):
 
 | Problem | Steps in all | Time |
 |-|-:|-:|
@@ -88,6 +88,6 @@ Of the work limit, these are tested:
 - An update within the limit is accepted.
 - What each part of an update is charged. That's the only check on the charges for comparing sets, storing the new ones and removing inconsistent ones.
 - Small sets are followed first, so one that would be replaced isn't passed on to further rules.
-- A rule whose antecedents each have one set takes steps in proportion to its width and those sets, tried with 600 antecedents in any order of updates.
+- A rule whose antecedents each get just one set takes steps in proportion to its width, tried with 600 antecedents and shuffled updates.
 
 The time and memory of a step are only measured. The claims are about calls that return, and a few internal indexes and sums are checked at run time.
