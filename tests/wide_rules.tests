@@ -59,3 +59,20 @@ test "a wide rule's steps are in proportion to its width, whenever its anteceden
   expect sets == [needed.keys().sorted()]
   expect steps <= steps_per_part * part_count
 }
+
+// Every part rests on the same assumptions, and so the whole does too.
+fn steps_to_settle_one_part(part: Int, assumption_count: Size) -> Int {
+  var system = Atms<Fact>.new(Int.max_value())
+  causes: List<Fact> = List.filled_by(assumption_count, n => ("cause", n))
+  parts: List<Fact> = List.filled_by(part_count, n => ("part", n))
+  for cause in causes { system.assume(cause) }
+  for other in parts { system.justify(causes, other) }
+  system.justify(parts, ("whole", 0))
+  system.justify([], parts[part])
+}
+
+test "a wide rule stops joining sets once the result would add nothing" {
+  assumption_count: Size = each(1, 10, 100)
+  steps = steps_to_settle_one_part(each(0, part_count / 2), assumption_count)
+  expect steps <= part_count + 10 * (assumption_count + 5)
+}
