@@ -52,7 +52,7 @@ In our measurements a step took from 1 to about 100 ns, and up to about 40 bytes
 | Problem | Steps in all | Time |
 |-|-:|-:|
 | The 92 ways to place 8 queens | 2 million | 3 ms |
-| A justification with 10,000 antecedents | 140,000 | 4 ms |
+| A justification with 10,000 antecedents | 170,000 | 9 ms |
 | 20,000 options with 100,000 conflicts | 5 million | 0.2 s |
 | A ring of 500,000 facts | 5 million | 0.6 s |
 | One label of 32,768 sets | 2 billion | 2 s |

@@ -68,8 +68,8 @@ pub fn Propagation.fire(
   // Antecedents with just one set are joined together, to save copying the result for each.
   others = rule.antecedents.members.filter(fact => fact != given)
   settled = others.filter(fact => @support_count(beliefs, fact) == 1)
-  if not settled.is_empty() and @is_redundant(beliefs, rule.conclusion, start, edit work) { return }
-  var sets: List<FactSet> = [@joined(beliefs, start, settled, edit work)]
+  base = @joined(beliefs, rule.conclusion, start, settled, edit work) else return
+  var sets: List<FactSet> = [base]
 
   // Of the rest, those with few sets go first, since they can rule out combinations of the others.
   var choices = others.filter(fact => @support_count(beliefs, fact) != 1)
@@ -230,33 +230,35 @@ fn Propagation.lacks_support(
   false
 }
 
-// Returns the union of `start` and the one set that each of these facts has.
+// Returns the union of `start` and the one set that each of these facts has, or none if it finds on
+// the way that this would add nothing to the conclusion.
 fn Propagation.joined(
   self,
   beliefs: Beliefs,
+  conclusion: FactId,
   start: FactSet,
   facts: [FactId],
   edit work: Work,
-) -> FactSet {
+) -> FactSet? {
   proved require every fact in facts { @support_count(beliefs, fact) == 1 }
   claim work.continues(old work)
-  claim if succeeds { result.size() <= work.used - old work.used }
-  claim if succeeds {
+  claim if succeeds and result is some(set) { set.size() <= work.used - old work.used }
+  claim if succeeds and result is some(set) {
     every world: World {
-      if result.is_in(world) { start.is_in(world) and @supports(beliefs, facts, world) }
+      if set.is_in(world) { start.is_in(world) and @supports(beliefs, facts, world) }
     }
   }
 
   claim if succeeds {
     every world: World {
       if start.is_in(world) and @supports(beliefs, facts, world) {
-        result.is_in(world) or @knows(beliefs, contradiction, world)
+        (result is some(set) and set.is_in(world)) or @knows(beliefs, conclusion, world)
       }
     }
   }
 
   work.spend(start.size())
-  var members = copy start.members
+  var members = copy start.members, next_test = 2 * start.size()
   for at, fact in facts {
     invariant members.size <= work.used - old work.used
     invariant every world: World {
@@ -267,11 +269,21 @@ fn Propagation.joined(
 
     invariant every world: World {
       if start.is_in(world) and @supports(beliefs, facts[..at], world) {
-        (every member in members { world.has(member) }) or @knows(beliefs, contradiction, world)
+        (every member in members { world.has(member) }) or @knows(beliefs, conclusion, world)
       }
     }
 
     set = beliefs.labels.get(fact).sets.first() else found_for(@found, fact).sets[0]
+
+    // Testing the result only before it would double keeps the work in proportion to what's read.
+    if members.size + set.size() > next_test {
+      work.spend(members.size)
+      so_far = FactSet.of(members)
+      if @is_redundant(beliefs, conclusion, so_far, edit work) { return none }
+      members = so_far.members
+      next_test = 2 * members.size
+    }
+
     work.spend(1 + set.size())
     members.extend(set.members)
   }

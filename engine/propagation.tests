@@ -59,17 +59,19 @@ test "joining antecedents that have one set pays for each of them, and for each 
   var propagation = Propagation.new()
   propagation.found[2] = Label.of(run_of(110, 30))
   expect steps_of((edit work) => {
-    expect propagation.joined(beliefs, run_of(95, 5), [1, 2], edit work) == run_of(95, 45)
-  }) == 5 + (1 + 20) + (1 + 30)
+    expect propagation.joined(beliefs, 3, run_of(60, 50), [1, 2], edit work) == run_of(60, 80)
+  }) == 50 + (1 + 20) + (1 + 30)
 }
 
-test "nothing is joined to a set that would add nothing to the conclusion" {
+test "a large set isn't joined to one that would add nothing to the conclusion" {
   (rule, start) = (Rule { antecedents: FactSet.of([1, 2]), conclusion: 3 }, run_of(50, 1))
   beliefs = believing([(2, Label.of(run_of(100, 1000))), (3, Label.of(start))])
   var propagation = Propagation.new()
   propagation.found[1] = Label.of(start)
+
+  (to_read, to_copy, to_compare) = (2, 1 + 1, 1)
   expect steps_of((edit work) => propagation.fire(beliefs, rule, 1, start, edit work))
-    == 2 + steps_to_search + 1
+    == to_read + to_copy + steps_to_search + to_compare
 }
 
 test "firing a rule pays to copy the set that it starts from" {
