@@ -267,6 +267,7 @@ fn Propagation.joined(
       }
     }
 
+    // The converse holds too, except in an inconsistent world, where every fact counts as known.
     invariant every world: World {
       if start.is_in(world) and @supports(beliefs, facts[..at], world) {
         (every member in members { world.has(member) }) or @knows(beliefs, conclusion, world)
