@@ -1,19 +1,9 @@
 # Notes
 
 ## Open questions
-- **Does the ordering decide when two facts are the same?** Here it doesn't: `==` does, and the
-  ordering only sorts the answers. Facts are hashed, so a type that holds a float can't be used, even
-  if it's ordered. A variant can't have `<` in Stet, so an ordering can also be given as a function.
-- **What holds in an inconsistent scenario?** The spec only asks about consistent ones. Here such a
-  scenario is refused, with the conflict that it contains, and gets neither a yes nor a no.
-- **What is a unit of work?** Here it's a step on one member of one set, so that a limit bounds an
-  update's time and memory, and means the same on every machine.
-- **Should the limit cover growing the system's tables?** Here it doesn't, so now and then a small
-  update adds half as much memory again as the system has. Charging for that would refuse a small
-  update because of the size of the whole system, and go on refusing it until the limit was raised.
-- **May an update be refused when the labels that it would leave are small?** Here it may, at any
-  practical limit. README has an example, and an order of updates that avoids it. Putting off the rules
-  that multiply would accept that example, but not every such update, and would make others cost more.
+- **Should a refusal's text name the call that was refused?** `diagnoses` fails with the very failure
+  that an update does, so its text begins "the update needs more". Rewording that would change what
+  refused updates print.
 
 ## Rules that must always hold
 1. Every set in a fact's label really does lead to that fact, so circular reasoning supports nothing
@@ -27,8 +17,20 @@
    checks alone.
 7. An explanation uses only my scenario's assumptions and my justifications, and never goes in a
    circle.
+8. Giving up a diagnosis leaves a consistent scenario with everything that I asked to keep, and gives
+   up nothing needlessly.
+9. No diagnosis is missed: any that isn't listed comes after all those that are, and is left out only
+   because I asked for no more.
+10. A question that needs more work than I allowed is refused, and never answered in part. Only
+    `diagnoses` counts its work.
 
 ## Other rules that a user would notice
+- `==` decides when two facts are the same, and the ordering only sorts the answers. Facts are hashed,
+  and needn't be able to hold floats.
+- An inconsistent scenario is refused, with a conflict that it contains, and gets neither a yes nor a no.
+- The unit of work is a step on one member of one set, so a limit means the same on every machine.
+- Growing the system's tables isn't charged to any update.
+- An update may be refused though the labels that it would leave are small.
 - Nothing can be retracted. To be able to withdraw a justification, give it an assumption of its own
   as an extra antecedent.
 - An assumption can also be a conclusion, and `assume` can come before or after the rules that use it.
@@ -37,7 +39,17 @@
   empty, and every scenario is refused. Updates are still accepted.
 - An update's steps depend on what came before it, so the order of updates can decide which of them are
   refused, even under a generous limit.
-- The limit is for each update. Questions have none, and take time polynomial in what's stored.
+- The limit is for each update, and each call of `diagnoses`. Other questions have none, and take time
+  polynomial in what's stored.
 - An explanation assumes the first set of the label, or the first conflict, that the scenario contains.
   If that set leads to the fact in several ways, which is shown can depend on the order of updates.
 - `explain` and `explain_conflict` do reason forward, from that one set. Other questions never do.
+- Diagnoses go by cost, then by size, then by the user's ordering. Asking for at most N gives exactly
+  the first N, and mustn't take the work of listing them all, though a hard question may be refused.
+- The order of the wanted and kept facts, and repeats among them, change neither the diagnoses nor their
+  steps. The order of the updates can change the steps, but never the diagnoses.
+- A cost for a fact that isn't wanted is ignored, even if that fact isn't an assumption.
+- An assumption to keep has to follow from the wanted ones that remain. Keeping it doesn't make it wanted,
+  and it may be given up if the rest imply it.
+- A wanted fact that isn't an assumption is refused before anything else. After that, asking for at most
+  0, or to keep a fact that was never mentioned, gives no diagnoses and takes no steps.
