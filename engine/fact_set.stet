@@ -42,6 +42,23 @@ fn signature_bit(fact: FactId) -> u64 { u64(1) << (fact % 61) }
 
 pub fn FactSet.size(self) -> Size { @members.size }
 
+pub fn FactSet.has(self, fact: FactId) -> Bool {
+  claim result == @members.has(fact)
+
+  @members.get(@members.partition_point(member => member < fact)) == fact
+}
+
+// Whether two sets share a member. It looks up each of this one's in the other.
+pub fn FactSet.overlaps(self, other: FactSet) -> Bool { @members.any(fact => other.has(fact)) }
+
+pub fn FactSet.without(self, other: FactSet) -> FactSet {
+  claim every fact: FactId {
+    result.members.has(fact) == (@members.has(fact) and not other.members.has(fact))
+  }
+
+  FactSet.of(@members.filter(fact => not other.has(fact)))
+}
+
 pub inline fn FactSet.is_subset_of(self, other: FactSet) -> Bool {
   claim result == @is_in(other.world())
 

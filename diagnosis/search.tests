@@ -1,0 +1,45 @@
+fn sets_of(lists: [List<Suspect>]) -> List<FactSet> { lists.map(list => FactSet.of(list)) }
+
+fn first(most: Int, problem: Problem, costs: [Cost], limit: Int = 1000) -> List<List<Suspect>> {
+  var budget = Work.new(limit)
+  search(problem, costs, most, edit budget).map(found => found.set.members)
+}
+
+test "diagnoses come by cost, then size, then members" {
+  problem = Problem { conflicts: sets_of([[0, 1, 4], [2, 3, 4]]), goals: [] }
+  expect first(9, problem, [1, 1, 1, 0, 2]) == [[0, 3], [1, 3], [4], [0, 2], [1, 2]]
+  expect first(2, problem, [1, 1, 1, 0, 2]) == [[0, 3], [1, 3]]
+}
+
+test "a suspect that costs nothing isn't given up needlessly" {
+  problem = Problem { conflicts: sets_of([[0, 1], [1, 2], [2, 3]]), goals: [] }
+  expect first(9, problem, [0, 0, 0, 0]) == [[0, 2], [1, 2], [1, 3]]
+}
+
+test "one support of each goal is left whole" {
+  goal = Goal { supports: sets_of([[0], [2]]) }
+  problem = Problem { conflicts: sets_of([[0, 1], [2, 3]]), goals: [goal] }
+  expect first(9, problem, [1, 1, 1, 1]) == [[0, 3], [1, 2], [1, 3]]
+}
+
+test "a suspect that 40 conflicts share is decided before their other members" {
+  problem = Problem { conflicts: List.filled_by(40, n => FactSet.of([n, 40 + n, 80])), goals: [] }
+  costs = List.filled(80, Cost(1)) + [100]
+  expect first(1, problem, costs, limit: 20_000) == [List.filled_by(40, n => Suspect(n))]
+}
+
+test "cheap suspects that a goal needs are ruled out before the others multiply" {
+  problem = Problem {
+    conflicts: List.filled_by(30, n => FactSet.of([n, 30 + n])) + sets_of([[60, 61]]),
+    goals: [Goal { supports: sets_of([[60]]) }],
+  }
+
+  costs = List.filled(61, Cost(1)) + [5]
+  expect first(1, problem, costs, limit: 20_000) == [List.filled_by(30, n => Suspect(n)) + [61]]
+}
+
+test "suspects that there's no choice about are given up all at once" {
+  problem = Problem { conflicts: List.filled_by(500, n => FactSet.of([n, 500])), goals: [] }
+  expect first(9, problem, List.filled(501, Cost(1)), limit: 5000)
+    == [[500], List.filled_by(500, n => Suspect(n))]
+}
