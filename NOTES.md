@@ -49,7 +49,6 @@
 - The order of the wanted and kept facts, and repeats among them, change neither the diagnoses nor their
   steps. The order of the updates can change the steps, but never the diagnoses.
 - A cost for a fact that isn't wanted is ignored, even if that fact isn't an assumption.
-- An assumption to keep has to follow from the wanted ones that remain. Keeping it doesn't make it wanted,
-  and it may be given up if the rest imply it.
+- An assumption to keep has to follow from the wanted ones that remain. Keeping it doesn't make it wanted.
 - A wanted fact that isn't an assumption is refused before anything else. After that, asking for at most
   0, or to keep a fact that was never mentioned, gives no diagnoses and takes no steps.

@@ -4,8 +4,11 @@
 
 pub module
 
-part scenarios, explanations
+part scenarios, explanations, diagnoses
 
+import ./diagnosis/priced { Priced }
+import ./diagnosis/search { search }
+import ./diagnosis/suspects { Suspects }
 import ./engine/conflicts { contradiction }
 import ./engine/derivation { Inference, derive, has_a_model, is_derivation }
 import ./engine/fact_set { FactId, FactSet }
@@ -21,12 +24,13 @@ import ./translation {
   same_consequences, same_parts, conflict_is_minimal, label_set_is_a_minimal_support,
 }
 
-// The most steps that one update may take. A step compares two small sets, or reads or copies one
-// member, so the limit bounds both the update's time and the memory that it adds, apart from
-// reading its arguments and growing the tables that earlier updates have filled.
+// The most steps that one update, or one call of `diagnoses`, may take. A step compares two small
+// sets, or reads or copies one member, so the limit bounds both the call's time and the memory that
+// it adds, apart from reading its arguments and growing the tables that earlier updates have
+// filled.
 pub type WorkLimit = work.WorkLimit
 
-// An update that fails with this has changed nothing, and can be tried again with a higher limit.
+// A call that fails with this has changed nothing, and can be tried again with a higher limit.
 pub type WorkLimitExceeded = work.WorkLimitExceeded
 
 // A fact needn't be declared. Until something supports it, its label is empty.

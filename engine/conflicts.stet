@@ -60,6 +60,14 @@ pub fn Conflicts.pay_to_search(self, set: FactSet, edit work: Work) {
   }
 }
 
+// Pays for `within`, which may read and copy every conflict in the files of the set's members.
+pub fn Conflicts.pay_to_list_within(self, set: FactSet, edit work: Work) {
+  work.spend(1 + set.size())
+  for fact in set.members {
+    for conflict in @by_last_member.get(fact).sets { work.spend(1 + conflict.size()) }
+  }
+}
+
 // Adds conflicts that aren't covered yet, and drops those that they make redundant.
 pub fn Conflicts.add(edit self, found: Label) {
   proved require every conflict in found.sets { not @holds_in(conflict.world()) }

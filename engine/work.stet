@@ -1,4 +1,4 @@
-// Counts the work of one update. Work is paid for before it's done.
+// Counts the work of one update or question. Work is paid for before it's done.
 
 pub type WorkLimit = Int where it >= 0
 

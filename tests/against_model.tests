@@ -1,6 +1,6 @@
 // Runs generated updates through the package and the model, and compares every answer.
 
-import atms { Atms, Inconsistent, NotAnAssumption, WorkLimitExceeded }
+import atms { Atms, Cost, Inconsistent, NotAnAssumption, WorkLimitExceeded }
 import random
 import ./checks { expect_derives, first_within }
 import ./model { Fact, Model, Update, Updates, all_facts, record }
@@ -166,4 +166,22 @@ test "repeating updates takes no steps, and adds none to later ones" (updates: U
   }
 
   expect_same_answers(repeated, once)
+}
+
+type SmallCost = Int where 0 <= it <= 3
+type FewFacts = List<Fact> where it.size <= 2
+
+test "the diagnoses are those found by trying everything" (
+  updates: Updates,
+  unwanted: FewFacts,
+  keep: FewFacts,
+  prices: List<(Fact, SmallCost)>,
+) {
+  system = system_of(updates)
+  model = model_of(updates)
+  wanted = model.assumptions.keys().filter(fact => not unwanted.has(fact))
+  var costs = Map<Fact, Cost>()
+  for (fact, cost) in prices { costs[fact] = cost }
+  expect system.diagnoses(wanted, keep, costs).best.map(each => (each.give_up, each.cost))
+    == model.diagnoses(wanted, keep, fact => costs.get(fact) else 1)
 }

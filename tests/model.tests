@@ -79,6 +79,21 @@ pub fn Model.conflicts(self) -> List<List<T>> {
   minimal(@scenarios().filter(scenario => not @is_consistent(scenario)))
 }
 
+// Tries giving up every combination of the wanted assumptions. Each diagnosis comes with its cost.
+pub fn Model.diagnoses(
+  self,
+  wanted: [T],
+  keep: [T],
+  cost_of: fn(T) -> Int,
+) -> List<(List<T>, Int)> {
+  remedies = Model<T> { assumptions: Set.of(wanted) }.scenarios().filter(given_up => {
+    rest = wanted.filter(fact => not given_up.has(fact))
+    @is_consistent(rest) and keep.all(fact => @consequences(rest).has(fact))
+  })
+
+  minimal(remedies).map(set => (set, set.sum(fact => cost_of(fact)))).sorted_by(each => each.1)
+}
+
 fn minimal<T: Equal + Copy + Owned>(sets: [List<T>]) -> List<List<T>> {
   sets.filter(set => not sets.any(other => other != set and other.all(fact => set.has(fact))))
 }

@@ -1,0 +1,126 @@
+import atms { Atms, Cost, Diagnoses, NotAnAssumption, WorkLimitExceeded }
+
+const all_four: List<Text> = ["a", "b", "c", "d"]
+
+fn example() -> Atms<Text> {
+  var system = Atms<Text>.new(work_limit: 1000)
+  for fact in all_four { system.assume(fact) }
+  system.contradict(["a", "b"])
+  system.contradict(["b", "c"])
+  system.justify(["b", "d"], "x")
+  system
+}
+
+fn shown(answer: Diagnoses<Text>) -> List<Text> {
+  answer.best.map(each => "[{each.give_up.join(" ")}] at {each.cost}")
+}
+
+fn costing(facts: [Text], cost: Cost) -> Map<Text, Cost> { Map.of(facts, fact => (fact, cost)) }
+
+test "the cheapest diagnosis comes first, and then the smallest" {
+  system = example()
+  expect shown(system.diagnoses(all_four)) == ["[b] at 1", "[a c] at 2"]
+  expect shown(system.diagnoses(all_four, costs: costing(["d"], 0))) == ["[b] at 1", "[a c] at 2"]
+  expect shown(system.diagnoses(all_four, costs: costing(["b"], 2))) == ["[b] at 2", "[a c] at 2"]
+
+  costs = costing(["b"], 3)
+  expect shown(system.diagnoses(all_four, costs: costs)) == ["[a c] at 2", "[b] at 3"]
+  expect shown(system.diagnoses(all_four, costs: costs, most: 1)) == ["[a c] at 2"]
+  expect shown(system.diagnoses(all_four, costs: costs, most: 0)) == []
+}
+
+test "the largest costs add up, and those of other facts are ignored" {
+  costs = costing(all_four + ["x", "never mentioned"], 1_000_000_000)
+  expect shown(example().diagnoses(all_four, costs: costs))
+    == ["[b] at 1000000000", "[a c] at 2000000000"]
+}
+
+test "a diagnosis leaves every fact to keep" {
+  system = example()
+  expect shown(system.diagnoses(all_four, keep: ["x"])) == ["[a c] at 2"]
+  expect shown(system.diagnoses(all_four, keep: ["b"])) == ["[a c] at 2"]
+  expect shown(system.diagnoses(all_four, keep: ["x", "a"])) == []
+  expect shown(system.diagnoses(all_four, keep: ["never mentioned"])) == []
+}
+
+test "only the wanted assumptions are made" {
+  system = example()
+  expect shown(system.diagnoses(["a", "c", "d"])) == ["[] at 0"]
+  expect shown(system.diagnoses(["a", "c", "d"], keep: ["x"])) == []
+  expect shown(system.diagnoses(["a"], keep: ["d"])) == []
+  expect shown(system.diagnoses([])) == ["[] at 0"]
+  expect shown(system.diagnoses(["b", "a", "a"])) == ["[a] at 1", "[b] at 1"]
+}
+
+test "a wanted fact that isn't an assumption is named, whatever else is asked" {
+  var system = example()
+  system.work_limit = each(0, 1000)
+  expect system.diagnoses(["a", "x"]) fails NotAnAssumption { fact: "x" }
+  expect system.diagnoses(["a", "x"], most: 0) fails NotAnAssumption { fact: "x" }
+  expect system.diagnoses(["a", "z"], keep: ["z"]) fails NotAnAssumption { fact: "z" }
+}
+
+test "at a limit of 0, only a question that needs no search is answered" {
+  var system = example()
+  system.work_limit = 0
+  expect system.diagnoses(all_four) fails WorkLimitExceeded { limit: 0 }
+  expect system.diagnoses(all_four, most: 0) == Diagnoses<Text> { best: [], steps: 0 }
+  expect system.diagnoses(all_four, keep: ["x", "z"]) == Diagnoses<Text> { best: [], steps: 0 }
+}
+
+test "there's no diagnosis if a contradiction follows from no assumptions" {
+  var system = example()
+  system.justify([], "y")
+  system.contradict(["y"])
+  expect shown(system.diagnoses(all_four)) == []
+  expect shown(system.diagnoses([])) == []
+}
+
+test "an assumption can't be given up while a remaining one implies it" {
+  var system = Atms<Text>.new(work_limit: 1000)
+  for fact in ["p", "q", "r"] { system.assume(fact) }
+  system.justify(["p"], "q")
+  system.contradict(["q", "r"])
+  expect shown(system.diagnoses(["p", "q", "r"])) == ["[r] at 1", "[p q] at 2"]
+  expect shown(system.diagnoses(["p", "r"], keep: ["q"])) == ["[r] at 1"]
+}
+
+fn numbers(count: Size) -> List<Int> { List.filled_by(count, n => n + 1) }
+
+// The numbers from 1 are assumptions, and each run of `width` of them is a conflict.
+fn runs(count: Size, width: Size) -> Atms<Int> {
+  var system = Atms<Int>.new(work_limit: 10_000_000)
+  for n in numbers(count * width) { system.assume(n) }
+  for run in 0..count { system.contradict(numbers(width).map(n => run * width + n)) }
+  system
+}
+
+test "the best 3 of 2^40 diagnoses fit the limit, and all of them don't" {
+  set_time_limit(120s)
+  system = runs(40, 2)
+  odd = List.filled_by(38, n => 2 * n + 1)
+  answer = system.diagnoses(numbers(80), most: 3)
+  expect answer.best.map(each => each.give_up) == [odd + [77, 79], odd + [77, 80], odd + [78, 79]]
+  expect answer.best.all(each => each.cost == 40)
+  expect system.diagnoses(numbers(80)) fails WorkLimitExceeded { limit: 10_000_000 }
+  expect system.diagnoses(numbers(80), most: 3) == answer
+}
+
+test "the best 3 of 30^8 diagnoses take just the steps that the answer says" {
+  var system = runs(8, 30), costs = Map<Int, Cost>()
+  wanted = numbers(240)
+  for n in wanted {
+    costs[n] = if n % 30 == 0 { 1 } else { 2 }
+  }
+
+  answer = system.diagnoses(wanted, costs: costs, most: 3)
+  rest: List<Int> = [60, 90, 120, 150, 180, 210, 240]
+  expect answer.best.map(each => each.give_up) == [[30] + rest, [1] + rest, [2] + rest]
+  expect answer.best.map(each => each.cost) == [8, 9, 9]
+
+  system.work_limit = answer.steps
+  expect system.diagnoses(wanted, costs: costs, most: 3) == answer
+  limit = answer.steps - 1
+  system.work_limit = limit
+  expect system.diagnoses(wanted, costs: costs, most: 3) fails WorkLimitExceeded { limit }
+}
