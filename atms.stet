@@ -6,8 +6,8 @@ pub module
 
 part scenarios, explanations, diagnoses
 
+import ./diagnosis/groups { diagnose }
 import ./diagnosis/priced { Priced }
-import ./diagnosis/search { search }
 import ./diagnosis/suspects { Suspects }
 import ./engine/conflicts { contradiction }
 import ./engine/derivation { Inference, derive, has_a_model, is_derivation }

@@ -35,7 +35,7 @@ pub fn Atms.diagnoses(
   suspects = @suspects_in(conflicts, edit budget)
   problem = suspects.problem(conflicts, @network.beliefs.labels, assumptions, kept, edit budget)
   prices: List<Cost> = suspects.ids.map(id => costs.get(@numbering.fact(id)) else 1)
-  found = search(problem, prices, most, edit budget)
+  found = diagnose(problem, prices, most, edit budget)
 
   budget.spend(found.sum(each => 1 + each.set.size()))
   Diagnoses { best: found.map(each => @diagnosis_of(each, suspects)), steps: budget.used }

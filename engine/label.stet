@@ -4,7 +4,7 @@ import ./fact_set { FactSet, World }
 
 // Comparing two sets counts as a step, and one more for each of this many members. Most comparisons
 // end at the signatures, but one that doesn't may read every member of the smaller set.
-const members_per_step = 16
+pub const members_per_step = 16
 
 pub type Label { pub readonly sets: List<FactSet> }
   claim every i, part in @sets {

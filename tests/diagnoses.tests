@@ -124,3 +124,23 @@ test "the best 3 of 30^8 diagnoses take just the steps that the answer says" {
   system.work_limit = limit
   expect system.diagnoses(wanted, costs: costs, most: 3) fails WorkLimitExceeded { limit }
 }
+
+test "30 separate choices of one option in three don't multiply" {
+  var system = Atms<Int>.new(work_limit: 20_000)
+  for n in 0..90 {
+    system.assume(n + 1)
+    system.contradict([n + 1, n / 3 * 3 + (n + 1) % 3 + 1])
+  }
+
+  first = numbers(87).filter(n => n % 3 != 0)
+  expect system.diagnoses(numbers(90), most: 2).best.map(each => each.give_up)
+    == [first + [88, 89], first + [88, 90]]
+}
+
+test "asking for all isn't refused when the facts to keep leave none" {
+  var system = runs(40, 2)
+  system.justify([101], 100)
+  system.work_limit = 10_000
+  keep: List<Int> = each([1, 2], [79, 80], [100])
+  expect system.diagnoses(numbers(80), keep).best == []
+}
