@@ -58,10 +58,6 @@ fn measure(edit circuit: Atms<Fact>, wire: Wire, level: Bool) {
   circuit.justify([], :reads(wire, level))
 }
 
-fn all_work_except(broken: Gate?) -> List<Fact> {
-  Gate.all.filter(gate => gate != broken).map(gate => Fact.works(gate))
-}
-
 fn describe_step(step: Step<Fact>) -> Text {
   match step.reason {
     :assumed => "suppose {step.fact}"
@@ -87,15 +83,15 @@ fn main() {
   Console.print("But the adder says 01. The conflicts are:")
   for conflict in circuit.conflicts() { Console.print("  {conflict}") }
 
-  if circuit.explain_conflict(all_work_except(none)) is some(contradiction) {
+  all_work = Gate.all.map(gate => Fact.works(gate))
+  if circuit.explain_conflict(all_work) is some(contradiction) {
     Console.print("Here's why the first is one:")
     for step in contradiction.steps { Console.print("  {describe_step(step)}") }
     Console.print("  and {contradiction.facts} can't both be true")
   }
 
-  for gate in Gate.all {
-    if circuit.is_consistent(all_work_except(gate)) {
-      Console.print("A fault in {gate.name} alone would explain it.")
-    }
+  Console.print("The diagnoses, best first, are:")
+  for diagnosis in circuit.diagnoses(all_work).best {
+    Console.print("  give up {diagnosis.give_up}, at cost {diagnosis.cost}")
   }
 }
