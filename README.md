@@ -24,7 +24,7 @@ fn main() {
 }
 ```
 
-[demo/main.stet](demo/main.stet) is a longer program. It finds the faulty gate in an adder, with a variant as its fact type, and prints an explanation.
+[demo/main.stet](demo/main.stet) is a longer program. It lists the gates that may be faulty in an adder, with a variant as its fact type, and prints an explanation.
 
 ## The calls
 | Call | What it does |
@@ -38,11 +38,59 @@ fn main() {
 | `conflicts()` | Returns the minimal inconsistent sets of assumptions (the *nogoods*). |
 | `is_consistent(assumptions)` | Says whether these assumptions can be made together. |
 | `explain_conflict(assumptions)` | Returns the steps from these assumptions to a contradiction, or none. |
+| `diagnoses(wanted, keep, costs, most)` | Returns the minimal sets of wanted assumptions to give up, cheapest first. Only `wanted` is required. |
 | `scenario(assumptions)` | Returns a `Scenario`, or fails with `Inconsistent`, which names a conflict. |
 | `scenario.holds(fact)`, `scenario.facts()` | Say what's true in the scenario, by subset checks alone. |
 | `scenario.explain(fact)` | Returns the steps that derive a fact, each of which is `:assumed` or `:implied_by` earlier ones, or none. |
 
 Facts have to be usable as a Map's keys, so they can't hold a float: use a Decimal for a measurement. Each set is sorted by your ordering, and the smallest sets come first. A call that takes assumptions fails with `NotAnAssumption` if it's given any other fact. A `Scenario` borrows its system, so the compiler won't let you use one after an update.
+
+## What to give up
+A *diagnosis* is a set of wanted assumptions to give up, so that the rest are consistent and every fact to keep follows from them. It has no member that it could do without, even a free one.
+
+```stet
+import local/atms { Atms, Cost }
+
+fn main() {
+  var car = Atms<Text>.new(work_limit: 10_000_000)
+  wanted: List<Text> = ["sunroof", "roof rack", "low garage"]
+  for option in wanted { car.assume(option) }
+  car.justify(["roof rack"], "carries bikes")
+  car.contradict(["roof rack", "sunroof"])
+  car.contradict(["roof rack", "low garage"])
+
+  for each in car.diagnoses(wanted).best { Console.print("{each.give_up} at {each.cost}") }
+  // ["roof rack"] at 1
+  // ["low garage", "sunroof"] at 2
+
+  for_cyclist = car.diagnoses(wanted, keep: ["carries bikes"])
+  Console.print("{for_cyclist.best.map(each => each.give_up)}")  // [["low garage", "sunroof"]]
+
+  var costs = Map<Text, Cost>()
+  costs["roof rack"] = 5
+  cheapest = car.diagnoses(wanted, costs: costs, most: 1)
+  Console.print("{cheapest.best.map(each => each.give_up)}")  // [["low garage", "sunroof"]]
+}
+```
+
+- `keep` may have assumptions or conclusions, and is empty by default. Only the wanted assumptions are made.
+- A `Cost` is a whole number from 0 to 1,000,000,000. An assumption that isn't in `costs` costs 1.
+- `best` has the cheapest first. Equal costs go by size, and then by your ordering. With `most: n`, it's exactly the first n of the whole list.
+- If nothing need be given up, the one diagnosis is the empty set. If nothing would help, there's none.
+
+Diagnoses can be exponentially many, so this is the one question that comes under the work limit. If it needs more steps, it fails with `WorkLimitExceeded`, and never returns a shorter list. An answer's `steps` says how many it took. Reading and sorting the facts that you pass in isn't counted, and comparing or copying one of your facts is one step, however large it is.
+
+Conflicts are searched in groups, which share no assumption and no fact to keep, so many small groups are cheap. Within a group, each choice that's tried reads the whole group. A large group of tightly linked conflicts can be refused even for its best diagnosis. These are from [test/large_diagnoses.stet](test/large_diagnoses.stet), at a limit of 10 million, and the whole run took 150 MB:
+
+| Question | Steps | Time |
+|-|-:|-:|
+| The best 10 for a 64-bit adder with four broken gates, in 200 trials | 7,000 typically, and at most 620,000 | |
+| The best 10 for 10,000 separate pairs | 2.6 million | 30 ms |
+| All 131,072 for 17 separate pairs | 5 million | 90 ms |
+| All 1,000 for one conflict of 1,000 | 2 million | 70 ms |
+| The best 3 for a chain of 500 conflicts | 2.2 million | 0.14 s |
+| All 2^40 for 40 separate pairs | refused | 0.1 s |
+| The best one for 200 options that each rule out the next 5 | refused | 0.5 s |
 
 ## The work limit
 Labels can grow exponentially. If `assume`, `justify` or `contradict` would take more than `work_limit` steps, it fails with `WorkLimitExceeded` and changes nothing. You can then set `system.work_limit` higher and try again. An update that succeeds returns the steps that it took. Repeating one takes none.
