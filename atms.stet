@@ -7,18 +7,24 @@ pub module
 part scenarios, explanations, diagnoses
 
 import ./diagnosis/groups { diagnose }
-import ./diagnosis/priced { Priced }
-import ./diagnosis/suspects { Suspects }
-import ./engine/conflicts { contradiction }
+import ./diagnosis/priced { Priced, are_alike, score }
+import ./diagnosis/problem { Problem, hits_all }
+import ./diagnosis/suspects { Choice, Suspects, all_hold }
+import ./engine/conflicts { contradiction, only_those_within_matter }
 import ./engine/derivation { Inference, derive, has_a_model, is_derivation }
-import ./engine/fact_set { FactId, FactSet }
+import ./engine/fact_set { FactId, FactSet, World }
 import ./engine/label { any_is_in }
 import ./engine/network { Network }
 import ./engine/rules { Rule }
 import ./engine/work { Work }
 import ./numbering { NewFacts, Numbering }
 import ./ordering { Ordering }
-import ./theory { Facts, Statement, Theory, is_part_of }
+import ./posing {
+  agree_about, is_named, is_posed, is_priced, numbers_of, only_suspects_are_given_up, same_cost,
+  same_diagnoses, same_order,
+}
+import ./question { Question }
+import ./theory { Facts, Statement, Theory, is_part_of, remaining }
 import ./translation {
   encodes, encodes_assumptions, encodes_rule, rule_is_stated, stored_just_if_stated,
   same_consequences, same_parts, conflict_is_minimal, label_set_is_a_minimal_support,

@@ -24,37 +24,282 @@ pub fn Atms.diagnoses(
   costs: Map<Fact, Cost> = Map(),
   most: Count = Int.max_value(),
 ) -> Diagnoses<Fact> fails NotAnAssumption<Fact> | WorkLimitExceeded {
+  spec question = Question<Fact> { theory: @theory, ordering: @ordering, wanted, keep, costs }
+  claim if succeeds {
+    is_answer(question, most, result.best) and result.steps <= @work_limit
+  }
+
+  claim (fails NotAnAssumption { .. }) != is_part_of(wanted, @theory.assumptions)
+  claim if fails NotAnAssumption { fact } { wanted.has(fact) and not @theory.assumptions.has(fact) }
+
   assumptions = @assumption_set(wanted)
-  if most == 0 or keep.any(fact => @numbering.id(fact) is none) {
+  if most == 0 { return Diagnoses { best: [], steps: 0 } }
+  if keep.any(fact => @numbering.id(fact) is none) {
+    proof unknown_fact_is_never_kept(self, question)
     return Diagnoses { best: [], steps: 0 }
   }
 
   var budget = Work.new(@work_limit)
   kept = FactSet.of(keep.filter_map(fact => @numbering.id(fact)))
-  conflicts = @conflicts_among(assumptions, edit budget)
+  prove @numbering.translates(keep, kept.members)
+  @network.beliefs.conflicts.pay_to_list_within(assumptions, edit budget)
+  conflicts = @network.beliefs.conflicts.within(assumptions)
   suspects = @suspects_in(conflicts, edit budget)
   problem = suspects.problem(conflicts, @network.beliefs.labels, assumptions, kept, edit budget)
+  spec names = @names(suspects.ids)
+  proof problem_is_posed(self, question, assumptions, kept, conflicts, suspects, problem)
+
   prices: List<Cost> = suspects.ids.map(id => costs.get(@numbering.fact(id)) else 1)
+  proof part_is_ordered_too(@ordering, names, wanted)
+  prove is_priced(question, prices, names)
   found = diagnose(problem, prices, most, edit budget)
 
   budget.spend(found.sum(each => 1 + each.set.size()))
-  Diagnoses { best: found.map(each => @diagnosis_of(each, suspects)), steps: budget.used }
-}
-
-fn Atms.conflicts_among(self, assumptions: FactSet, edit budget: Work) -> List<FactSet> {
-  @network.beliefs.conflicts.pay_to_list_within(assumptions, edit budget)
-  @network.beliefs.conflicts.within(assumptions)
+  best = found.map(each => @diagnosis_of(each, suspects))
+  proof answer_is_right(question, problem, prices, names, most, found, best)
+  Diagnoses { best, steps: budget.used }
 }
 
 // Numbers the members of some conflicts by the user's ordering.
 fn Atms.suspects_in(self, conflicts: [FactSet], edit budget: Work) -> Suspects {
+  proved require every conflict in conflicts {
+    every id in conflict.members { @numbering.is_used(id) }
+  }
+
+  claim budget.continues(old budget)
+  claim if succeeds { are_members_of(result.ids, conflicts) }
+  claim if succeeds and @ordering.is_valid_on(@names(result.ids)) {
+    @ordering.has_sorted(@names(result.ids))
+  }
+
   var ids = copy FactSet.of(conflicts.flat_map(conflict => conflict.members)).members
+  prove are_members_of(ids, conflicts)
   budget.spend(ids.size * ids.size.bit_width())
+  spec unsorted = ids
   ids.sort_with((a, b) => @ordering.before(@numbering.fact(a), @numbering.fact(b)))
+  prove every id in unsorted { @names(ids).has(@numbering.fact(id)) }
   Suspects.new(ids)
 }
 
 fn Atms.diagnosis_of(self, found: Priced, suspects: Suspects) -> Diagnosis<Fact> {
+  proved require every id in suspects.ids { @numbering.is_used(id) }
+  claim is_spelled_out(@names(suspects.ids), found, result)
+
   give_up: List<Fact> = found.set.members.map(suspect => @numbering.fact(suspects.ids[suspect]))
   Diagnosis { give_up, cost: found.cost }
+}
+
+// The rest is only for proofs.
+
+// The list has only diagnoses, with their costs, in order. One is left out only if the list is
+// full, and it needn't go before any that's there.
+spec fn is_answer<Fact: Key + Copy + Owned>(
+  question: Question<Fact>,
+  most: Int,
+  best: [Diagnosis<Fact>],
+) -> Bool {
+  best.size <= most
+    and (every each in best {
+      question.has_diagnosis(each.give_up) and each.cost == question.total(each.give_up)
+    })
+    and (every j in 0..best.size {
+      every i in 0..j { not question.prefers(best[j].give_up, best[i].give_up) }
+    })
+    and every set: Facts<Fact> {
+      if question.has_diagnosis(set.list) { is_not_missed(question, most, best, set.list) }
+    }
+}
+
+spec fn is_not_missed<Fact: Key + Copy + Owned>(
+  question: Question<Fact>,
+  most: Int,
+  best: [Diagnosis<Fact>],
+  set: [Fact],
+) -> Bool {
+  (any each in best {
+    is_part_of(set, each.give_up) and is_part_of(each.give_up, set)
+  }) or (best.size == most and every each in best { not question.prefers(set, each.give_up) })
+}
+
+spec fn Atms.names(self, ids: [FactId]) -> [Fact] {
+  if every id in ids { @numbering.is_used(id) } { ids.map(id => @numbering.fact(id)) } else { [] }
+}
+
+spec fn are_members_of(ids: [FactId], sets: [FactSet]) -> Bool {
+  (every id in ids {
+    any set in sets { set.members.has(id) }
+  })
+    and every set in sets {
+      every id in set.members { ids.has(id) }
+    }
+}
+
+spec fn is_spelled_out<Fact: Key + Copy + Owned>(
+  names: [Fact],
+  found: Priced,
+  diagnosis: Diagnosis<Fact>,
+) -> Bool {
+  diagnosis.cost == found.cost
+    and diagnosis.give_up.size == found.set.members.size
+    and every at, suspect in found.set.members {
+      suspect < names.size and diagnosis.give_up[at] == names[suspect]
+    }
+}
+
+proof fn part_is_ordered_too<Fact: Key + Copy + Owned>(
+  ordering: Ordering<Fact>,
+  part: [Fact],
+  whole: [Fact],
+) {
+  require is_part_of(part, whole)
+  claim if ordering.is_valid_on(whole) { ordering.is_valid_on(part) }
+}
+
+proof fn unknown_fact_is_never_kept<Fact: Key + Copy + Owned>(
+  system: Atms<Fact>,
+  question: Question<Fact>,
+) {
+  require question.theory == system.theory,
+    any fact in question.keep { system.numbering.id(fact) is none }
+  claim every set: Facts<Fact> { not question.has_diagnosis(set.list) } by {
+    rest = remaining(question.wanted, set.list)
+    same_consequences(
+      system.numbering,
+      system.network,
+      system.theory,
+      rest,
+      system.numbering.world_of(rest),
+    )
+  }
+}
+
+proof fn problem_is_posed<Fact: Key + Copy + Owned>(
+  system: Atms<Fact>,
+  question: Question<Fact>,
+  wanted: FactSet,
+  kept: FactSet,
+  conflicts: [FactSet],
+  suspects: Suspects,
+  problem: Problem,
+) {
+  require question.theory == system.theory, are_members_of(suspects.ids, conflicts)
+  require system.numbering.translates(question.wanted, wanted.members)
+  require system.numbering.translates(question.keep, kept.members)
+  require every set: FactSet {
+    conflicts.has(set) == (system.network.beliefs.conflicts.has(set) and set.is_in(wanted.world()))
+  }
+
+  require suspects.poses(problem, conflicts, system.network.beliefs.labels, wanted, kept)
+  claim every id in suspects.ids { system.numbering.is_used(id) }
+  claim is_posed(question, problem, system.names(suspects.ids))
+
+  numbering = system.numbering
+  beliefs = system.network.beliefs
+  names = system.names(suspects.ids)
+  prove every id in suspects.ids { wanted.members.has(id) and numbering.is_used(id) }
+  prove names.size == suspects.ids.size
+    and every at, id in suspects.ids { numbering.id(names[at]) == id }
+  prove names.all_distinct(fact => fact) and is_part_of(names, question.wanted)
+  prove every set: Facts<Fact> { agree_about(question, problem, names, set.list) } by {
+    rest = remaining(question.wanted, set.list)
+    world = priced.inside(wanted.world(), numbering.world_of(rest))
+    prove numbering.agree(rest, world)
+    choice = Choice { given_up: numbers_of(names, set.list), rest: world }
+    prove suspects.divides(choice)
+    prove if is_part_of(set.list, names) { suspects.leaves(choice, wanted) }
+    only_those_within_matter(beliefs.conflicts, wanted, conflicts, world)
+    labels_decide(system, rest, world, question.keep, kept)
+  }
+}
+
+proof fn labels_decide<Fact: Key + Copy + Owned>(
+  system: Atms<Fact>,
+  made: [Fact],
+  world: World,
+  keep: [Fact],
+  kept: FactSet,
+) {
+  require system.numbering.agree(made, world), system.numbering.translates(keep, kept.members)
+  claim system.theory.is_consistent(made) != system.network.beliefs.conflicts.holds_in(world)
+  claim if system.theory.is_consistent(made) {
+    all_hold(system.network.beliefs.labels, kept.members, world)
+      == every fact in keep { system.theory.follows(fact, made) }
+  }
+
+  same_consequences(system.numbering, system.network, system.theory, made, world)
+}
+
+proof fn spelling_names<Fact: Key + Copy + Owned>(
+  names: [Fact],
+  found: Priced,
+  diagnosis: Diagnosis<Fact>,
+) {
+  require names.all_distinct(fact => fact), is_spelled_out(names, found, diagnosis)
+  claim is_named(names, found.set.world(), diagnosis.give_up)
+}
+
+proof fn same_numbers_same_facts<Fact: Key + Copy + Owned>(
+  names: [Fact],
+  world: World,
+  a: [Fact],
+  b: [Fact],
+) {
+  claim if is_named(names, world, a) and is_named(names, world, b) {
+    is_part_of(a, b) and is_part_of(b, a)
+  }
+}
+
+proof fn answer_is_right<Fact: Key + Copy + Owned>(
+  question: Question<Fact>,
+  problem: Problem,
+  prices: [Cost],
+  names: [Fact],
+  most: Int,
+  found: [Priced],
+  best: [Diagnosis<Fact>],
+) {
+  require is_posed(question, problem, names), is_priced(question, prices, names)
+  require problem.is_answered_by(found, prices, most), best.size == found.size
+  require every at, each in found { is_spelled_out(names, each, best[at]) }
+  claim is_answer(question, most, best)
+
+  prove every at, each in best {
+    is_named(names, found[at].set.world(), each.give_up)
+      and question.has_diagnosis(each.give_up)
+      and each.cost == question.total(each.give_up)
+  } by {
+    spelling_names(names, found[at], each)
+    same_diagnoses(question, problem, names, found[at].set.world(), each.give_up)
+    same_cost(question, prices, names, found[at].set.world(), each.give_up)
+  }
+
+  prove every j in 0..best.size {
+    every i in 0..j { not question.prefers(best[j].give_up, best[i].give_up) }
+  } by {
+    same_order(
+      question,
+      prices,
+      names,
+      found[j].set.world(),
+      best[j].give_up,
+      found[i].set.world(),
+      best[i].give_up,
+    )
+  }
+
+  prove every set: Facts<Fact> {
+    if question.has_diagnosis(set.list) { is_not_missed(question, most, best, set.list) }
+  } by {
+    world = numbers_of(names, set.list)
+    only_suspects_are_given_up(question, problem, names, set.list)
+    same_diagnoses(question, problem, names, world, set.list)
+    if found.find_where(each => are_alike(each.set.world(), world)) is some(at) {
+      same_numbers_same_facts(names, found[at].set.world(), set.list, best[at].give_up)
+    } else {
+      prove priced.accounts_for(found, prices, most, world) and not priced.lists(found, world)
+      prove every at, each in best { not question.prefers(set.list, each.give_up) } by {
+        same_order(question, prices, names, world, set.list, found[at].set.world(), each.give_up)
+      }
+    }
+  }
 }

@@ -76,3 +76,35 @@ pub spec fn Theory.is_minimal_conflict<Fact: Equal>(self, set: [Fact]) -> Bool {
     if is_part_of(part.list, set) and not @is_consistent(part.list) { is_part_of(set, part.list) }
   }
 }
+
+pub spec fn remaining<Fact: Equal>(wanted: [Fact], given_up: [Fact]) -> [Fact] {
+  claim every fact: Fact {
+    result.has(fact) == (wanted.has(fact) and not given_up.has(fact))
+  }
+
+  wanted.filter(fact => not given_up.has(fact))
+}
+
+// Without these, the wanted assumptions are consistent, and every fact to keep follows from them.
+pub spec fn Theory.is_remedy<Fact: Equal>(
+  self,
+  given_up: [Fact],
+  wanted: [Fact],
+  keep: [Fact],
+) -> Bool {
+  rest = remaining(wanted, given_up)
+  @is_consistent(rest) and every fact in keep { @follows(fact, rest) }
+}
+
+pub spec fn Theory.is_diagnosis<Fact: Equal>(
+  self,
+  set: [Fact],
+  wanted: [Fact],
+  keep: [Fact],
+) -> Bool {
+  is_part_of(set, wanted) and @is_remedy(set, wanted, keep) and every part: Facts<Fact> {
+    if is_part_of(part.list, set) and @is_remedy(part.list, wanted, keep) {
+      is_part_of(set, part.list)
+    }
+  }
+}

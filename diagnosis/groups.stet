@@ -3,15 +3,22 @@
 // others.
 
 import graph { UnionFind }
-import /engine/fact_set { FactSet }
+import /engine/fact_set { FactSet, World }
 import /engine/work { Work }
-import ./combining { combine }
-import ./priced { Cost, Priced, Suspect }
-import ./problem { Problem }
+import ./combining { Grid, Position, unions_are_accounted_for }
+import ./priced {
+  Cost, Priced, Suspect, accounts_for, are_apart, inside, is_union, is_within, outside,
+}
+import ./problem { Goal, Problem, hits, hits_all, is_only_loss, needs_all, spares_all }
 import ./search { search }
 
 // Returns the first `most` diagnoses.
 pub fn diagnose(problem: Problem, costs: [Cost], most: Int, edit work: Work) -> List<Priced> {
+  proved require most >= 1, problem.fits(costs.size)
+  claim work.continues(old work)
+  claim if succeeds { problem.is_answered_by(result, costs, most) }
+  claim terminates
+
   work.spend(problem.cost_to_read())
   leader_of = group_leaders(problem, costs.size)
   leaders = FactSet.of(leader_of).members
@@ -26,17 +33,58 @@ pub fn diagnose(problem: Problem, costs: [Cost], most: Int, edit work: Work) -> 
 
 // Returns, for each suspect, the first one in its group.
 fn group_leaders(problem: Problem, suspect_count: Size) -> List<Suspect> {
+  proved require problem.fits(suspect_count)
+  claim is_grouped(problem, result)
+
   var groups = UnionFind.new()
-  for conflict in problem.conflicts { link(edit groups, conflict.members) }
-  for goal in problem.goals {
-    link(edit groups, goal.supports.flat_map(support => support.members))
+  for at, conflict in problem.conflicts {
+    invariant every earlier in problem.conflicts[..at] { are_linked(groups, earlier.members) }
+
+    link(edit groups, conflict.members)
   }
 
-  List.filled_by(suspect_count, suspect => groups.find(suspect))
+  for at, goal in problem.goals {
+    invariant every conflict in problem.conflicts { are_linked(groups, conflict.members) }
+    invariant every earlier in problem.goals[..at] {
+      every a in earlier.supports {
+        every b in earlier.supports { are_all_linked(groups, a.members, b.members) }
+      }
+    }
+
+    suspects = goal.supports.flat_map(support => support.members)
+    prove every support in goal.supports {
+      every suspect in support.members { suspects.has(suspect) }
+    }
+
+    link(edit groups, suspects)
+  }
+
+  spec linked = groups
+  var leader_of = List<Suspect>()
+  for suspect in 0..suspect_count {
+    invariant leader_of.size == suspect
+      and every at, leader in leader_of { leader == linked.smallest_in_set(at) }
+    invariant every other: Suspect {
+      groups.smallest_in_set(other) == linked.smallest_in_set(other)
+    }
+
+    leader_of.push(groups.find(suspect))
+  }
+
+  leader_of
 }
 
 fn link(edit groups: UnionFind, suspects: [Suspect]) {
-  for suspect in suspects { _ = groups.union(suspects[0], suspect) }
+  claim are_linked(groups, suspects) and only_merged(old groups, groups)
+
+  for at, suspect in suspects {
+    invariant only_merged(old groups, groups)
+    invariant every earlier in suspects[..at] {
+      groups.smallest_in_set(earlier) == groups.smallest_in_set(suspects[0])
+    }
+
+    _ = groups.union(suspects[0], suspect)
+  }
 }
 
 // Halving the groups means that a diagnosis isn't copied again for each group that's added to it.
@@ -48,21 +96,41 @@ fn by_halves(
   most: Int,
   edit work: Work,
 ) -> List<Priced> {
+  proved require most >= 1, problem.fits(costs.size), is_grouped(problem, leader_of)
+  decreases leaders.size
+  claim work.continues(old work)
+  claim if succeeds { problem.is_answered_by(result, costs, most) }
+  claim terminates
+
   if leaders.size <= 1 { return search(problem, costs, most, edit work) }
 
   work.spend(problem.cost_to_read())
   half = leaders.size / 2
   (early, late) = divided(problem, leader_of, leaders[half])
   left = by_halves(early, costs, leader_of, leaders[..half], most, edit work)
-  if left.is_empty() { return [] }
+  spec side = late_side(leader_of, leaders[half])
+  if left.is_empty() {
+    proof hopeless_part(problem, early, late, side, costs, most)
+    return []
+  }
 
-  right = by_halves(late, costs, leader_of, leaders[half..], most, edit work)
-  combine(left, right, most, edit work)
+  grid = Grid { left, right: by_halves(late, costs, leader_of, leaders[half..], most, edit work) }
+  proof answers_are_apart(problem, early, late, side, grid, costs, most)
+  found = grid.combine(costs, most, edit work)
+  proof answers_combine(problem, early, late, side, grid, found, costs, most)
+  found
 }
 
 // Returns the part of a problem whose groups' leaders come before `cut`, and the rest. A goal with
 // no supports goes in the first part, so that it ends the search before any other group is tried.
 fn divided(problem: Problem, leader_of: [Suspect], cut: Suspect) -> (Problem, Problem) {
+  proved require is_grouped(problem, leader_of)
+  claim is_divided(problem, result.0, result.1, late_side(leader_of, cut))
+  claim is_grouped(result.0, leader_of) and is_grouped(result.1, leader_of)
+  claim every count: Size {
+    if problem.fits(count) { result.0.fits(count) and result.1.fits(count) }
+  }
+
   early = Problem {
     conflicts: problem.conflicts.filter(conflict => not is_late(conflict, leader_of, cut)),
     goals: problem.goals.filter(goal => not goal.supports.any(set => is_late(set, leader_of, cut))),
@@ -78,4 +146,185 @@ fn divided(problem: Problem, leader_of: [Suspect], cut: Suspect) -> (Problem, Pr
 
 fn is_late(set: FactSet, leader_of: [Suspect], cut: Suspect) -> Bool {
   set.members.first() is some(suspect) and leader_of[suspect] >= cut
+}
+
+// The rest is only for proofs.
+
+spec fn are_all_linked(groups: UnionFind, some_suspects: [Suspect], others: [Suspect]) -> Bool {
+  every a in some_suspects {
+    every b in others { groups.smallest_in_set(a) == groups.smallest_in_set(b) }
+  }
+}
+
+spec fn are_linked(groups: UnionFind, suspects: [Suspect]) -> Bool {
+  are_all_linked(groups, suspects, suspects)
+}
+
+spec fn only_merged(earlier: UnionFind, groups: UnionFind) -> Bool {
+  every a: Suspect {
+    every b: Suspect {
+      if earlier.smallest_in_set(a) == earlier.smallest_in_set(b) {
+        groups.smallest_in_set(a) == groups.smallest_in_set(b)
+      }
+    }
+  }
+}
+
+spec fn have_one_leader(first: FactSet, second: FactSet, leader_of: [Suspect]) -> Bool {
+  every a in first.members {
+    every b in second.members {
+      a < leader_of.size and b < leader_of.size and leader_of[a] == leader_of[b]
+    }
+  }
+}
+
+// No conflict or goal reaches across two groups.
+spec fn is_grouped(problem: Problem, leader_of: [Suspect]) -> Bool {
+  (every conflict in problem.conflicts { have_one_leader(conflict, conflict, leader_of) })
+    and every goal in problem.goals {
+      every a in goal.supports {
+        every b in goal.supports { have_one_leader(a, b, leader_of) }
+      }
+    }
+}
+
+spec fn late_side(leader_of: [Suspect], cut: Suspect) -> World {
+  claim every suspect: Suspect {
+    result.has(suspect) == (suspect < leader_of.size and leader_of[suspect] >= cut)
+  }
+
+  World { facts: range_list(0, leader_of.size).filter(suspect => leader_of[suspect] >= cut) }
+}
+
+// The late part has the conflicts and goals that are on this side, and the early part has the
+// others.
+spec fn is_divided(problem: Problem, early: Problem, late: Problem, side: World) -> Bool {
+  opaque
+  (every set: FactSet {
+    problem.conflicts.has(set) == (early.conflicts.has(set) or late.conflicts.has(set))
+  })
+    and (every world: World {
+      spares_all(world, problem.goals)
+        == (spares_all(world, early.goals) and spares_all(world, late.goals))
+    })
+    and (every set in early.conflicts { not hits(side, set) })
+    and (every set in late.conflicts { set.is_in(side) })
+    and (every goal in early.goals {
+      every set in goal.supports { not hits(side, set) }
+    })
+    and every goal in late.goals {
+      every set in goal.supports { set.is_in(side) }
+    }
+}
+
+spec fn agree_on(a: World, b: World, sets: [FactSet]) -> Bool {
+  every set in sets {
+    every suspect in set.members { a.has(suspect) == b.has(suspect) }
+  }
+}
+
+proof fn only_its_own_suspects_matter(problem: Problem, a: World, b: World) {
+  require agree_on(a, b, problem.conflicts),
+    every goal in problem.goals { agree_on(a, b, goal.supports) }
+  claim hits_all(a, problem.conflicts) == hits_all(b, problem.conflicts)
+  claim spares_all(a, problem.goals) == spares_all(b, problem.goals)
+}
+
+proof fn diagnoses_divide(
+  problem: Problem,
+  early: Problem,
+  late: Problem,
+  side: World,
+  whole: World,
+  a: World,
+  b: World,
+) {
+  require is_divided(problem, early, late, side),
+    is_union(whole, a, b),
+    are_apart(a, side),
+    is_within(b, side)
+  claim problem.is_diagnosis(whole) == (early.is_diagnosis(a) and late.is_diagnosis(b))
+
+  only_its_own_suspects_matter(early, whole, a)
+  only_its_own_suspects_matter(late, whole, b)
+  prove hits_all(whole, problem.conflicts)
+    == (hits_all(whole, early.conflicts) and hits_all(whole, late.conflicts))
+  prove spares_all(whole, problem.goals)
+    == (spares_all(a, early.goals) and spares_all(b, late.goals))
+  prove if needs_all(problem.conflicts, whole) { needs_all(early.conflicts, a) }
+  prove if needs_all(problem.conflicts, whole) { needs_all(late.conflicts, b) }
+  prove if needs_all(early.conflicts, a) and needs_all(late.conflicts, b) {
+    needs_all(problem.conflicts, whole)
+  }
+}
+
+proof fn hopeless_part(
+  problem: Problem,
+  early: Problem,
+  late: Problem,
+  side: World,
+  costs: [Cost],
+  most: Int,
+) {
+  require is_divided(problem, early, late, side), most >= 1, early.is_answered_by([], costs, most)
+  claim every world: World { not problem.is_diagnosis(world) } by {
+    diagnoses_divide(problem, early, late, side, world, outside(world, side), inside(world, side))
+  }
+}
+
+proof fn answers_are_apart(
+  problem: Problem,
+  early: Problem,
+  late: Problem,
+  side: World,
+  grid: Grid,
+  costs: [Cost],
+  most: Int,
+) {
+  require is_divided(problem, early, late, side)
+  require early.is_answered_by(grid.left, costs, most), late.is_answered_by(grid.right, costs, most)
+  claim every each in grid.left { are_apart(each.set.world(), side) }
+  claim every each in grid.right { is_within(each.set.world(), side) }
+  claim grid.is_valid(costs, most)
+}
+
+proof fn answers_combine(
+  problem: Problem,
+  early: Problem,
+  late: Problem,
+  side: World,
+  grid: Grid,
+  found: [Priced],
+  costs: [Cost],
+  most: Int,
+) {
+  require is_divided(problem, early, late, side), most >= 1, grid.is_combined_in(found, costs, most)
+  require early.is_answered_by(grid.left, costs, most), late.is_answered_by(grid.right, costs, most)
+  claim problem.is_answered_by(found, costs, most)
+
+  answers_are_apart(problem, early, late, side, grid, costs, most)
+  prove every world: World {
+    every at: Position {
+      if grid.has_union(at, world) { problem.is_diagnosis(world) }
+    }
+  } by {
+    diagnoses_divide(
+      problem,
+      early,
+      late,
+      side,
+      world,
+      grid.left[at.row].set.world(),
+      grid.right[at.column].set.world(),
+    )
+  }
+
+  prove every world: World {
+    if problem.is_diagnosis(world) { accounts_for(found, costs, most, world) }
+  } by {
+    a = outside(world, side)
+    b = inside(world, side)
+    diagnoses_divide(problem, early, late, side, world, a, b)
+    unions_are_accounted_for(grid, found, costs, most, world, a, b)
+  }
 }

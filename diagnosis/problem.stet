@@ -1,6 +1,7 @@
 // What a diagnosis has to do, in terms of numbered suspects.
 
-import /engine/fact_set { FactSet }
+import /engine/fact_set { FactSet, World }
+import ./priced { Cost, Priced, accounts_for, fits, is_ranking }
 
 // A fact to keep. It survives if one of its supports loses no member.
 pub data Goal { supports: List<FactSet> }
@@ -15,3 +16,50 @@ pub fn Problem.cost_to_read(self) -> Int {
 }
 
 pub fn cost_to_read_sets(sets: [FactSet]) -> Int { sets.sum(set => 1 + set.size()) }
+
+// The rest is only for proofs. A world is the suspects that are given up.
+
+pub spec fn hits(world: World, set: FactSet) -> Bool {
+  any suspect in set.members { world.has(suspect) }
+}
+
+pub spec fn hits_all(world: World, sets: [FactSet]) -> Bool {
+  every set in sets { hits(world, set) }
+}
+
+pub spec fn spares_all(world: World, goals: [Goal]) -> Bool {
+  every goal in goals { not hits_all(world, goal.supports) }
+}
+
+pub spec fn is_only_loss(suspect: Int, conflict: FactSet, world: World) -> Bool {
+  conflict.world().has(suspect)
+    and every other in conflict.members { other == suspect or not world.has(other) }
+}
+
+pub spec fn needs_all(conflicts: [FactSet], world: World) -> Bool {
+  every suspect in world.facts {
+    any conflict in conflicts { is_only_loss(suspect, conflict, world) }
+  }
+}
+
+pub spec fn Problem.is_diagnosis(self, world: World) -> Bool {
+  hits_all(world, @conflicts) and spares_all(world, @goals) and needs_all(@conflicts, world)
+}
+
+pub spec fn all_fit(sets: [FactSet], suspect_count: Int) -> Bool {
+  every set in sets { fits(set, suspect_count) }
+}
+
+pub spec fn Problem.fits(self, suspect_count: Int) -> Bool {
+  all_fit(@conflicts, suspect_count)
+    and every goal in @goals { all_fit(goal.supports, suspect_count) }
+}
+
+// The list has the first `most` diagnoses, in order.
+pub spec fn Problem.is_answered_by(self, list: [Priced], costs: [Cost], most: Int) -> Bool {
+  is_ranking(list, costs, most)
+    and (every each in list { @is_diagnosis(each.set.world()) })
+    and every world: World {
+      if @is_diagnosis(world) { accounts_for(list, costs, most, world) }
+    }
+}

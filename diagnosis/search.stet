@@ -1,10 +1,13 @@
 // Finds a problem's diagnoses in order, by a best-first search. Each branch divides in two, by
 // whether one more suspect is given up or spared, so no diagnosis can be reached twice.
 
-import /engine/fact_set { FactSet }
+import /engine/fact_set { FactSet, World }
 import /engine/work { Work }
-import ./priced { Cost, Priced, Suspect }
-import ./problem { Goal, Problem }
+import ./priced {
+  Cost, Priced, Suspect, best_member_is_no_worse, ends_by, fits, inside, is_ranking, is_union,
+  is_within, lists, outside, part_is_no_worse, score, scores_add_up,
+}
+import ./problem { Goal, Problem, all_fit, hits, hits_all, is_only_loss, needs_all, spares_all }
 
 // The diagnoses that have all of `given_up` and none of `spared`.
 type Branch {
@@ -18,15 +21,64 @@ fn goes_before(a: Branch, b: Branch) -> Bool { a.bound.goes_before(b.bound) }
 
 // Returns the first `most` diagnoses.
 pub fn search(problem: Problem, costs: [Cost], most: Int, edit work: Work) -> List<Priced> {
+  proved require most >= 0, all_fit(problem.conflicts, costs.size)
+  claim work.continues(old work)
+  claim if succeeds { problem.is_answered_by(result, costs, most) }
+
   var found = List<Priced>(), queue = Heap<Branch>()
   propose(edit queue, problem, costs, FactSet.empty(), FactSet.empty(), edit work)
   while found.size < most {
+    decreases (work.left(), most - found.size)
+    invariant work.continues(old work)
+    invariant is_sound(queue, problem, costs) and is_ranking(found, costs, most)
+    invariant every each in found { problem.is_diagnosis(each.set.world()) }
+    invariant every world: World {
+      if problem.is_diagnosis(world) and awaits(queue, world) {
+        ends_by(found, costs, score(costs, world))
+      }
+    }
+
+    invariant every world: World {
+      if problem.is_diagnosis(world) { lists(found, world) or awaits(queue, world) }
+    }
+
+    spec earlier = queue
+    proof order_is_valid(queue.items(), costs)
     branch = queue.pop(goes_before) else break
+    prove branch.is_sound(problem, costs) and is_sound(queue, problem, costs)
+    prove every world: World {
+      awaits(earlier, world) == (branch.has(world) or awaits(queue, world))
+    }
+
+    prove every other in earlier.items() {
+      not other.bound.score(costs).beats(branch.bound.score(costs))
+    }
+
+    prove every world: World {
+      if problem.is_diagnosis(world) and awaits(earlier, world) {
+        not score(costs, world).beats(branch.bound.score(costs))
+      }
+    }
+
     if branch.next is some(suspect) {
       decided = FactSet.of([suspect])
-      propose(edit queue, problem, costs, branch.given_up.union(decided), branch.spared, edit work)
-      propose(edit queue, problem, costs, branch.given_up, branch.spared.union(decided), edit work)
+      given_up = branch.given_up.union(decided)
+      spared = branch.spared.union(decided)
+      proof branch_divides(branch, suspect, given_up, spared)
+      propose(edit queue, problem, costs, given_up, branch.spared, edit work)
+      propose(edit queue, problem, costs, branch.given_up, spared, edit work)
+      prove every world: World {
+        if problem.is_diagnosis(world) { awaits(queue, world) == awaits(earlier, world) }
+      }
     } else {
+      prove every world: World {
+        if problem.is_diagnosis(world) and branch.has(world) {
+          is_within(world, branch.given_up.world())
+        }
+      } by {
+        no_diagnosis_contains_another(problem, branch.given_up.world(), world)
+      }
+
       found.push(branch.bound)
     }
   }
@@ -43,51 +95,130 @@ fn propose(
   spared: FactSet,
   edit work: Work,
 ) {
+  proved require all_fit(problem.conflicts, costs.size), is_sound(queue, problem, costs)
+  proved require not hits(chosen.world(), spared)
+  claim work.continues(old work)
+  claim if succeeds {
+    work.used > old work.used and is_sound(queue, problem, costs)
+  }
+
+  claim if succeeds {
+    every world: World {
+      if problem.is_diagnosis(world) {
+        awaits(queue, world) == (awaits(old queue, world) or is_between(world, chosen, spared))
+      }
+    }
+  }
+
   work.spend(problem.cost_to_read())
-  if branch_of(problem, costs, chosen, spared) is some(branch) { queue.push(branch, goes_before) }
+  if branch_of(problem, costs, chosen, spared) is some(branch) {
+    proof order_is_valid(queue.items() + [branch], costs)
+    queue.push(branch, goes_before)
+  }
 }
 
 fn branch_of(problem: Problem, costs: [Cost], chosen: FactSet, spared: FactSet) -> Branch? {
-  var open = open_conflicts(problem.conflicts, chosen, spared)
-  if open.any(conflict => conflict.size() == 0) { return none }
+  proved require all_fit(problem.conflicts, costs.size), not hits(chosen.world(), spared)
+  claim if result is some(branch) { branch.is_sound(problem, costs) }
+  claim every world: World {
+    if problem.is_diagnosis(world) {
+      is_between(world, chosen, spared) == (result is some(branch) and branch.has(world))
+    }
+  }
 
-  forced = only_choices(open)
-  given_up = chosen.union(forced)
+  given_up = chosen.union(only_choices(open_conflicts(problem.conflicts, chosen, spared)))
+  prove not hits(given_up.world(), spared)
+  prove every world: World {
+    if hits_all(world, problem.conflicts) {
+      is_between(world, chosen, spared) == is_between(world, given_up, spared)
+    }
+  }
+
   if not all_survive(problem.goals, given_up) { return none }
   if not all_are_needed(problem.conflicts, given_up) { return none }
 
-  // Small conflicts go first, since more of those can be picked from.
-  open.retain(conflict => not conflict.overlaps(forced))
-  open.sort_by(conflict => conflict.size())
+  open = open_conflicts(problem.conflicts, given_up, spared)
+  if open.any(conflict => conflict.size() == 0) { return none }
+
   picks = cheapest_picks(open, costs)
-  Branch {
-    given_up,
-    spared,
-    bound: Priced.of(given_up.union(picks), costs),
-    next: harmful_pick(problem.goals, given_up, picks) else commonest(open, costs),
+  hopeful = given_up.union(picks)
+  proof picks_make_a_bound(costs, open, given_up, picks, hopeful)
+  prove fits(given_up, costs.size)
+  next = harmful_pick(problem.goals, given_up, picks) else commonest(open, costs)
+  prove if next is none {
+    hopeful == given_up and problem.is_diagnosis(given_up.world())
   }
+
+  Branch { given_up, spared, bound: Priced.of(hopeful, costs), next }
 }
 
 // Returns the conflicts that haven't lost a member, each with just those that it still could lose.
 fn open_conflicts(conflicts: [FactSet], given_up: FactSet, spared: FactSet) -> List<FactSet> {
-  conflicts
-    .filter(conflict => not conflict.overlaps(given_up))
-    .map(conflict => conflict.without(spared))
+  claim every set in result {
+    every suspect in set.members {
+      is_in_any(suspect, conflicts)
+        and not given_up.members.has(suspect)
+        and not spared.members.has(suspect)
+    }
+  }
+
+  claim every world: World {
+    if is_between(world, given_up, spared) { hits_all(world, result) == hits_all(world, conflicts) }
+  }
+
+  var open = List<FactSet>()
+  for at, conflict in conflicts {
+    invariant every world: World {
+      if is_between(world, given_up, spared) {
+        hits_all(world, open) == hits_all(world, conflicts[..at])
+      }
+    }
+
+    if conflict.overlaps(given_up) { continue }
+    rest = conflict.without(spared)
+    prove every world: World {
+      if not hits(world, spared) { hits(world, rest) == hits(world, conflict) }
+    }
+
+    open.push(rest)
+  }
+
+  open
 }
 
 // Returns the suspects that are all that's left of some conflict.
 fn only_choices(open: [FactSet]) -> FactSet {
+  claim every suspect in result.members { is_in_any(suspect, open) }
+  claim every world: World {
+    if hits_all(world, open) { result.is_in(world) }
+  }
+
   FactSet.of(open.filter_map(conflict => if conflict.members is [only] { only } else { none }))
 }
 
 fn all_survive(goals: [Goal], given_up: FactSet) -> Bool {
+  claim result == spares_all(given_up.world(), goals)
+  claim every world: World {
+    if given_up.is_in(world) and spares_all(world, goals) { result }
+  }
+
   goals.all(goal => goal.supports.any(support => not support.overlaps(given_up)))
 }
 
 // Whether each suspect that's given up is the only one that some conflict loses.
 fn all_are_needed(conflicts: [FactSet], given_up: FactSet) -> Bool {
+  claim result == needs_all(conflicts, given_up.world())
+  claim every world: World {
+    if given_up.is_in(world) and needs_all(conflicts, world) { result }
+  }
+
   var needed = Set<Suspect>()
-  for conflict in conflicts {
+  for at, conflict in conflicts {
+    invariant every suspect in given_up.members {
+      needed.has(suspect)
+        == any earlier in conflicts[..at] { is_only_loss(suspect, earlier, given_up.world()) }
+    }
+
     if only_loss(conflict, given_up) is some(suspect) { needed.add(suspect) }
   }
 
@@ -95,6 +226,10 @@ fn all_are_needed(conflicts: [FactSet], given_up: FactSet) -> Bool {
 }
 
 fn only_loss(conflict: FactSet, given_up: FactSet) -> Suspect? {
+  claim every suspect in given_up.members {
+    (result == suspect) == is_only_loss(suspect, conflict, given_up.world())
+  }
+
   lost = try conflict.members.first_where(suspect => given_up.has(suspect))
   if conflict.members.any(other => other != lost and given_up.has(other)) { none } else { lost }
 }
@@ -102,17 +237,57 @@ fn only_loss(conflict: FactSet, given_up: FactSet) -> Suspect? {
 // Takes some conflicts that share no suspects, and returns the best member of each. Those conflicts
 // each have to lose a different suspect, so no diagnosis can do better, even in a tie.
 fn cheapest_picks(open: [FactSet], costs: [Cost]) -> FactSet {
-  var picks = List<Suspect>(), taken = Set<Suspect>()
-  for conflict in open {
-    if conflict.members.any(suspect => taken.has(suspect)) { continue }
-    taken.extend(conflict.members)
-    picks.push(cheapest(conflict, costs))
+  proved require all_fit(open, costs.size)
+  claim every suspect in result.members { is_in_any(suspect, open) }
+  claim every world: World {
+    if hits_all(world, open) { not score(costs, world).beats(score(costs, result.world())) }
   }
 
-  FactSet.of(picks)
+  // Small conflicts go first, since more of those can be taken.
+  by_size = open.sorted_by(conflict => conflict.size())
+  var picks = List<Suspect>(), taken = Set<Suspect>()
+  spec var side = World { facts: [] }
+  prove every world: World { is_bound(costs, picks, side, world) } by {
+    part_is_no_worse(costs, World { facts: picks }, inside(world, side))
+  }
+
+  for conflict in by_size {
+    invariant every suspect: Suspect { side.has(suspect) == taken.has(suspect) }
+    invariant every suspect in picks { side.has(suspect) and is_in_any(suspect, open) }
+    invariant every world: World {
+      if hits_all(world, open) { is_bound(costs, picks, side, world) }
+    }
+
+    if conflict.members.any(suspect => taken.has(suspect)) { continue }
+    prove open.has(conflict)
+    pick = cheapest(conflict, costs)
+    spec wider = World { facts: side.facts + conflict.world().facts }
+    prove every world: World {
+      if hits_all(world, open) { is_bound(costs, picks + [pick], wider, world) }
+    } by {
+      one_more_pick(costs, picks, side, conflict, pick, world)
+    }
+
+    spec side = wider
+    taken.extend(conflict.members)
+    picks.push(pick)
+  }
+
+  set = FactSet.of(picks)
+  proof part_is_no_worse(costs, set.world(), World { facts: picks })
+  prove every world: World {
+    if hits_all(world, open) { not score(costs, world).beats(score(costs, set.world())) }
+  } by {
+    part_is_no_worse(costs, inside(world, side), world)
+  }
+
+  set
 }
 
 fn cheapest(conflict: FactSet, costs: [Cost]) -> Suspect {
+  proved require fits(conflict, costs.size)
+  claim is_best_of(result, conflict, costs)
+
   conflict.members.min_by(suspect => costs[suspect]) else panic("an open conflict is empty")
 }
 
@@ -120,6 +295,8 @@ fn cheapest(conflict: FactSet, costs: [Cost]) -> Suspect {
 // too hopeful is found out. So a pick goes first if it's one of several that would together lose a
 // goal.
 fn harmful_pick(goals: [Goal], given_up: FactSet, picks: FactSet) -> Suspect? {
+  claim if result is some(suspect) { picks.members.has(suspect) }
+
   for goal in goals {
     if goal.supports.all(support => support.overlaps(given_up) or support.overlaps(picks)) {
       intact = try goal.supports.first_where(support => not support.overlaps(given_up))
@@ -133,8 +310,138 @@ fn harmful_pick(goals: [Goal], given_up: FactSet, picks: FactSet) -> Suspect? {
 // Returns the suspect that's in the most conflicts, or the best of those that tie. Until it's
 // decided, only one of those conflicts counts toward the bound.
 fn commonest(open: [FactSet], costs: [Cost]) -> Suspect? {
+  claim if result is some(suspect) {
+    is_in_any(suspect, open)
+  } else {
+    every conflict in open { conflict.members.is_empty() }
+  }
+
   suspects = open.flat_map(conflict => conflict.members)
   var counts = Map<Suspect, Int>()
   for suspect in suspects { counts.increment(suspect) }
   suspects.min_by(suspect => (-counts[suspect], costs[suspect], suspect))
+}
+
+// The rest is only for proofs.
+
+spec fn is_in_any(suspect: Suspect, sets: [FactSet]) -> Bool {
+  any set in sets { set.members.has(suspect) }
+}
+
+spec fn is_between(world: World, given_up: FactSet, spared: FactSet) -> Bool {
+  given_up.is_in(world) and not hits(world, spared)
+}
+
+spec fn Branch.has(self, world: World) -> Bool { is_between(world, @given_up, @spared) }
+
+spec fn Branch.is_sound(self, problem: Problem, costs: [Cost]) -> Bool {
+  @bound.is_right(costs)
+    and not hits(@given_up.world(), @spared)
+    and (every world: World {
+      if problem.is_diagnosis(world) and @has(world) {
+        not score(costs, world).beats(@bound.score(costs))
+      }
+    })
+    and if @next is some(suspect) {
+      not @given_up.members.has(suspect) and not @spared.members.has(suspect)
+    } else {
+      @bound.set == @given_up and problem.is_diagnosis(@given_up.world())
+    }
+}
+
+spec fn is_sound(queue: Heap<Branch>, problem: Problem, costs: [Cost]) -> Bool {
+  is_heap(queue.items(), goes_before)
+    and every branch in queue.items() { branch.is_sound(problem, costs) }
+}
+
+spec fn awaits(queue: Heap<Branch>, world: World) -> Bool {
+  any branch in queue.items() { branch.has(world) }
+}
+
+proof fn branch_divides(branch: Branch, suspect: Suspect, given_up: FactSet, spared: FactSet) {
+  require is_union(given_up.world(), branch.given_up.world(), World { facts: [suspect] })
+  require is_union(spared.world(), branch.spared.world(), World { facts: [suspect] })
+  claim every world: World {
+    branch.has(world)
+      == (is_between(world, given_up, branch.spared) or is_between(world, branch.given_up, spared))
+  } by {
+    cases world.has(suspect)
+  }
+}
+
+proof fn order_is_valid(branches: [Branch], costs: [Cost]) {
+  require every branch in branches { branch.bound.is_right(costs) }
+  claim is_strict_weak_order(branches, goes_before)
+}
+
+proof fn no_diagnosis_contains_another(problem: Problem, part: World, whole: World) {
+  require problem.is_diagnosis(part), problem.is_diagnosis(whole), is_within(part, whole)
+  claim is_within(whole, part)
+}
+
+spec fn is_best_of(best: Suspect, conflict: FactSet, costs: [Cost]) -> Bool {
+  fits(conflict, costs.size) and conflict.members.has(best) and every other in conflict.members {
+    costs[best] < costs[other] or (costs[best] == costs[other] and best <= other)
+  }
+}
+
+// The part of a world that's on this side doesn't beat the picks.
+spec fn is_bound(costs: [Cost], picks: [Int], side: World, world: World) -> Bool {
+  not score(costs, inside(world, side)).beats(score(costs, World { facts: picks }))
+}
+
+proof fn one_more_pick(
+  costs: [Cost],
+  picks: [Suspect],
+  side: World,
+  conflict: FactSet,
+  pick: Suspect,
+  world: World,
+) {
+  require is_bound(costs, picks, side, world),
+    hits(world, conflict),
+    is_best_of(pick, conflict, costs)
+  require not hits(side, conflict), every suspect in picks { side.has(suspect) }
+
+  spec wider = World { facts: side.facts + conflict.world().facts }
+  claim is_bound(costs, picks + [pick], wider, world)
+
+  lost = inside(world, conflict.world())
+  if conflict.members.first_where(suspect => world.has(suspect)) is some(other) {
+    best_member_is_no_worse(costs, pick, other, lost)
+  }
+
+  scores_add_up(costs, inside(world, wider), inside(world, side), lost)
+  scores_add_up(
+    costs,
+    World { facts: picks + [pick] },
+    World { facts: picks },
+    World { facts: [pick] },
+  )
+}
+
+proof fn picks_make_a_bound(
+  costs: [Cost],
+  open: [FactSet],
+  given_up: FactSet,
+  picks: FactSet,
+  both: FactSet,
+) {
+  require is_union(both.world(), given_up.world(), picks.world())
+  require every conflict in open { not hits(given_up.world(), conflict) }
+  require every suspect in picks.members { is_in_any(suspect, open) }
+  require every world: World {
+    if hits_all(world, open) { not score(costs, world).beats(score(costs, picks.world())) }
+  }
+
+  claim every world: World {
+    if hits_all(world, open) and given_up.is_in(world) {
+      not score(costs, world).beats(score(costs, both.world()))
+    }
+  } by {
+    rest = outside(world, given_up.world())
+    prove hits_all(rest, open)
+    scores_add_up(costs, world, given_up.world(), rest)
+    scores_add_up(costs, both.world(), given_up.world(), picks.world())
+  }
 }

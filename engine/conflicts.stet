@@ -40,9 +40,18 @@ pub fn Conflicts.covers(self, set: FactSet) -> Bool {
 pub fn Conflicts.within(self, set: FactSet) -> List<FactSet> {
   claim result.is_empty() != @holds_in(set.world())
   claim every conflict in result { @has(conflict) and conflict.is_in(set.world()) }
+  claim every conflict: FactSet {
+    if @has(conflict) and conflict.is_in(set.world()) { result.has(conflict) }
+  }
 
   var conflicts = @by_last_member.get(contradiction).within(set)
   for at, fact in set.members {
+    invariant every conflict: FactSet {
+      if @has(conflict) and conflict.is_in(set.world()) {
+        conflicts.has(conflict) or set.members[at..].has(file_of(conflict))
+      }
+    }
+
     invariant conflicts.is_empty()
       == (not @by_last_member.get(contradiction).holds_in(set.world())
         and every file in set.members[..at] { not @by_last_member.get(file).holds_in(set.world()) })
@@ -123,4 +132,29 @@ pub spec fn Conflicts.holds_in(self, world: World) -> Bool {
 
 spec fn any_file_holds_in(files: LabelTable, world: World) -> Bool {
   any file: FactId { files.get(file).holds_in(world) }
+}
+
+// A part of a set can only contain the conflicts that the whole set does.
+pub proof fn only_those_within_matter(
+  conflicts: Conflicts,
+  whole: FactSet,
+  within: [FactSet],
+  part: World,
+) {
+  require every set: FactSet {
+    within.has(set) == (conflicts.has(set) and set.is_in(whole.world()))
+  }
+
+  require every fact in part.facts { whole.world().has(fact) }
+  claim any_is_in(within, part) == conflicts.holds_in(part)
+
+  prove every set in within { within.has(set) and conflicts.has(set) }
+  prove if any_is_in(within, part) { conflicts.holds_in(part) }
+  prove every file: FactId {
+    every set in conflicts.by_last_member.get(file).sets {
+      if set.is_in(part) { within.has(set) }
+    }
+  } by {
+    prove conflicts.has(set) and set.is_in(whole.world())
+  }
 }

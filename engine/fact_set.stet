@@ -90,6 +90,7 @@ pub fn FactSet.union(self, other: FactSet) -> FactSet {
     result.is_in(world) == (@is_in(world) and other.is_in(world))
   }
 
+  claim every fact in result.members { @members.has(fact) or other.members.has(fact) }
   claim result.size() <= @size() + other.size()
 
   FactSet { signature: @signature | other.signature, members: merged(@members, other.members) }

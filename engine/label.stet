@@ -32,6 +32,7 @@ pub fn Label.covers(self, set: FactSet) -> Bool {
 pub fn Label.within(self, set: FactSet) -> List<FactSet> {
   claim result.is_empty() != @holds_in(set.world())
   claim every mine in result { @sets.has(mine) and mine.is_in(set.world()) }
+  claim every mine in @sets { result.has(mine) == mine.is_in(set.world()) }
 
   @sets.filter(mine => mine.is_subset_of(set))
 }
