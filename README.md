@@ -118,7 +118,7 @@ After any sequence of updates:
 - A `Scenario` has just the assumptions that you asked for. `scenario` refuses exactly when one of them isn't an assumption, and names it, or when they're inconsistent, and names a minimal conflict among them. `is_consistent` says rightly whether they are. It and `explain_conflict` also name a fact that isn't an assumption.
 - `holds` is true exactly when the fact follows, and `facts` has exactly those that do. The compiler also checks that `holds` allocates nothing.
 - `explain` has an answer exactly when the fact follows, and `explain_conflict` exactly when the assumptions are inconsistent. Each step is one of the scenario's assumptions, or one of your justifications whose antecedents are all earlier steps. The steps end with the fact, or reach all the facts of one of your contradictions.
-- Each set that `diagnoses` returns has only wanted assumptions, leaves the rest consistent with every fact to keep following from them, has no part that would do, and comes with the sum of its costs. There are at most `most`, in order of cost, then size, then your ordering, if that's a valid one. A diagnosis is left out only if the list has `most` sets and it goes before none of them, so no answer is partial. An answer has counted no more steps than the limit. The call fails with `NotAnAssumption` exactly when a wanted fact isn't one, and names it.
+- Each set that `diagnoses` returns has only wanted assumptions, leaves the rest consistent with every fact to keep following from them, has no part that would do, and comes with the sum of its costs. There are at most `most`, in order of cost and then size. A diagnosis is left out only if the list has `most` sets and it goes before none of them by cost and size, so no answer is partial. An answer has counted no more steps than the limit. The call fails with `NotAnAssumption` exactly when a wanted fact isn't one, and names it.
 - An update that's refused changes nothing at all, and one that's accepted has counted no more steps than the limit. No update changes the limit.
 
 These are proved of the engine, on its numbered facts:
@@ -131,7 +131,7 @@ Each public claim is proved with at least one of Int, a tuple and a variant as t
 
 ## What's only tested
 These are compared with a model that reasons forward ([tests/model.tests](tests/model.tests)), for every combination of assumptions among 7 facts, and for sampled ones among 150:
-- The order of an answer's sets and facts, and that none is listed twice. For `diagnoses`, which is also tried with 9 assumptions, that's just the order within a set, and that no set is listed twice.
+- The order of an answer's sets and facts, and that none is listed twice. For `diagnoses`, which is also tried with 9 assumptions, that's just the order within a set, how your ordering breaks ties of cost and size, and that no set is listed twice.
 - Which conflict `Inconsistent` names, which set an explanation assumes, and that none of its steps is repeated or unused.
 
 Of the work limit, these are tested:

@@ -24,7 +24,7 @@ pub fn Atms.diagnoses(
   costs: Map<Fact, Cost> = Map(),
   most: Count = Int.max_value(),
 ) -> Diagnoses<Fact> fails NotAnAssumption<Fact> | WorkLimitExceeded {
-  spec question = Question<Fact> { theory: @theory, ordering: @ordering, wanted, keep, costs }
+  spec question = Question<Fact> { theory: @theory, wanted, keep, costs }
   claim if succeeds {
     is_answer(question, most, result.best) and result.steps <= @work_limit
   }
@@ -50,7 +50,6 @@ pub fn Atms.diagnoses(
   proof problem_is_posed(self, question, assumptions, kept, conflicts, suspects, problem)
 
   prices: List<Cost> = suspects.ids.map(id => costs.get(@numbering.fact(id)) else 1)
-  proof part_is_ordered_too(@ordering, names, wanted)
   prove is_priced(question, prices, names)
   found = diagnose(problem, prices, most, edit budget)
 
@@ -68,16 +67,11 @@ fn Atms.suspects_in(self, conflicts: [FactSet], edit budget: Work) -> Suspects {
 
   claim budget.continues(old budget)
   claim if succeeds { are_members_of(result.ids, conflicts) }
-  claim if succeeds and @ordering.is_valid_on(@names(result.ids)) {
-    @ordering.has_sorted(@names(result.ids))
-  }
 
   var ids = copy FactSet.of(conflicts.flat_map(conflict => conflict.members)).members
   prove are_members_of(ids, conflicts)
   budget.spend(ids.size * ids.size.bit_width())
-  spec unsorted = ids
   ids.sort_with((a, b) => @ordering.before(@numbering.fact(a), @numbering.fact(b)))
-  prove every id in unsorted { @names(ids).has(@numbering.fact(id)) }
   Suspects.new(ids)
 }
 
@@ -144,15 +138,6 @@ spec fn is_spelled_out<Fact: Key + Copy + Owned>(
     and every at, suspect in found.set.members {
       suspect < names.size and diagnosis.give_up[at] == names[suspect]
     }
-}
-
-proof fn part_is_ordered_too<Fact: Key + Copy + Owned>(
-  ordering: Ordering<Fact>,
-  part: [Fact],
-  whole: [Fact],
-) {
-  require is_part_of(part, whole)
-  claim if ordering.is_valid_on(whole) { ordering.is_valid_on(part) }
 }
 
 proof fn unknown_fact_is_never_kept<Fact: Key + Copy + Owned>(

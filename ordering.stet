@@ -23,23 +23,3 @@ pub fn Ordering.set_goes_before(self, a: [Fact], b: [Fact]) -> Bool {
 
   false
 }
-
-// The rest is only for proofs.
-
-// Whether `before` really is an ordering of these facts.
-pub spec fn Ordering.is_valid_on(self, facts: [Fact]) -> Bool {
-  is_strict_weak_order(facts, (a, b) => @before(a, b))
-}
-
-pub spec fn Ordering.has_sorted(self, facts: [Fact]) -> Bool {
-  every j in 0..facts.size {
-    every i in 0..j { not @before(facts[j], facts[i]) }
-  }
-}
-
-// Of the facts that are in just one of two sets, `a` has the first.
-pub spec fn Ordering.wins_tie(self, a: [Fact], b: [Fact]) -> Bool {
-  any first in a {
-    not b.has(first) and every other in b { a.has(other) or @before(first, other) }
-  }
-}

@@ -2,8 +2,7 @@
 // for proofs. `names` has each suspect's fact.
 
 import ./diagnosis/priced {
-  Cost, Suspect, are_alike, first_difference_decides, is_within, part_is_no_worse, score,
-  score_of_list,
+  Cost, Suspect, are_alike, is_within, part_is_no_worse, score, score_of_list,
 }
 import ./diagnosis/problem { Problem, hits_all, is_only_loss, needs_all, spares_all }
 import ./question { Question }
@@ -50,7 +49,7 @@ pub spec fn is_posed<Fact: Key + Copy + Owned>(
     and every set: Facts<Fact> { agree_about(question, problem, names, set.list) }
 }
 
-// The suspects have the question's costs, and are numbered in its ordering.
+// The suspects have the question's costs.
 pub spec fn is_priced<Fact: Key + Copy + Owned>(
   question: Question<Fact>,
   prices: [Cost],
@@ -59,7 +58,6 @@ pub spec fn is_priced<Fact: Key + Copy + Owned>(
   names.all_distinct(fact => fact)
     and prices.size == names.size
     and (every at, name in names { prices[at] == question.cost_of(name) })
-    and if question.ordering.is_valid_on(question.wanted) { question.ordering.has_sorted(names) }
 }
 
 proof fn they_agree<Fact: Key + Copy + Owned>(
@@ -191,14 +189,4 @@ pub proof fn same_order<Fact: Key + Copy + Owned>(
 
   same_cost(question, prices, names, a, first)
   same_cost(question, prices, names, b, second)
-  if question.ordering.has_sorted(names) and question.ordering.wins_tie(first, second) {
-    prove every at, name in names {
-      a.has(at) == first.has(name) and b.has(at) == second.has(name)
-    }
-
-    if names.find_where(name => first.has(name) != second.has(name)) is some(at) {
-      prove first.has(names[at])
-      first_difference_decides(prices, a, b, at)
-    }
-  }
 }

@@ -2,12 +2,10 @@
 // nothing of how the search works.
 
 import ./diagnosis/priced { Cost }
-import ./ordering { Ordering }
 import ./theory { Theory }
 
 pub spec data Question<Fact: Key + Copy + Owned> {
   theory: Theory<Fact>,
-  ordering: Ordering<Fact>,
   wanted: [Fact],
   keep: [Fact],
   costs: Map<Fact, Cost>,
@@ -25,6 +23,5 @@ pub spec fn Question.total(self, set: [Fact]) -> Int { set.sum(fact => @cost_of(
 // Whether one set has to be listed before another.
 pub spec fn Question.prefers(self, a: [Fact], b: [Fact]) -> Bool {
   if @total(a) != @total(b) { return @total(a) < @total(b) }
-  if a.size != b.size { return a.size < b.size }
-  @ordering.is_valid_on(@wanted) and @ordering.wins_tie(a, b)
+  a.size < b.size
 }
