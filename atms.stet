@@ -242,13 +242,14 @@ fn Atms.listed(self, sets: [FactSet]) -> List<List<Fact>> {
 }
 
 fn Atms.facts_in(self, set: FactSet) -> List<Fact> {
-  claim @numbering.translates(result, set.members)
+  claim @numbering.translates(result, set.members) and result.all_distinct(fact => fact)
 
   @sorted_facts(set.members)
 }
 
 fn Atms.sorted_facts(self, ids: [FactId]) -> List<Fact> {
   claim @numbering.translates(result, ids)
+  claim if ids.all_distinct(id => id) { result.all_distinct(fact => fact) }
 
   var facts: List<Fact> = ids.map(id => @numbering.fact(id))
   @ordering.sort_facts(edit facts)

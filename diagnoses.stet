@@ -44,43 +44,35 @@ pub fn Atms.diagnoses(
   prove @numbering.translates(keep, kept.members)
   @network.beliefs.conflicts.pay_to_list_within(assumptions, edit budget)
   conflicts = @network.beliefs.conflicts.within(assumptions)
-  suspects = @suspects_in(conflicts, edit budget)
-  problem = suspects.problem(conflicts, @network.beliefs.labels, assumptions, kept, edit budget)
-  spec names = @names(suspects.ids)
-  proof problem_is_posed(self, question, assumptions, kept, conflicts, suspects, problem)
 
-  prices: List<Cost> = suspects.ids.map(id => costs.get(@numbering.fact(id)) else 1)
+  // The suspects are numbered by the user's ordering, so that their numbers can break ties.
+  members = members_of(conflicts)
+  budget.spend(members.size() * members.size().bit_width())
+  names = @facts_in(members)
+  suspects = Suspects.new(@numbering.ids_of(names))
+  problem = suspects.problem(conflicts, @network.beliefs.labels, assumptions, kept, edit budget)
+  proof problem_is_posed(self, question, assumptions, kept, conflicts, names, suspects, problem)
+
+  prices: List<Cost> = names.map(name => costs.get(name) else 1)
   prove is_priced(question, prices, names)
   found = diagnose(problem, prices, most, edit budget)
 
   budget.spend(found.sum(each => 1 + each.set.size()))
-  best = found.map(each => @diagnosis_of(each, suspects))
+  best = found.map(each => spelled_out(each, names))
   proof answer_is_right(question, problem, prices, names, most, found, best)
   Diagnoses { best, steps: budget.used }
 }
 
-// Numbers the members of some conflicts by the user's ordering.
-fn Atms.suspects_in(self, conflicts: [FactSet], edit budget: Work) -> Suspects {
-  proved require every conflict in conflicts {
-    every id in conflict.members { @numbering.is_used(id) }
-  }
+fn members_of(sets: [FactSet]) -> FactSet {
+  claim are_members_of(result.members, sets)
 
-  claim budget.continues(old budget)
-  claim if succeeds { are_members_of(result.ids, conflicts) }
-
-  var ids = copy FactSet.of(conflicts.flat_map(conflict => conflict.members)).members
-  prove are_members_of(ids, conflicts)
-  budget.spend(ids.size * ids.size.bit_width())
-  ids.sort_with((a, b) => @ordering.before(@numbering.fact(a), @numbering.fact(b)))
-  Suspects.new(ids)
+  FactSet.of(sets.flat_map(set => set.members))
 }
 
-fn Atms.diagnosis_of(self, found: Priced, suspects: Suspects) -> Diagnosis<Fact> {
-  proved require every id in suspects.ids { @numbering.is_used(id) }
-  claim is_spelled_out(@names(suspects.ids), found, result)
+fn spelled_out<Fact: Key + Copy + Owned>(found: Priced, names: [Fact]) -> Diagnosis<Fact> {
+  claim is_spelled_out(names, found, result)
 
-  give_up: List<Fact> = found.set.members.map(suspect => @numbering.fact(suspects.ids[suspect]))
-  Diagnosis { give_up, cost: found.cost }
+  Diagnosis { give_up: found.set.members.map(suspect => names[suspect]), cost: found.cost }
 }
 
 // The rest is only for proofs.
@@ -113,10 +105,6 @@ spec fn is_not_missed<Fact: Key + Copy + Owned>(
   (any each in best {
     is_part_of(set, each.give_up) and is_part_of(each.give_up, set)
   }) or (best.size == most and every each in best { not question.prefers(set, each.give_up) })
-}
-
-spec fn Atms.names(self, ids: [FactId]) -> [Fact] {
-  if every id in ids { @numbering.is_used(id) } { ids.map(id => @numbering.fact(id)) } else { [] }
 }
 
 spec fn are_members_of(ids: [FactId], sets: [FactSet]) -> Bool {
@@ -164,6 +152,7 @@ proof fn problem_is_posed<Fact: Key + Copy + Owned>(
   wanted: FactSet,
   kept: FactSet,
   conflicts: [FactSet],
+  names: [Fact],
   suspects: Suspects,
   problem: Problem,
 ) {
@@ -175,12 +164,11 @@ proof fn problem_is_posed<Fact: Key + Copy + Owned>(
   }
 
   require suspects.poses(problem, conflicts, system.network.beliefs.labels, wanted, kept)
-  claim every id in suspects.ids { system.numbering.is_used(id) }
-  claim is_posed(question, problem, system.names(suspects.ids))
+  require system.numbering.matches(names, suspects.ids)
+  claim is_posed(question, problem, names)
 
   numbering = system.numbering
   beliefs = system.network.beliefs
-  names = system.names(suspects.ids)
   prove every id in suspects.ids { wanted.members.has(id) and numbering.is_used(id) }
   prove names.size == suspects.ids.size
     and every at, id in suspects.ids { numbering.id(names[at]) == id }

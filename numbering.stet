@@ -20,6 +20,15 @@ pub fn Numbering.id(self, fact: Fact) -> FactId? { @ids.get(fact) }
 
 pub fn Numbering.fact(self, id: FactId) -> read Fact { @facts[id - first_id] }
 
+// Returns the numbers of different facts that all have one, in the same order.
+pub fn Numbering.ids_of(self, facts: [Fact]) -> List<FactId> {
+  proved require @is_valid(), facts.all_distinct(fact => fact)
+  proved require every fact in facts { @id(fact) is not none }
+  claim @matches(facts, result) and @translates(facts, result) and result.all_distinct(id => id)
+
+  facts.map(fact => @ids[fact])
+}
+
 // Returns a fact's number. If it has none, this is the one that it will have after `keep`.
 pub fn Numbering.assign(self, fact: Fact, edit new: NewFacts<Fact>) -> FactId {
   claim if @can_keep(old new) { @can_keep(new) }
@@ -82,6 +91,11 @@ pub spec fn Numbering.planned(self, new: NewFacts<Fact>, fact: Fact) -> FactId? 
 pub spec fn Numbering.translates(self, facts: [Fact], ids: [FactId]) -> Bool {
   (every fact in facts { @ids.get(fact) is some(id) and ids.has(id) })
     and every id in ids { @is_used(id) and facts.has(@facts[id - first_id]) }
+}
+
+// These are the numbers of those facts, in the same order.
+pub spec fn Numbering.matches(self, facts: [Fact], ids: [FactId]) -> Bool {
+  facts.size == ids.size and every at, id in ids { @id(facts[at]) == id }
 }
 
 // Of the facts that have numbers, the world has just these.
