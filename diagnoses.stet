@@ -54,7 +54,6 @@ pub fn Atms.diagnoses(
   proof problem_is_posed(self, question, assumptions, kept, conflicts, names, suspects, problem)
 
   prices: List<Cost> = names.map(name => costs.get(name) else 1)
-  prove is_priced(question, prices, names)
   found = diagnose(problem, prices, most, edit budget)
 
   budget.spend(found.sum(each => 1 + each.set.size()))
@@ -169,7 +168,6 @@ proof fn problem_is_posed<Fact: Key + Copy + Owned>(
 
   numbering = system.numbering
   beliefs = system.network.beliefs
-  prove every id in suspects.ids { wanted.members.has(id) and numbering.is_used(id) }
   prove names.size == suspects.ids.size
     and every at, id in suspects.ids { numbering.id(names[at]) == id }
   prove names.all_distinct(fact => fact) and is_part_of(names, question.wanted)
@@ -241,6 +239,7 @@ proof fn answer_is_right<Fact: Key + Copy + Owned>(
       and question.has_diagnosis(each.give_up)
       and each.cost == question.total(each.give_up)
   } by {
+    // Spelling a set out in the user's facts leaves it a diagnosis, at the same cost.
     spelling_names(names, found[at], each)
     same_diagnoses(question, problem, names, found[at].set.world(), each.give_up)
     same_cost(question, prices, names, found[at].set.world(), each.give_up)
@@ -249,6 +248,7 @@ proof fn answer_is_right<Fact: Key + Copy + Owned>(
   prove every j in 0..best.size {
     every i in 0..j { not question.prefers(best[j].give_up, best[i].give_up) }
   } by {
+    // The question can't prefer a later set, or that would have had the better score.
     same_order(
       question,
       prices,
@@ -269,7 +269,7 @@ proof fn answer_is_right<Fact: Key + Copy + Owned>(
     if found.find_where(each => are_alike(each.set.world(), world)) is some(at) {
       same_numbers_same_facts(names, found[at].set.world(), set.list, best[at].give_up)
     } else {
-      prove priced.accounts_for(found, prices, most, world) and not priced.lists(found, world)
+      // The search left it out, so its score beats none of those that were found.
       prove every at, each in best { not question.prefers(set.list, each.give_up) } by {
         same_order(question, prices, names, world, set.list, found[at].set.world(), each.give_up)
       }

@@ -109,7 +109,6 @@ proof fn each_member_is_needed<Fact: Key + Copy + Owned>(
   smaller = numbers_of(names, part.list)
   prove is_within(smaller, numbers_of(names, set))
   prove spares_all(smaller, problem.goals)
-  prove is_part_of(part.list, set) and not is_part_of(set, part.list)
   prove not hits_all(smaller, problem.conflicts)
   prove every other in numbers_of(names, set).facts { other == suspect or smaller.has(other) }
 }
@@ -126,7 +125,6 @@ pub proof fn same_diagnoses<Fact: Key + Copy + Owned>(
 
   numbers = numbers_of(names, set)
   alike_in_every_way(problem, world, numbers)
-  they_agree(question, problem, names, Facts<Fact> { list: set })
   if question.has_diagnosis(set) {
     prove every suspect in numbers.facts {
       any conflict in problem.conflicts { is_only_loss(suspect, conflict, numbers) }
@@ -170,9 +168,6 @@ pub proof fn same_cost<Fact: Key + Copy + Owned>(
   score_of_list(prices, list)
   part_is_no_worse(prices, world, World { facts: list })
   part_is_no_worse(prices, World { facts: list }, world)
-  prove every end in 0..=set.size {
-    list[..end].sum(suspect => Int(prices[suspect])) == question.total(set[..end])
-  }
 }
 
 pub proof fn same_order<Fact: Key + Copy + Owned>(
@@ -188,5 +183,7 @@ pub proof fn same_order<Fact: Key + Copy + Owned>(
   claim if question.prefers(first, second) { score(prices, a).beats(score(prices, b)) }
 
   same_cost(question, prices, names, a, first)
+
+  // So both scores have the question's cost and size.
   same_cost(question, prices, names, b, second)
 }

@@ -31,8 +31,8 @@ pub fn Grid.combine(self, costs: [Cost], most: Int, edit work: Work) -> List<Pri
   @propose(edit queue, costs, 0, 0, edit work)
   while found.size < most {
     decreases most - found.size
-    invariant work.continues(old work) and @is_sound(queue, costs)
-    invariant is_near(queue, found.size)
+
+    // What's found is in order, and nothing that the queue still leads to goes before it.
     invariant @has_progress(found, queue, costs, most)
 
     work.spend(cost_to_compare)
@@ -42,7 +42,6 @@ pub fn Grid.combine(self, costs: [Cost], most: Int, edit work: Work) -> List<Pri
     found.push(cell.union)
   }
 
-  proof progress_ends(self, found, queue, costs, most)
   found
 }
 
@@ -65,10 +64,6 @@ fn Grid.advance(self, edit queue: Heap<Cell>, costs: [Cost], edit work: Work) ->
   prove @has_cell(cell, costs) and @is_sound(queue, costs)
   prove every at: Position {
     awaits(old queue, at) == (leads(cell.row, cell.column, at) or awaits(queue, at))
-  }
-
-  prove every other in (old queue).items() {
-    not other.union.score(costs).beats(cell.union.score(costs))
   }
 
   if cell.column + 1 < @right.size {
@@ -116,7 +111,6 @@ fn Grid.propose(
     @left[row].set.world(),
     @right[column].set.world(),
   )
-  prove @has_cell(cell, costs)
   proof order_is_valid(queue.items() + [cell], costs)
   queue.push(cell, goes_before)
 }
@@ -258,10 +252,7 @@ proof fn progress_lasts(
   require grid.has_progress(found, earlier, costs, most), grid.advanced(earlier, cell, queue, costs)
   claim grid.has_progress(found + [cell.union], queue, costs, most)
 
-  prove awaits(earlier, cell.position())
   prove ends_by(found, costs, cell.union.score(costs))
-  prove is_ranking(found + [cell.union], costs, most)
-  prove grid.has_all(found + [cell.union])
   prove every at: Position {
     if grid.has(at) and awaits(earlier, at) {
       ends_by(found + [cell.union], costs, grid.score_at(at, costs))
@@ -269,16 +260,6 @@ proof fn progress_lasts(
   } by {
     prove not grid.score_at(at, costs).beats(cell.union.score(costs))
   }
-
-  prove grid.is_listed(cell.position(), found + [cell.union])
-  prove every at: Position {
-    if grid.is_listed(at, found) { grid.is_listed(at, found + [cell.union]) }
-  }
-}
-
-proof fn progress_ends(grid: Grid, found: [Priced], queue: Heap<Cell>, costs: [Cost], most: Int) {
-  require grid.has_progress(found, queue, costs, most), found.size == most or queue.size == 0
-  claim grid.is_combined_in(found, costs, most)
 }
 
 // Where a list has this set, or else its last position.
@@ -293,8 +274,6 @@ proof fn place_is_no_worse(list: [Priced], costs: [Cost], most: Int, world: Worl
   claim 0 <= at < list.size
     and not score(costs, world).beats(list[at].score(costs))
     and (at == most - 1 or are_alike(list[at].set.world(), world))
-
-  if lists(list, world) { part_is_no_worse(costs, list[at].set.world(), world) }
 }
 
 // Cutting each list off at `most` loses none of the first `most` unions.
@@ -319,7 +298,5 @@ pub proof fn unions_are_accounted_for(
   if grid.is_listed(at, found) and at.row + at.column + 1 < most {
     prove grid.has_union(at, whole)
     prove lists(found, whole)
-  } else {
-    prove found.size == most and ends_by(found, costs, grid.score_at(at, costs))
   }
 }

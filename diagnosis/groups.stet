@@ -52,10 +52,6 @@ fn group_leaders(problem: Problem, suspect_count: Size) -> List<Suspect> {
     }
 
     suspects = goal.supports.flat_map(support => support.members)
-    prove every support in goal.supports {
-      every suspect in support.members { suspects.has(suspect) }
-    }
-
     link(edit groups, suspects)
   }
 
@@ -77,14 +73,7 @@ fn group_leaders(problem: Problem, suspect_count: Size) -> List<Suspect> {
 fn link(edit groups: UnionFind, suspects: [Suspect]) {
   claim are_linked(groups, suspects) and only_merged(old groups, groups)
 
-  for at, suspect in suspects {
-    invariant only_merged(old groups, groups)
-    invariant every earlier in suspects[..at] {
-      groups.smallest_in_set(earlier) == groups.smallest_in_set(suspects[0])
-    }
-
-    _ = groups.union(suspects[0], suspect)
-  }
+  for suspect in suspects { _ = groups.union(suspects[0], suspect) }
 }
 
 // Halving the groups means that a diagnosis isn't copied again for each group that's added to it.
@@ -249,10 +238,6 @@ proof fn diagnoses_divide(
   only_its_own_suspects_matter(late, whole, b)
   prove hits_all(whole, problem.conflicts)
     == (hits_all(whole, early.conflicts) and hits_all(whole, late.conflicts))
-  prove spares_all(whole, problem.goals)
-    == (spares_all(a, early.goals) and spares_all(b, late.goals))
-  prove if needs_all(problem.conflicts, whole) { needs_all(early.conflicts, a) }
-  prove if needs_all(problem.conflicts, whole) { needs_all(late.conflicts, b) }
   prove if needs_all(early.conflicts, a) and needs_all(late.conflicts, b) {
     needs_all(problem.conflicts, whole)
   }

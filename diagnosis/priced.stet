@@ -184,7 +184,6 @@ pub proof fn best_member_is_no_worse(costs: [Cost], best: Int, other: Int, world
   claim not score(costs, world).beats(score(costs, World { facts: [best] }))
 
   score_of_one(costs, best)
-  score_of_one(costs, other)
   part_is_no_worse(costs, World { facts: [other] }, world)
   if best < other {
     first_difference_decides(costs, World { facts: [best] }, World { facts: [other] }, best)
@@ -213,8 +212,6 @@ pub proof fn order_is_by_score(costs: [Cost], a: Priced, b: Priced) {
       } else {
         lesser_list_has_more_bits(costs, b.set, a.set, at)
       }
-    } else {
-      prove mine == theirs
     }
   }
 }

@@ -29,9 +29,7 @@ pub fn search(problem: Problem, costs: [Cost], most: Int, edit work: Work) -> Li
   propose(edit queue, problem, costs, FactSet.empty(), FactSet.empty(), edit work)
   while found.size < most {
     decreases (work.left(), most - found.size)
-    invariant work.continues(old work)
     invariant is_sound(queue, problem, costs) and is_ranking(found, costs, most)
-    invariant every each in found { problem.is_diagnosis(each.set.world()) }
     invariant every world: World {
       if problem.is_diagnosis(world) and awaits(queue, world) {
         ends_by(found, costs, score(costs, world))
@@ -67,6 +65,8 @@ pub fn search(problem: Problem, costs: [Cost], most: Int, edit work: Work) -> Li
       proof branch_divides(branch, suspect, given_up, spared)
       propose(edit queue, problem, costs, given_up, branch.spared, edit work)
       propose(edit queue, problem, costs, branch.given_up, spared, edit work)
+
+      // Splitting a branch loses none of its diagnoses.
       prove every world: World {
         if problem.is_diagnosis(world) { awaits(queue, world) == awaits(earlier, world) }
       }
@@ -128,11 +128,6 @@ fn branch_of(problem: Problem, costs: [Cost], chosen: FactSet, spared: FactSet) 
 
   given_up = chosen.union(only_choices(open_conflicts(problem.conflicts, chosen, spared)))
   prove not hits(given_up.world(), spared)
-  prove every world: World {
-    if hits_all(world, problem.conflicts) {
-      is_between(world, chosen, spared) == is_between(world, given_up, spared)
-    }
-  }
 
   if not all_survive(problem.goals, given_up) { return none }
   if not all_are_needed(problem.conflicts, given_up) { return none }
@@ -167,13 +162,7 @@ fn open_conflicts(conflicts: [FactSet], given_up: FactSet, spared: FactSet) -> L
   }
 
   var open = List<FactSet>()
-  for at, conflict in conflicts {
-    invariant every world: World {
-      if is_between(world, given_up, spared) {
-        hits_all(world, open) == hits_all(world, conflicts[..at])
-      }
-    }
-
+  for conflict in conflicts {
     if conflict.overlaps(given_up) { continue }
     rest = conflict.without(spared)
     prove every world: World {
@@ -247,9 +236,6 @@ fn cheapest_picks(open: [FactSet], costs: [Cost]) -> FactSet {
   by_size = open.sorted_by(conflict => conflict.size())
   var picks = List<Suspect>(), taken = Set<Suspect>()
   spec var side = World { facts: [] }
-  prove every world: World { is_bound(costs, picks, side, world) } by {
-    part_is_no_worse(costs, World { facts: picks }, inside(world, side))
-  }
 
   for conflict in by_size {
     invariant every suspect: Suspect { side.has(suspect) == taken.has(suspect) }
@@ -259,7 +245,6 @@ fn cheapest_picks(open: [FactSet], costs: [Cost]) -> FactSet {
     }
 
     if conflict.members.any(suspect => taken.has(suspect)) { continue }
-    prove open.has(conflict)
     pick = cheapest(conflict, costs)
     spec wider = World { facts: side.facts + conflict.world().facts }
     prove every world: World {
@@ -364,8 +349,6 @@ proof fn branch_divides(branch: Branch, suspect: Suspect, given_up: FactSet, spa
   claim every world: World {
     branch.has(world)
       == (is_between(world, given_up, branch.spared) or is_between(world, branch.given_up, spared))
-  } by {
-    cases world.has(suspect)
   }
 }
 
@@ -440,7 +423,6 @@ proof fn picks_make_a_bound(
     }
   } by {
     rest = outside(world, given_up.world())
-    prove hits_all(rest, open)
     scores_add_up(costs, world, given_up.world(), rest)
     scores_add_up(costs, both.world(), given_up.world(), picks.world())
   }

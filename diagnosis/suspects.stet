@@ -51,7 +51,6 @@ pub fn Suspects.problem(
 
   var goals = List<Goal>()
   for at, fact in kept.members {
-    invariant work.continues(old work) and every goal in goals { all_fit(goal.supports, @ids.size) }
     invariant every choice: Choice {
       if @leaves(choice, wanted) {
         spares_all(choice.given_up, goals) == all_hold(labels, kept.members[..at], choice.rest)
@@ -90,7 +89,6 @@ fn Suspects.goal(self, label: Label, wanted: FactSet, edit work: Work) -> Goal? 
   work.spend(1)
   var supports = List<FactSet>()
   for at, set in label.sets {
-    invariant work.continues(old work) and all_fit(supports, @ids.size)
     invariant every choice: Choice {
       if @leaves(choice, wanted) {
         any_is_in(label.sets[..at], choice.rest) != hits_all(choice.given_up, supports)

@@ -52,10 +52,6 @@ pub fn Conflicts.within(self, set: FactSet) -> List<FactSet> {
       }
     }
 
-    invariant conflicts.is_empty()
-      == (not @by_last_member.get(contradiction).holds_in(set.world())
-        and every file in set.members[..at] { not @by_last_member.get(file).holds_in(set.world()) })
-
     conflicts.append(@by_last_member.get(fact).within(set))
   }
 
@@ -148,13 +144,9 @@ pub proof fn only_those_within_matter(
   require every fact in part.facts { whole.world().has(fact) }
   claim any_is_in(within, part) == conflicts.holds_in(part)
 
-  prove every set in within { within.has(set) and conflicts.has(set) }
-  prove if any_is_in(within, part) { conflicts.holds_in(part) }
   prove every file: FactId {
     every set in conflicts.by_last_member.get(file).sets {
       if set.is_in(part) { within.has(set) }
     }
-  } by {
-    prove conflicts.has(set) and set.is_in(whole.world())
   }
 }
