@@ -3,8 +3,8 @@
 // others.
 
 import graph { UnionFind }
-import /engine/fact_set { FactSet, World }
-import /engine/work { Work }
+import ../engine/fact_set { FactSet, World }
+import ../engine/work { Work }
 import ./combining { Grid, Position, unions_are_accounted_for }
 import ./priced {
   Cost, Priced, Suspect, accounts_for, are_apart, inside, is_union, is_within, outside,

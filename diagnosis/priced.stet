@@ -1,6 +1,6 @@
 // Sets of suspects with their costs, and the order in which diagnoses are listed.
 
-import /engine/fact_set { FactId, FactSet, World }
+import ../engine/fact_set { FactId, FactSet, World }
 
 pub type Cost = Int where 0 <= it <= 1_000_000_000
 

@@ -1,6 +1,6 @@
 // What a diagnosis has to do, in terms of numbered suspects.
 
-import /engine/fact_set { FactSet, World }
+import ../engine/fact_set { FactSet, World }
 import ./priced { Cost, Priced, accounts_for, fits, is_ranking }
 
 // A fact to keep. It survives if one of its supports loses no member.

@@ -1,8 +1,8 @@
 // Finds a problem's diagnoses in order, by a best-first search. Each branch divides in two, by
 // whether one more suspect is given up or spared, so no diagnosis can be reached twice.
 
-import /engine/fact_set { FactSet, World }
-import /engine/work { Work }
+import ../engine/fact_set { FactSet, World }
+import ../engine/work { Work }
 import ./priced {
   Cost, Priced, Suspect, best_member_is_no_worse, ends_by, fits, inside, is_ranking, is_union,
   is_within, lists, outside, part_is_no_worse, score, scores_add_up,

@@ -1,9 +1,9 @@
 // Translates between the engine's numbers for the suspects and a problem's.
 
-import /engine/fact_set { FactId, FactSet, World }
-import /engine/label { Label, any_is_in }
-import /engine/label_table { LabelTable }
-import /engine/work { Work }
+import ../engine/fact_set { FactId, FactSet, World }
+import ../engine/label { Label, any_is_in }
+import ../engine/label_table { LabelTable }
+import ../engine/work { Work }
 import ./priced { Suspect, fits }
 import ./problem { Goal, Problem, all_fit, hits, hits_all, spares_all }
 
