@@ -51,13 +51,14 @@ pub fn Atms.diagnoses(
   names = @facts_in(members)
   suspects = Suspects.new(@numbering.ids_of(names))
   problem = suspects.problem(conflicts, @network.beliefs.labels, assumptions, kept, edit budget)
-  proof problem_is_posed(self, question, assumptions, kept, conflicts, names, suspects, problem)
-
   prices: List<Cost> = names.map(name => costs.get(name) else 1)
   found = diagnose(problem, prices, most, edit budget)
 
   budget.spend(found.sum(each => 1 + each.set.size()))
   best = found.map(each => spelled_out(each, names))
+
+  // These come last, or an importer would have to prove them again just to call the search.
+  proof problem_is_posed(self, question, assumptions, kept, conflicts, names, suspects, problem)
   proof answer_is_right(question, problem, prices, names, most, found, best)
   Diagnoses { best, steps: budget.used }
 }

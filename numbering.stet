@@ -20,11 +20,12 @@ pub fn Numbering.id(self, fact: Fact) -> FactId? { @ids.get(fact) }
 
 pub fn Numbering.fact(self, id: FactId) -> read Fact { @facts[id - first_id] }
 
-// Returns the numbers of different facts that all have one, in the same order.
+// Returns the numbers of facts that all have one, in the same order.
 pub fn Numbering.ids_of(self, facts: [Fact]) -> List<FactId> {
-  proved require @is_valid(), facts.all_distinct(fact => fact)
-  proved require every fact in facts { @id(fact) is not none }
-  claim @matches(facts, result) and @translates(facts, result) and result.all_distinct(id => id)
+  claim @matches(facts, result)
+  claim if @is_valid() and facts.all_distinct(fact => fact) {
+    @translates(facts, result) and result.all_distinct(id => id)
+  }
 
   facts.map(fact => @ids[fact])
 }

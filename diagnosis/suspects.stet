@@ -11,13 +11,20 @@ pub type Suspects { pub readonly ids: List<FactId>, numbers: Map<FactId, Suspect
   claim every at, id in @ids { @numbers.get(id) is some(suspect) and suspect == at }
   claim every id, suspect in @numbers { suspect < @ids.size and @ids[suspect] == id }
 
-// Numbers these facts from 0, in the order given.
-pub fn Suspects.new(ids: [FactId]) -> Suspects {
-  proved require ids.all_distinct(id => id)
-  claim result.ids == ids
+// Numbers these facts from 0, in the order that they first appear.
+pub fn Suspects.new(facts: [FactId]) -> Suspects {
+  claim result.ids.size <= facts.size
+  claim if facts.all_distinct(id => id) { result.ids == facts }
 
-  var numbers = Map<FactId, Suspect>()
-  for suspect, id in ids { numbers[id] = suspect }
+  var ids = List<FactId>(), numbers = Map<FactId, Suspect>()
+  for at, id in facts {
+    invariant ids.size <= at and if facts.all_distinct(each => each) { ids == facts[..at] }
+
+    if numbers.has(id) { continue }
+    numbers[id] = ids.size
+    ids.push(id)
+  }
+
   Suspects { ids, numbers }
 }
 
@@ -40,14 +47,9 @@ pub fn Suspects.problem(
   kept: FactSet,
   edit work: Work,
 ) -> Problem {
-  proved require every conflict in conflicts {
-    every id in conflict.members { @ids.has(id) }
-  }
-
   claim work.continues(old work)
-  claim if succeeds {
-    result.fits(@ids.size) and @poses(result, conflicts, labels, wanted, kept)
-  }
+  claim if succeeds { result.fits(@ids.size) }
+  claim if succeeds and @cover(conflicts) { @poses(result, conflicts, labels, wanted, kept) }
 
   var goals = List<Goal>()
   for at, fact in kept.members {
@@ -63,7 +65,7 @@ pub fn Suspects.problem(
   numbered = conflicts.map(conflict => @among(conflict))
   prove every choice: Choice {
     every at, conflict in conflicts {
-      if @divides(choice) {
+      if @cover(conflicts) and @divides(choice) {
         hits(choice.given_up, numbered[at]) != conflict.is_in(choice.rest)
       }
     }
@@ -113,6 +115,12 @@ fn Suspects.goal(self, label: Label, wanted: FactSet, edit work: Work) -> Goal? 
 
 // Some suspects to give up, and the engine's numbers for the assumptions that remain.
 pub spec data Choice { given_up: World, rest: World }
+
+pub spec fn Suspects.cover(self, conflicts: [FactSet]) -> Bool {
+  every conflict in conflicts {
+    every id in conflict.members { @ids.has(id) }
+  }
+}
 
 // Each suspect either is given up or remains.
 pub spec fn Suspects.divides(self, choice: Choice) -> Bool {
