@@ -118,13 +118,13 @@ After any sequence of updates:
 - A `Scenario` has just the assumptions that you asked for. `scenario` refuses exactly when one of them isn't an assumption, and names it, or when they're inconsistent, and names a minimal conflict among them. `is_consistent` says rightly whether they are. It and `explain_conflict` also name a fact that isn't an assumption.
 - `holds` is true exactly when the fact follows, and `facts` has exactly those that do. The compiler also checks that `holds` allocates nothing.
 - `explain` has an answer exactly when the fact follows, and `explain_conflict` exactly when the assumptions are inconsistent. Each step is one of the scenario's assumptions, or one of your justifications whose antecedents are all earlier steps. The steps end with the fact, or reach all the facts of one of your contradictions.
-- Each set that `diagnoses` returns has only wanted assumptions, leaves the rest consistent with every fact to keep following from them, has no part that would do, and comes with the sum of its costs. There are at most `most`, in order of cost and then size. A diagnosis is left out only if the list has `most` sets and it goes before none of them by cost and size, so no answer is partial. An answer has counted no more steps than the limit. The call fails with `NotAnAssumption` exactly when a wanted fact isn't one, and names it.
+- Each set that `diagnoses` returns has only wanted assumptions, leaves the rest consistent with every fact to keep following from them, has no part that would do, and comes with the sum of its costs. There are at most `most`, in order of cost and then size. A diagnosis is left out only if the list has `most` sets and it goes before none of them by cost and size. An answer has counted no more steps than the limit. The call fails with `NotAnAssumption` exactly when a wanted fact isn't one, and names it.
 - An update that's refused changes nothing at all, and one that's accepted has counted no more steps than the limit. No update changes the limit.
 
 These are proved of the engine, on its numbered facts:
 - The order of the accepted updates makes no difference to the labels and conflicts, and circular reasoning supports nothing by itself ([proved.stet](proved.stet)).
 - Updates always end.
-- The search for diagnoses always ends.
+- The search for diagnoses always ends. It breaks ties of cost and size by the numbers that it's given for the assumptions, also where `most` cuts the list off. That those numbers follow your ordering is only tested.
 - Firing a rule, which is where sets multiply, pays a step for each set and each member that it joins or queues, apart from one step for the set that it starts from. So those can't outgrow the limit, even in an update that goes on to be refused.
 
 Each public claim is proved with at least one of Int, a tuple and a variant as the fact type. Your own first release proves part of them again for yours, which took about 10 seconds for each type, on top of the engine's share.
