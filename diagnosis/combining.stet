@@ -252,6 +252,7 @@ proof fn progress_lasts(
   require grid.has_progress(found, earlier, costs, most), grid.advanced(earlier, cell, queue, costs)
   claim grid.has_progress(found + [cell.union], queue, costs, most)
 
+  // The popped cell beats nothing that's found, and nothing that's still to come beats it.
   prove ends_by(found, costs, cell.union.score(costs))
   prove every at: Position {
     if grid.has(at) and awaits(earlier, at) {

@@ -17,9 +17,7 @@ pub fn Suspects.new(facts: [FactId]) -> Suspects {
   claim if facts.all_distinct(id => id) { result.ids == facts }
 
   var ids = List<FactId>(), numbers = Map<FactId, Suspect>()
-  for at, id in facts {
-    invariant ids.size <= at and if facts.all_distinct(each => each) { ids == facts[..at] }
-
+  for id in facts {
     if numbers.has(id) { continue }
     numbers[id] = ids.size
     ids.push(id)
