@@ -1,9 +1,7 @@
 # Notes
 
 ## Open questions
-- **Should a refusal's text name the call that was refused?** `diagnoses` fails with the very failure
-  that an update does, so its text begins "the update needs more". Rewording that would change what
-  refused updates print.
+None.
 
 ## Rules that must always hold
 1. Every set in a fact's label really does lead to that fact, so circular reasoning supports nothing
@@ -23,11 +21,14 @@
    because I asked for no more.
 10. A question that needs more work than I allowed is refused, and never answered in part. Only
     `diagnoses` counts its work.
+11. Once I've said that at most one of some facts is true, no consistent scenario has two of them.
+12. Saying so rules out no scenario in which fewer than two of them follow.
 
 ## Other rules that a user would notice
 - `==` decides when two facts are the same, and the ordering only sorts the answers. Facts are hashed,
   and needn't be able to hold floats.
 - An inconsistent scenario is refused, with a conflict that it contains, and gets neither a yes nor a no.
+- A refusal's text begins "the call needs more", whether the call is an update or a question.
 - The unit of work is a step on one member of one set, so a limit means the same on every machine.
 - Growing the system's tables isn't charged to any update.
 - An update may be refused though the labels that it would leave are small.
@@ -35,6 +36,12 @@
   as an extra antecedent.
 - An assumption can also be a conclusion, and `assume` can come before or after the rules that use it.
 - The order of an update's facts makes no difference, and nor does giving one of them twice.
+- `at_most_one` means a contradiction for every two different facts, and is one update: if it's refused,
+  none of its pairs is kept. An explanation names the two facts that clash, and not the whole group.
+- `at_most_one` takes no steps, at any limit, if it has fewer than two different facts, or if each of its
+  pairs has been given before, by it or by `contradict`. Giving one of its pairs to `contradict` is a
+  repeat too. A pair that merely follows from other updates hasn't been given.
+- A fact that's only been given to `at_most_one` by itself still counts as never mentioned.
 - If a contradiction follows from no assumptions, the only conflict is the empty set, every label is
   empty, and every scenario is refused. Updates are still accepted.
 - An update's steps depend on what came before it, so the order of updates can decide which of them are
