@@ -5,9 +5,7 @@ pub type WorkLimit = Int where it >= 0
 pub data WorkLimitExceeded { limit: WorkLimit }
 
 WorkLimitExceeded is Shown {
-  fn text(self) -> Text {
-    "the update needs more than the work limit of {@limit} steps"
-  }
+  fn text(self) -> Text { "the call needs more than the work limit of {@limit} steps" }
 }
 
 pub type Work { pub readonly limit: WorkLimit, pub readonly used: Int }

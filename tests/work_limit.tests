@@ -76,8 +76,16 @@ test "a local update costs the same in a large system as in a small one" {
 }
 
 test "a refusal names the limit" {
-  expect "{WorkLimitExceeded { limit: 5 }}"
-    == "the update needs more than the work limit of 5 steps"
+  expect "{WorkLimitExceeded { limit: 5 }}" == "the call needs more than the work limit of 5 steps"
+}
+
+test "an update and a question are refused in the same words" {
+  var system = Atms<Text>.new(work_limit: 1000), texts = List<Text>()
+  system.assume("a")
+  system.work_limit = 0
+  _ = system.assume("b") catch e { texts.push("{e}") }
+  _ = system.diagnoses(["a"]) catch e { texts.push("{e}") }
+  expect texts == List.filled(2, Text("the call needs more than the work limit of 0 steps"))
 }
 
 // One update gives the first link a set of each of these sizes. Each contains the smaller ones.
