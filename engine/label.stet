@@ -1,6 +1,7 @@
 // A label is a collection of sets in which none contains another.
 
-import ./fact_set { FactSet, World }
+import ./fact_set { FactId, FactSet, World }
+import ./work { Work }
 
 // Comparing two sets counts as a step, and one more for each of this many members. Most comparisons
 // end at the signatures, but one that doesn't may read every member of the smaller set.
@@ -16,6 +17,28 @@ pub const no_sets = Label.empty()
 pub fn Label.empty() -> Label { Label { sets: [] } }
 
 pub fn Label.of(take set: FactSet) -> Label { Label { sets: [set] } }
+
+// Returns the minimal ones of these sets. Adding them one by one would compare each with all the
+// others, but here it only meets those whose last member it has.
+pub fn Label.of_minimal(take sets: List<FactSet>, edit work: Work) -> Label {
+  // The smallest go first, so a set that's kept is never replaced.
+  sets.sort_by_int(set => set.size())
+  var minimal = List<FactSet>(), by_last_member = Map<FactId, Label>()
+  for set in take sets {
+    last = set.members.last() else return Label.of(set)
+    for fact in set.members {
+      work.spend(1 + (by_last_member.get(fact) else no_sets).cost_to_compare(set))
+    }
+
+    if set.members.any(fact => (by_last_member.get(fact) else no_sets).covers(set)) { continue }
+    edit file = by_last_member.get_or_insert(last, Label.empty())
+    work.spend(file.cost_to_add(set))
+    file.add(set)
+    minimal.push(set)
+  }
+
+  Label { sets: minimal }
+}
 
 pub fn Label.size(self) -> Size { @sets.size }
 

@@ -1,4 +1,4 @@
-import ./samples { alternatives, run_of }
+import ./samples { alternatives, run_of, steps_of }
 
 type Pick = Int where 0 <= it < 5
 
@@ -26,6 +26,12 @@ test "a label keeps exactly the minimal sets" (sets: List<List<Pick>>) {
   expect listed(label_of(sets)) == minimal(sets)
 }
 
+test "the minimal sets can be picked out all at once" (lists: List<List<Pick>>) {
+  var budget = Work.new(Int.max_value())
+  sets = lists.map(picks => FactSet.of(picks.map(pick => Size(pick))))
+  expect listed(Label.of_minimal(sets, edit budget)) == minimal(lists)
+}
+
 test "merging is the same as adding each set" (first: List<List<Pick>>, second: List<List<Pick>>) {
   var label = label_of(first)
   label.merge(label_of(second))
@@ -47,4 +53,13 @@ test "a comparison costs a step, and one more for every 16 members" {
 
 test "adding a set costs a comparison each way with every other, and a copy" {
   expect alternatives(1, 5).cost_to_add(run_of(100, 32)) == 2 * 5 * 3 + (1 + 32)
+}
+
+test "picking out the minimal sets pays only to compare those that may contain each other" {
+  sets = [FactSet.of([1, 2]), FactSet.of([3, 4]), FactSet.of([2, 5]), FactSet.of([3, 5])]
+
+  // The third set meets the first, and the fourth meets the third, whose file it then joins.
+  (to_open, to_compare, to_file) = (4 * 2, 1 + 1, 4 * 3 + 2)
+  expect steps_of((edit work) => { _ = Label.of_minimal(sets, edit work) })
+    == to_open + to_compare + to_file
 }
