@@ -72,6 +72,14 @@ pub fn Beliefs.pay_to_accept(self, found: Findings, edit work: Work) {
   }
 }
 
+// Adds the conflicts of an update that has found nothing else. It pays before it changes anything.
+pub fn Beliefs.rule_out(edit self, new_conflicts: Label, edit work: Work) {
+  @conflicts.pay_to_add_many(new_conflicts, edit work)
+  @labels.pay_to_remove_covered_by(new_conflicts, edit work)
+  @conflicts.add(new_conflicts)
+  @labels.remove_covered_by(new_conflicts)
+}
+
 // The rest is only for proofs.
 
 // Whether a fact is believed in a world. Every fact is in one that has a conflict, and only then is

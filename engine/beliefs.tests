@@ -12,3 +12,14 @@ test "accepting pays for the new conflicts, for what they remove, and for the ne
   expect steps_of((edit work) => beliefs.pay_to_accept(found, edit work))
     == to_file + to_remove + to_sift + to_merge
 }
+
+test "ruling out pays for the new conflicts, and for what they remove" {
+  var beliefs = Beliefs.new()
+  beliefs.accept(Map.of_pairs([(FactId(1), alternatives(100, 50))]))
+
+  conflicts = alternatives(100, 3)
+  to_file = steps_of((edit work) => beliefs.conflicts.pay_to_add_many(conflicts, edit work))
+  expect steps_of((edit work) => beliefs.rule_out(conflicts, edit work))
+    == to_file + 3 * (1 + 1 + 50)
+  expect beliefs.labels.get(1).size() == 47
+}

@@ -1,7 +1,7 @@
 // The minimal contradictory sets of assumptions, which the literature calls nogoods.
 
 import ./fact_set { FactId, FactSet, World }
-import ./label { Label, any_is_in }
+import ./label { Label, any_is_in, members_per_step }
 import ./label_table { LabelTable }
 import ./work { Work }
 
@@ -104,6 +104,18 @@ pub fn Conflicts.pay_to_add(self, found: Label, edit work: Work) {
     // At worst, all the new conflicts end up in the same file.
     work.spend(@by_last_member.get(file_of(conflict)).cost_to_add(conflict))
     work.spend(found.cost_to_add(conflict))
+  }
+}
+
+// Pays for `add` too, but charges each new conflict only for the new ones that share its file.
+pub fn Conflicts.pay_to_add_many(self, found: Label, edit work: Work) {
+  @by_last_member.pay_to_remove_covered_by(found, edit work)
+  var filed = Map<FactId, Int>()
+  for conflict in found.sets {
+    file = file_of(conflict)
+    work.spend(@by_last_member.get(file).cost_to_add(conflict))
+    work.spend(2 * (filed.get(file) else 0) * (1 + conflict.size() / members_per_step))
+    filed.increment(file)
   }
 }
 

@@ -28,3 +28,11 @@ test "a new conflict pays to look for larger ones, to be filed, and to meet the 
   expect steps_of((edit work) => filed().pay_to_add(found, edit work))
     == 5 * (to_look + to_file + to_meet)
 }
+
+test "of many new conflicts, each pays to meet only those in its own file" {
+  var found = alternatives(81, 5, common: [300])
+  found.merge(alternatives(81, 4, common: [200]))
+  (to_look, to_file, to_meet) = (9 * 2, 5 * 3 + 4 * (2 * 30 + 3), 2 * (10 + 6))
+  expect steps_of((edit work) => filed().pay_to_add_many(found, edit work))
+    == to_look + to_file + to_meet
+}

@@ -2,6 +2,7 @@
 
 import ./beliefs { Beliefs }
 import ./fact_set { FactId, FactSet, World }
+import ./pairs { missing_pairs, new_conflicts }
 import ./propagation { Propagation }
 import ./rules { Rule, Rules }
 import ./work { Work }
@@ -73,6 +74,13 @@ pub fn Network.add_rule(edit self, take rule: Rule, edit work: Work) {
   // one that it has just given its conclusion.
   settle(edit @beliefs, @rules, propagation, edit work)
   @rules.add(rule)
+}
+
+// Adds a contradiction for each pair of these facts, all in one update.
+pub fn Network.at_most_one(edit self, group: FactSet, edit work: Work) {
+  pairs = missing_pairs(@rules, group, edit work)
+  @beliefs.rule_out(new_conflicts(@beliefs, pairs, edit work), edit work)
+  for pair in pairs { @rules.add(pair.rule()) }
 }
 
 // This isn't a method, since the network's claims don't hold again until its caller has finished.

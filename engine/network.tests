@@ -33,3 +33,18 @@ test "two antecedents that change in one update are combined" {
   network.assume_all([1])
   expect network.sets(4) == [[1]]
 }
+
+test "the pairs of a group leave only minimal conflicts, and apply to later sets too" {
+  var network = Network.new(), budget = Work.new(1000)
+  network.assume_all([1, 2])
+  network.justify([1], 4)
+  network.justify([1], 5)
+  network.justify([2], 6)
+  network.justify([3], 5)
+  network.at_most_one(FactSet.of([4, 5, 6]), edit budget)
+  expect network.beliefs.conflicts.list() == [FactSet.of([1])]
+  expect network.sets(4) == [] and network.sets(6) == [[2]]
+
+  network.assume_all([3])
+  expect network.beliefs.conflicts.list() == [FactSet.of([1]), FactSet.of([2, 3])]
+}

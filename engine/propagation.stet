@@ -353,7 +353,7 @@ fn Propagation.worth_extending(
 }
 
 // Returns the union of each set of one label with each set of the other.
-fn unions(left: Label, right: Label, edit work: Work) -> List<FactSet> {
+pub fn unions(left: Label, right: Label, edit work: Work) -> List<FactSet> {
   claim work.continues(old work)
   claim if succeeds {
     every world: World {
