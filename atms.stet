@@ -15,6 +15,7 @@ import ./engine/derivation { Inference, derive, has_a_model, is_derivation }
 import ./engine/fact_set { FactId, FactSet, World }
 import ./engine/label { any_is_in }
 import ./engine/network { Network }
+import ./engine/pairs { has_every_pair }
 import ./engine/rules { Rule }
 import ./engine/work { Work }
 import ./numbering { NewFacts, Numbering }
@@ -116,6 +117,22 @@ pub fn Atms.contradict(edit self, facts: [Fact]) -> ignorable Int fails WorkLimi
   }
 
   @add_rule(facts, none)
+}
+
+// Says that every two different facts among these are contradictory. They needn't be assumptions,
+// and none has to be true. It takes no steps if each of those pairs has been given before.
+pub fn Atms.at_most_one(edit self, facts: [Fact]) -> ignorable Int fails WorkLimitExceeded {
+  // New facts are numbered in the user's ordering, so the order they're given in leaves no trace.
+  var sorted = copy facts
+  @ordering.sort_facts(edit sorted)
+
+  var new_facts = NewFacts<Fact>.empty(), budget = Work.new(@work_limit)
+  group = FactSet.of(@numbering.assign_all(sorted, edit new_facts))
+  if has_every_pair(@network.rules, group) { return 0 }
+
+  @network.at_most_one(group, edit budget)
+  @numbering.keep(new_facts)
+  budget.used
 }
 
 // A rule with no conclusion is a contradiction.

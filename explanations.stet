@@ -7,7 +7,8 @@ pub type Reason<Fact> = assumed | implied_by(List<Fact>)
 
 pub data Step<Fact> { fact: Fact, reason: Reason<Fact> }
 
-// The steps lead to each of `facts`, which were given to `contradict`.
+// The steps lead to each of `facts`, which were given to `contradict`, or are two of those that
+// were given to `at_most_one`.
 pub data Contradiction<Fact> { steps: List<Step<Fact>>, facts: List<Fact> }
 
 // Returns a derivation of a fact, or none if it doesn't hold. Each step uses only earlier ones, and
