@@ -3,7 +3,7 @@
 import atms { Atms, Cost, Inconsistent, NotAnAssumption, WorkLimitExceeded }
 import random
 import ./checks { expect_derives, first_within }
-import ./model { Fact, Model, Update, Updates, all_facts, record }
+import ./model { Fact, Group, Model, Update, Updates, all_facts, record }
 
 const no_limit = Int.max_value()
 
@@ -16,6 +16,7 @@ fn apply(edit system: Atms<Fact>, update: Update) -> ignorable Int {
     :imply_by_three(a, b, c, fact) => system.justify([a, b, c], fact)
     :contradict_two(a, b) => system.contradict([a, b])
     :contradict_three(a, b, c) => system.contradict([a, b, c])
+    :at_most_one(facts) => system.at_most_one(facts)
   }
 }
 
@@ -105,11 +106,16 @@ test "whatever holds or conflicts has a valid explanation, and nothing else does
   }
 }
 
-// What an update says, whatever the order of its facts.
-fn meaning(update: Update) -> (Set<Fact>, List<(Set<Fact>, Fact)>, List<Set<Fact>>) {
-  model = model_of([update])
-  justifications = model.justifications.map(each => (Set.of(each.antecedents), each.conclusion))
-  (model.assumptions, justifications, model.contradictions.map(facts => Set.of(facts)))
+// Whether earlier updates have given all that this one does, whatever the order of its facts.
+fn is_repeat(earlier: [Update], update: Update) -> Bool {
+  (given, new) = (model_of(earlier), model_of([update]))
+  given.assumptions.has_all(new.assumptions)
+    and new.justifications.all(rule => given.justifications.any(other => {
+      other.conclusion == rule.conclusion and Set.of(other.antecedents) == Set.of(rule.antecedents)
+    }))
+    and new.contradictions.all(facts => {
+      given.contradictions.any(other => Set.of(other) == Set.of(facts))
+    })
 }
 
 type Percent = Int where 0 <= it <= 100
@@ -124,7 +130,8 @@ test "an update is refused exactly if it needs more than the limit, and then cha
   needed = apply(edit accepted, update)
 
   // No limit is too low for a repeat.
-  if not earlier.any(other => meaning(other) == meaning(update)) {
+  expect (needed == 0) == is_repeat(earlier, update)
+  if not is_repeat(earlier, update) {
     limit = (needed - 1) * share / 100
     system.work_limit = limit
     expect apply(edit system, update) fails WorkLimitExceeded { limit }
@@ -154,6 +161,7 @@ fn reworded(update: Update) -> Update {
     :imply_by_three(a, b, c, fact) => :imply_by_three(c, a, b, fact)
     :contradict_two(a, b) => :contradict_three(b, a, b)
     :contradict_three(a, b, c) => :contradict_three(c, a, b)
+    :at_most_one(facts) => :at_most_one(Group(facts.reversed()))
     :assume(_) | :state(_) => update
   }
 }
@@ -166,6 +174,20 @@ test "repeating updates takes no steps, and adds none to later ones" (updates: U
   }
 
   expect_same_answers(repeated, once)
+}
+
+test "at most one rules out just the scenarios in which two of the facts follow" (
+  updates: Updates,
+  group: Group,
+) {
+  before = system_of(updates)
+  var after = copy before
+  after.at_most_one(group)
+  for assumptions in model_of(updates).scenarios() {
+    is_allowed = before.is_consistent(assumptions)
+      and before.scenario(assumptions).facts().count(fact => group.has(fact)) < 2
+    expect after.is_consistent(assumptions) == is_allowed
+  }
 }
 
 type SmallCost = Int where 0 <= it <= 3

@@ -21,7 +21,7 @@ fn antecedent_of(conclusion: Int, edit rng: Rng) -> Text {
 // The updates arrive in a random order, and the few that are refused are left out of the model.
 fn build(edit rng: Rng) -> (Atms<Text>, Model<Text>) {
   var system = Atms<Text>.new(work_limit: 20_000), model = Model<Text> {}
-  var turns = List.filled_by(assumption_count + 150, n => n)
+  var turns = List.filled_by(assumption_count + 153, n => n)
   rng.shuffle(edit turns)
   for turn in turns {
     if turn < assumption_count {
@@ -31,6 +31,10 @@ fn build(edit rng: Rng) -> (Atms<Text>, Model<Text>) {
       facts = List.filled_by(3, _ => name(rng.below(fact_count)))
       _ = system.contradict(facts) catch _ { continue }
       model.contradictions.push(facts)
+    } else if turn >= assumption_count + 150 {
+      facts = List.filled_by(4, _ => name(rng.below(fact_count)))
+      _ = system.at_most_one(facts) catch _ { continue }
+      model.at_most_one(facts)
     } else {
       conclusion = assumption_count - 10 + turn % (fact_count - assumption_count + 10)
       antecedents = List.filled_by(1 + rng.below(2), _ => antecedent_of(conclusion, edit rng))

@@ -5,6 +5,8 @@
 pub const fact_count = 7
 pub type Fact = Int where 0 <= it < fact_count
 
+pub type Group = List<Fact> where it.size <= 4
+
 // These take a fixed number of antecedents, since a generated list would seldom all be supported.
 pub type Update =
   | assume(Fact)
@@ -14,6 +16,7 @@ pub type Update =
   | imply_by_three(Fact, Fact, Fact, Fact)
   | contradict_two(Fact, Fact)
   | contradict_three(Fact, Fact, Fact)
+  | at_most_one(Group)
 
 // Much longer runs would only end with every fact true.
 pub type Updates = List<Update> where it.size <= 24
@@ -37,11 +40,20 @@ pub fn record(edit model: Model<Fact>, update: Update) {
     :imply_by_three(a, b, c, fact) => model.justify([a, b, c], fact)
     :contradict_two(a, b) => model.contradictions.push([a, b])
     :contradict_three(a, b, c) => model.contradictions.push([a, b, c])
+    :at_most_one(facts) => model.at_most_one(facts)
   }
 }
 
 pub fn Model.justify(edit self, antecedents: [T], conclusion: T) {
   @justifications.push(Justification { antecedents, conclusion })
+}
+
+pub fn Model.at_most_one(edit self, facts: [T]) {
+  for a in facts {
+    for b in facts {
+      if a != b { @contradictions.push([a, b]) }
+    }
+  }
 }
 
 // Returns every combination of the assumptions, sorted as the package sorts a label.
