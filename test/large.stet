@@ -7,6 +7,7 @@ import atms { Atms, WorkLimitExceeded }
 type Fact = (Text, Int)
 
 const no_limit = Int.max_value()
+const usual_limit = 10_000_000
 
 fn main() {
   timed("a ring of 500,000 facts", () => ring(500_000))
@@ -17,6 +18,10 @@ fn main() {
   timed("60 choices that one antecedent settles", () => settled_choices(60))
   timed("the 92 ways to place 8 queens", () => queens(8, 92))
   timed("a label of 2^60 sets, refused", () => refused(60))
+  timed("at most one of 200 assumptions", () => one_group(200, are_assumed: true))
+  timed("at most one of 2,000 unsupported facts", () => one_group(2000, are_assumed: false))
+  timed("at most one of a million facts, refused", () => refused_group(1_000_000))
+  compare_groups_with_pairs() catch e { panic("{e}") }
 }
 
 // The problem returns the steps that its updates took.
@@ -141,4 +146,61 @@ fn refused(count: Size) -> Int {
   }
 
   panic("it wasn't refused")
+}
+
+fn numbers(first: Int, count: Size) -> List<Int> { List.filled_by(count, n => first + n) }
+
+fn one_group(count: Size, are_assumed: Bool) -> Int {
+  var system = Atms<Int>.new(usual_limit)
+  group = numbers(1, count)
+  if are_assumed {
+    for fact in group { system.assume(fact) }
+  }
+
+  steps = system.at_most_one(group)
+  verify(system.conflicts().size == if are_assumed { count * (count - 1) / 2 } else { 0 })
+  verify(system.contradict([1, count]) == 0)
+  steps
+}
+
+fn refused_group(count: Size) -> Int {
+  var system = Atms<Int>.new(usual_limit)
+  _ = system.at_most_one(numbers(1, count)) catch WorkLimitExceeded(e) { return e.limit }
+  panic("it wasn't refused")
+}
+
+// Steps wouldn't show a call that copies or walks the whole system, so this compares times. It
+// takes the best of several turns, in case the machine is busy.
+fn compare_groups_with_pairs() {
+  var by_groups = 1h, by_pairs = 1h
+  for _ in 0..5 {
+    by_groups = min(by_groups, time_for_groups_of_ten(is_by_pairs: false))
+    by_pairs = min(by_pairs, time_for_groups_of_ten(is_by_pairs: true))
+  }
+
+  Console.print("2,000 groups of ten: {by_groups.ms()} ms, or {by_pairs.ms()} ms pair by pair")
+  if by_groups > by_pairs * 3 { panic("groups are much slower than their pairs") }
+}
+
+fn time_for_groups_of_ten(is_by_pairs: Bool) -> Duration {
+  var system = Atms<Int>.new(usual_limit)
+  for fact in numbers(1, 20_000) { system.assume(fact) }
+
+  start = Clock.monotonic()
+  for first in 1..20_000 by 10 {
+    group = numbers(first, 10)
+    if is_by_pairs {
+      for at, high in group {
+        for low in group[..at] { system.contradict([low, high]) }
+      }
+    } else {
+      system.at_most_one(group)
+    }
+  }
+
+  elapsed = Clock.monotonic() - start
+  tens = numbers(1, 2000).map(n => n * 10)
+  verify(system.conflicts().size == 90_000)
+  verify(system.is_consistent(tens) and not system.is_consistent(tens + [1]))
+  elapsed
 }
