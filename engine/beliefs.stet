@@ -74,6 +74,16 @@ pub fn Beliefs.pay_to_accept(self, found: Findings, edit work: Work) {
 
 // Adds the conflicts of an update that has found nothing else. It pays before it changes anything.
 pub fn Beliefs.rule_out(edit self, new_conflicts: Label, edit work: Work) {
+  proved require every set in new_conflicts.sets { not @conflicts.holds_in(set.world()) }
+  claim if fails { identical(self, old self) }
+  claim if succeeds {
+    every fact: FactId {
+      every world: World {
+        @reaches(fact, world) == ((old self).reaches(fact, world) or new_conflicts.holds_in(world))
+      }
+    }
+  }
+
   @conflicts.pay_to_add_many(new_conflicts, edit work)
   @labels.pay_to_remove_covered_by(new_conflicts, edit work)
   @conflicts.add(new_conflicts)

@@ -163,6 +163,14 @@ pub proof fn same_members_same_set(a: FactSet, b: FactSet) {
   }
 }
 
+pub proof fn proper_subset_is_smaller(part: FactSet, whole: FactSet) {
+  claim if part.is_in(whole.world()) and not whole.is_in(part.world()) {
+    part.size() < whole.size()
+  }
+
+  if part.is_in(whole.world()) { pigeonhole(part.members, fact => fact, whole.members) }
+}
+
 pub spec fn is_ascending(facts: [Int]) -> Bool {
   every j in 0..facts.size {
     every i in 0..j { facts[i] < facts[j] }

@@ -1,6 +1,6 @@
 // A label is a collection of sets in which none contains another.
 
-import ./fact_set { FactId, FactSet, World }
+import ./fact_set { FactId, FactSet, World, proper_subset_is_smaller }
 import ./work { Work }
 
 // Comparing two sets counts as a step, and one more for each of this many members. Most comparisons
@@ -21,16 +21,46 @@ pub fn Label.of(take set: FactSet) -> Label { Label { sets: [set] } }
 // Returns the minimal ones of these sets. Adding them one by one would compare each with all the
 // others, but here it only meets those whose last member it has.
 pub fn Label.of_minimal(take sets: List<FactSet>, edit work: Work) -> Label {
+  claim if succeeds {
+    every world: World { result.holds_in(world) == any_is_in(old sets, world) }
+  }
+
+  claim if succeeds {
+    every set in result.sets { (old sets).has(set) }
+  }
+
   // The smallest go first, so a set that's kept is never replaced.
   sets.sort_by_int(set => set.size())
+  spec sorted = sets
   var minimal = List<FactSet>(), by_last_member = Map<FactId, Label>()
-  for set in take sets {
-    last = set.members.last() else return Label.of(set)
-    for fact in set.members {
-      work.spend(1 + (by_last_member.get(fact) else no_sets).cost_to_compare(set))
+  for at, set in take sets {
+    invariant every kept in minimal { sorted[..at].has(kept) }
+    invariant every world: World { any_is_in(minimal, world) == any_is_in(sorted[..at], world) }
+    invariant every i, part in minimal {
+      every j, whole in minimal { i == j or not part.is_in(whole.world()) }
     }
 
-    if set.members.any(fact => (by_last_member.get(fact) else no_sets).covers(set)) { continue }
+    invariant every kept in minimal {
+      any fact in kept.members { filed_under(by_last_member, fact).holds_in(kept.world()) }
+    }
+
+    invariant every fact: FactId {
+      every filed in filed_under(by_last_member, fact).sets { minimal.has(filed) }
+    }
+
+    last = set.members.last() else return Label.of(set)
+    for fact in set.members {
+      work.spend(1 + filed_under(by_last_member, fact).cost_to_compare(set))
+    }
+
+    if set.members.any(fact => filed_under(by_last_member, fact).covers(set)) { continue }
+
+    prove every kept in minimal { not kept.is_in(set.world()) }
+    prove every kept in minimal { not set.is_in(kept.world()) } by {
+      prove kept.size() <= set.size()
+      proper_subset_is_smaller(set, kept)
+    }
+
     edit file = by_last_member.get_or_insert(last, Label.empty())
     work.spend(file.cost_to_add(set))
     file.add(set)
@@ -38,6 +68,10 @@ pub fn Label.of_minimal(take sets: List<FactSet>, edit work: Work) -> Label {
   }
 
   Label { sets: minimal }
+}
+
+fn filed_under(files: Map<FactId, Label>, fact: FactId) -> read Label {
+  files.get(fact) else no_sets
 }
 
 pub fn Label.size(self) -> Size { @sets.size }

@@ -2,7 +2,7 @@
 
 import ./beliefs { Beliefs }
 import ./fact_set { FactId, FactSet, World }
-import ./pairs { missing_pairs, new_conflicts }
+import ./pairs { add_pairs, excludes, gains_only_pairs, missing_pairs, new_conflicts }
 import ./propagation { Propagation }
 import ./rules { Rule, Rules }
 import ./work { Work }
@@ -78,9 +78,17 @@ pub fn Network.add_rule(edit self, take rule: Rule, edit work: Work) {
 
 // Adds a contradiction for each pair of these facts, all in one update.
 pub fn Network.at_most_one(edit self, group: FactSet, edit work: Work) {
+  claim terminates
+  claim if fails { identical(self, old self) }
+  claim if succeeds {
+    excludes(@rules.all, group) and gains_only_pairs(old @rules.all, @rules.all, group)
+  }
+
+  claim identical(@assumptions, old @assumptions)
+
   pairs = missing_pairs(@rules, group, edit work)
   @beliefs.rule_out(new_conflicts(@beliefs, pairs, edit work), edit work)
-  for pair in pairs { @rules.add(pair.rule()) }
+  add_pairs(edit @rules, pairs)
 }
 
 // This isn't a method, since the network's claims don't hold again until its caller has finished.
