@@ -29,6 +29,7 @@ import ./theory { Facts, Statement, Theory, is_part_of, remaining }
 import ./translation {
   encodes, encodes_assumptions, encodes_rule, rule_is_stated, stored_just_if_stated,
   same_consequences, same_parts, conflict_is_minimal, label_set_is_a_minimal_support,
+  only_pairs_are_added, pairs_stored_just_if_stated, with_new_pairs,
 }
 
 // The most steps that one update, or one call of `diagnoses`, may take. A step compares two small
@@ -122,16 +123,39 @@ pub fn Atms.contradict(edit self, facts: [Fact]) -> ignorable Int fails WorkLimi
 // Says that every two different facts among these are contradictory. They needn't be assumptions,
 // and none has to be true. It takes no steps if each of those pairs has been given before.
 pub fn Atms.at_most_one(edit self, facts: [Fact]) -> ignorable Int fails WorkLimitExceeded {
+  claim if fails { identical(self, old self) } else { result <= @work_limit }
+  claim @work_limit == old @work_limit
+  claim if succeeds {
+    @theory.states_every_pair(facts) and @theory.adds_only_pairs(old @theory, facts)
+  }
+
+  claim if (old @theory).states_every_pair(facts) {
+    succeeds and result == 0 and identical(self, old self)
+  }
+
   // New facts are numbered in the user's ordering, so the order they're given in leaves no trace.
   var sorted = copy facts
   @ordering.sort_facts(edit sorted)
 
   var new_facts = NewFacts<Fact>.empty(), budget = Work.new(@work_limit)
   group = FactSet.of(@numbering.assign_all(sorted, edit new_facts))
+  proof pairs_stored_just_if_stated(@numbering, new_facts, @network, @theory, facts, group)
   if has_every_pair(@network.rules, group) { return 0 }
 
   @network.at_most_one(group, edit budget)
   @numbering.keep(new_facts)
+  prove @numbering.translates(facts, group.members)
+  prove encodes_assumptions(@numbering, @network.assumptions, @theory.assumptions)
+  proof only_pairs_are_added(@numbering, old @network, @network, @theory, facts, group)
+  @theory = proof_only(with_new_pairs(@numbering, @network, @theory))
+  proof pairs_stored_just_if_stated(
+    @numbering,
+    NewFacts<Fact>.empty(),
+    @network,
+    @theory,
+    facts,
+    group,
+  )
   budget.used
 }
 

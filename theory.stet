@@ -39,6 +39,29 @@ pub spec fn Theory.states<Fact: Equal>(self, antecedents: [Fact], conclusion: Fa
   }
 }
 
+// Whether every two different facts among these have been given as a contradiction.
+pub spec fn Theory.states_every_pair<Fact: Equal>(self, facts: [Fact]) -> Bool {
+  every a in facts {
+    every b in facts { a == b or @states([a, b], none) }
+  }
+}
+
+// Whether all that's new since `before` is contradictions of two different facts among these.
+pub spec fn Theory.adds_only_pairs<Fact: Equal>(self, before: Theory<Fact>, facts: [Fact]) -> Bool {
+  @assumptions == before.assumptions
+    and before.statements.size <= @statements.size
+    and (every at, statement in before.statements { @statements[at] == statement })
+    and every at in before.statements.size..@statements.size { @statements[at].is_pair_of(facts) }
+}
+
+pub spec fn Statement.is_pair_of<Fact: Equal>(self, facts: [Fact]) -> Bool {
+  @conclusion is none and any a in facts {
+    any b in facts {
+      a != b and is_part_of([a, b], @antecedents) and is_part_of(@antecedents, [a, b])
+    }
+  }
+}
+
 // Whether a model has the assumptions that are made, and obeys every statement.
 pub spec fn Theory.is_model<Fact: Equal>(self, model: Facts<Fact>, made: [Fact]) -> Bool {
   (every fact in made {

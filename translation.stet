@@ -3,6 +3,7 @@
 import ./engine/conflicts { contradiction }
 import ./engine/fact_set { FactId, FactSet, World }
 import ./engine/network { Network }
+import ./engine/pairs { excludes, gains_only_pairs, has_pair, is_rule_for }
 import ./engine/rules { Rule }
 import ./numbering { NewFacts, Numbering }
 import ./theory { Facts, Statement, Theory, is_part_of }
@@ -198,6 +199,144 @@ pub proof fn stored_just_if_stated<Fact: Key + Copy + Owned>(
       prove stored.antecedents.is_in(rule.antecedents.world())
       prove rule.antecedents.is_in(stored.antecedents.world())
     }
+  }
+}
+
+// The theory, with a contradiction for each of the network's rules that it doesn't have yet.
+pub spec fn with_new_pairs<Fact: Key + Copy + Owned>(
+  numbering: Numbering<Fact>,
+  network: Network,
+  theory: Theory<Fact>,
+) -> Theory<Fact> {
+  statements = range_list(0, network.rules.all.size).map(at => {
+    theory.statements.get(at) else Statement<Fact> {
+      antecedents: numbering.facts_of(network.rules.all[at].antecedents.world()),
+      conclusion: none,
+    }
+  })
+
+  Theory { ..theory, statements }
+}
+
+pub proof fn only_pairs_are_added<Fact: Key + Copy + Owned>(
+  numbering: Numbering<Fact>,
+  before: Network,
+  after: Network,
+  theory: Theory<Fact>,
+  facts: [Fact],
+  group: FactSet,
+) {
+  require encodes(numbering, before, theory), numbering.translates(facts, group.members)
+  require identical(after.assumptions, before.assumptions)
+  require gains_only_pairs(before.rules.all, after.rules.all, group)
+
+  spec extended = with_new_pairs(numbering, after, theory)
+  claim encodes(numbering, after, extended) and extended.adds_only_pairs(theory, facts)
+
+  prove extended.statements.size == after.rules.all.size
+  prove every at, statement in theory.statements { extended.statements[at] == statement }
+  prove every at in before.rules.all.size..after.rules.all.size {
+    every low in group.members {
+      every high in group.members {
+        if low < high and is_rule_for(after.rules.all[at], low, high) {
+          encodes_rule(numbering, after.rules.all[at], extended.statements[at])
+            and extended.statements[at].is_pair_of(facts)
+        }
+      }
+    }
+  } by {
+    if low < high and is_rule_for(after.rules.all[at], low, high) {
+      rule_is_a_pair(
+        numbering,
+        facts,
+        group,
+        after.rules.all[at],
+        low,
+        high,
+        extended.statements[at],
+      )
+    }
+  }
+}
+
+proof fn rule_is_a_pair<Fact: Key + Copy + Owned>(
+  numbering: Numbering<Fact>,
+  facts: [Fact],
+  group: FactSet,
+  rule: Rule,
+  low: FactId,
+  high: FactId,
+  statement: Statement<Fact>,
+) {
+  require numbering.is_valid(), numbering.translates(facts, group.members)
+  require group.members.has(low), group.members.has(high), low < high, is_rule_for(rule, low, high)
+  require statement.conclusion is none
+  require statement.antecedents == numbering.facts_of(rule.antecedents.world())
+  claim encodes_rule(numbering, rule, statement) and statement.is_pair_of(facts)
+
+  (a, b) = (numbering.fact(low), numbering.fact(high))
+  prove numbering.id(a) == low and numbering.id(b) == high
+  prove is_part_of([a, b], statement.antecedents) and is_part_of(statement.antecedents, [a, b])
+}
+
+// A group's pairs, in the numbers that its facts are about to have, are all in the network just if
+// earlier updates gave them all.
+pub proof fn pairs_stored_just_if_stated<Fact: Key + Copy + Owned>(
+  numbering: Numbering<Fact>,
+  new: NewFacts<Fact>,
+  network: Network,
+  theory: Theory<Fact>,
+  facts: [Fact],
+  group: FactSet,
+) {
+  require encodes(numbering, network, theory), numbering.can_keep(new)
+  require every fact in facts {
+    numbering.planned(new, fact) is some(id) and group.members.has(id)
+  }
+
+  require every id in group.members {
+    any fact in facts { numbering.planned(new, fact) == id }
+  }
+
+  claim excludes(network.rules.all, group) == theory.states_every_pair(facts)
+
+  prove every a in facts {
+    every b in facts {
+      if numbering.planned(new, a) is some(x) and numbering.planned(new, b) is some(y) {
+        (x == y) == (a == b)
+          and has_pair(network.rules.all, x, y) == theory.states([a, b], none)
+          and has_pair(network.rules.all, y, x) == theory.states([a, b], none)
+      }
+    }
+  } by {
+    if numbering.planned(new, a) is some(x) and numbering.planned(new, b) is some(y) {
+      pair_stored_just_if_stated(numbering, new, network, theory, a, b, x, y)
+    }
+  }
+}
+
+proof fn pair_stored_just_if_stated<Fact: Key + Copy + Owned>(
+  numbering: Numbering<Fact>,
+  new: NewFacts<Fact>,
+  network: Network,
+  theory: Theory<Fact>,
+  a: Fact,
+  b: Fact,
+  x: FactId,
+  y: FactId,
+) {
+  require encodes(numbering, network, theory), numbering.can_keep(new)
+  require numbering.planned(new, a) == x, numbering.planned(new, b) == y
+  claim (x == y) == (a == b)
+  claim has_pair(network.rules.all, x, y) == theory.states([a, b], none)
+
+  prove every at, rule in network.rules.all {
+    is_rule_for(rule, x, y)
+      == (theory.statements[at].conclusion is none
+        and is_part_of([a, b], theory.statements[at].antecedents)
+        and is_part_of(theory.statements[at].antecedents, [a, b]))
+  } by {
+    prove encodes_rule(numbering, rule, theory.statements[at])
   }
 }
 
