@@ -18,6 +18,7 @@ import ./engine/network { Network }
 import ./engine/pairs { has_every_pair }
 import ./engine/rules { Rule }
 import ./engine/work { Work }
+import ./exclusion { nothing_else_is_ruled_out, two_never_follow }
 import ./numbering { NewFacts, Numbering }
 import ./ordering { Ordering }
 import ./posing {
@@ -131,6 +132,25 @@ pub fn Atms.at_most_one(edit self, facts: [Fact]) -> ignorable Int fails WorkLim
 
   claim if (old @theory).states_every_pair(facts) {
     succeeds and result == 0 and identical(self, old self)
+  }
+
+  // No consistent scenario has two of the facts, and none with fewer is ruled out.
+  claim if succeeds {
+    every made: Facts<Fact> {
+      if @theory.is_consistent(made.list) { not @theory.two_follow(facts, made.list) }
+    }
+  } by {
+    two_never_follow(@theory, facts, made.list)
+  }
+
+  claim if succeeds {
+    every made: Facts<Fact> {
+      if (old @theory).is_consistent(made.list) and not (old @theory).two_follow(facts, made.list) {
+        @theory.is_consistent(made.list)
+      }
+    }
+  } by {
+    nothing_else_is_ruled_out(old @theory, @theory, facts, made.list)
   }
 
   // New facts are numbered in the user's ordering, so the order they're given in leaves no trace.

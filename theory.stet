@@ -88,6 +88,13 @@ pub spec fn Theory.supports<Fact: Equal>(self, made: [Fact], fact: Fact) -> Bool
   @is_consistent(made) and @follows(fact, made)
 }
 
+// Whether two different facts among these both follow.
+pub spec fn Theory.two_follow<Fact: Equal>(self, facts: [Fact], made: [Fact]) -> Bool {
+  any a in facts {
+    any b in facts { a != b and @follows(a, made) and @follows(b, made) }
+  }
+}
+
 pub spec fn Theory.is_minimal_support<Fact: Equal>(self, set: [Fact], fact: Fact) -> Bool {
   @supports(set, fact) and every part: Facts<Fact> {
     if is_part_of(part.list, set) and @follows(fact, part.list) { is_part_of(set, part.list) }
