@@ -34,6 +34,7 @@ fn main() {
 | `assume(fact)` | Marks a fact as an assumption. |
 | `justify(antecedents, conclusion)` | Says that the antecedents together imply the conclusion. With none, it's always true. |
 | `contradict(facts)` | Says that these facts can't all be true. |
+| `at_most_one(facts)` | Says that every two different facts among these are contradictory. |
 | `label(fact)` | Returns the fact's minimal consistent supporting sets: `[]` if there are none, and `[[]]` if it needs no assumptions. |
 | `conflicts()` | Returns the minimal inconsistent sets of assumptions (the *nogoods*). |
 | `is_consistent(assumptions)` | Says whether these assumptions can be made together. |
@@ -44,6 +45,31 @@ fn main() {
 | `scenario.explain(fact)` | Returns the steps that derive a fact, each of which is `:assumed` or `:implied_by` earlier ones, or none. |
 
 Facts have to be usable as a Map's keys, so they can't hold a float: use a Decimal for a measurement. Each set is sorted by your ordering, and the smallest sets come first. A call that takes assumptions fails with `NotAnAssumption` if it's given any other fact. A `Scenario` borrows its system, so the compiler won't let you use one after an update.
+
+## At most one
+A car has one colour, and a component is in one mode. `at_most_one` says so in one call, and means the same as giving each pair of its facts to `contradict`.
+
+```stet
+import local/atms { Atms }
+
+fn main() {
+  var car = Atms<Text>.new(work_limit: 10_000_000)
+  for option in ["red", "green", "blue", "sport trim"] { car.assume(option) }
+  car.at_most_one(["red", "green", "blue"])
+  Console.print("{car.conflicts()}")  // [["blue", "green"], ["blue", "red"], ["green", "red"]]
+
+  car.justify(["sport trim"], "red")
+  Console.print("{car.is_consistent(["sport trim", "red"])}")  // true
+  if car.explain_conflict(["sport trim", "blue"]) is some(clash) {
+    Console.print("{clash.facts}")  // ["blue", "red"]
+  }
+}
+```
+
+- The facts may be assumptions or conclusions, and needn't have been mentioned before. The call doesn't make them assumptions, and none of them has to be true.
+- Their order makes no difference, and nor does giving one twice. With fewer than two different facts, it says nothing.
+- It takes 0 steps if it says nothing, or if each of its pairs has been given before, by either call.
+- It's one update, so all its pairs have to fit the work limit together, and a refusal keeps none of them. A limit of 10 million allows a group of about 200 assumptions, or 2,200 facts that nothing supports yet, and fewer if the facts have large labels.
 
 ## What to give up
 A *diagnosis* is a set of wanted assumptions to give up, so that the rest are consistent and every fact to keep follows from them. It has no member that it could do without, even a free one.
@@ -93,7 +119,7 @@ Conflicts are searched in groups, which share no assumption and no fact to keep,
 | The best one for 200 options that each rule out the next 5 | refused | 0.5 s |
 
 ## The work limit
-Labels can grow exponentially. If `assume`, `justify` or `contradict` would take more than `work_limit` steps, it fails with `WorkLimitExceeded` and changes nothing. You can then set `system.work_limit` higher and try again. An update that succeeds returns the steps that it took. Repeating one takes none.
+Labels can grow exponentially. If `assume`, `justify`, `contradict` or `at_most_one` would take more than `work_limit` steps, it fails with `WorkLimitExceeded` and changes nothing. You can then set `system.work_limit` higher and try again. An update that succeeds returns the steps that it took. Repeating one takes none.
 
 In our measurements a step took from 1 to about 100 ns, and up to about 40 bytes, so a limit of 10 million allows roughly a second and 400 MB. Steps that compared sets of thousands of members took up to about 1 µs. An update's steps depend on the labels that it touches, and not on the size of the whole system, but building a label takes steps in proportion to the square of its number of sets. And a rule is worked through again for each further set that an antecedent gets, so changing all of a wide rule's antecedents takes at least the square of its width. These are from [test/large.stet](test/large.stet):
 
@@ -102,18 +128,21 @@ In our measurements a step took from 1 to about 100 ns, and up to about 40 bytes
 | The 92 ways to place 8 queens | 2 million | 3 ms |
 | A justification with 10,000 antecedents | 170,000 | 9 ms |
 | 20,000 options with 100,000 conflicts | 5 million | 0.2 s |
+| At most one of 200 assumptions | 8 million | 20 ms |
+| At most one of 2,000 facts that nothing supports | 8 million | 0.5 s |
 | A ring of 500,000 facts | 5 million | 0.6 s |
 | One label of 32,768 sets | 2 billion | 2 s |
 
 An update can be refused even though its labels would be small, since a rule builds all its combinations before the same update's other results can rule them out. Suppose that `go` and 30 two-way choices imply `all`, and so does `go` alone. That label has one set, but if `assume("go")` comes last, it builds 2^30 others first. So make your assumptions first, then give your contradictions and simple justifications, and leave those with many alternatives until last.
 
-Two costs aren't counted. One is reading and sorting the facts that you pass in. The other is growing the system's tables, which one small update may do on behalf of many earlier ones. It evens out over a run, but it means that the limit doesn't cap any one update's time or memory in a large system. After a million facts had been mentioned, the first assumption added 80 MB and the first conflict 110 MB. With 16,000 facts that each rested on 1,000 assumptions, an update of 4,000 steps took 0.1 s, and grew the system from 660 MB to 1,000 MB.
+Three costs aren't counted. One is reading and sorting the facts that you pass in. Another is finding out whether `at_most_one` is a repeat, which looks up its pairs until one is missing, and took 0.5 s for a repeat of 2,000 facts. The third is growing the system's tables, which one small update may do on behalf of many earlier ones. It evens out over a run, but it means that the limit doesn't cap any one update's time or memory in a large system. After a million facts had been mentioned, the first assumption added 80 MB and the first conflict 110 MB. With 16,000 facts that each rested on 1,000 assumptions, an update of 4,000 steps took 0.1 s, and grew the system from 660 MB to 1,000 MB.
 
 ## What's proved
 The claims on the public calls are about your own facts, and the arguments of the updates that were accepted. A set of assumptions is *consistent* if some collection of facts has them, obeys every justification and has no contradiction. A fact *follows* if it's in every such collection. [theory.stet](theory.stet) has those definitions, and shares no code with the engine.
 
 After any sequence of updates:
 - An accepted update records just what you gave it, and different facts are never confused. Repeating it, with its facts in any order, is accepted at any limit and changes nothing at all.
+- `at_most_one` records a contradiction for every two different facts among those given, and nothing else. If there are no such pairs, or all have been given by either call, it's accepted at any limit, takes no steps and changes nothing at all. Once it's accepted, no consistent set of assumptions leads to two of the facts, and no later update takes a pair away. A set that was consistent, and led to fewer than two of them, is still consistent.
 - `label` returns the minimal consistent sets of assumptions from which the fact follows, all of them and no others. `conflicts` does the same for the minimal inconsistent sets.
 - A `Scenario` has just the assumptions that you asked for. `scenario` refuses exactly when one of them isn't an assumption, and names it, or when they're inconsistent, and names a minimal conflict among them. `is_consistent` says rightly whether they are. It and `explain_conflict` also name a fact that isn't an assumption.
 - `holds` is true exactly when the fact follows, and `facts` has exactly those that do. The compiler also checks that `holds` allocates nothing.
@@ -135,7 +164,8 @@ These are compared with a model that reasons forward ([tests/model.tests](tests/
 - Which conflict `Inconsistent` names, which set an explanation assumes, and that none of its steps is repeated or unused.
 
 Of the work limit, these are tested:
-- An update within the limit is accepted.
+- An update within the limit is accepted, and one that says something new takes at least a step.
+- `at_most_one` of 100 assumptions takes at most twice the steps of its pairs, and 2,000 groups of ten take at most three times as long as theirs.
 - `diagnoses` is answered at a limit of its own steps, and refused below that. The order of its facts doesn't change its steps, and the questions in the table above fit the limit, apart from those marked as refused. That its steps account for its time and memory is only measured.
 - What each part of an update is charged. That's the only check on the charges for comparing sets, storing the new ones and removing inconsistent ones.
 - Small sets are followed first, so one that would be replaced isn't passed on to further rules.

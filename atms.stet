@@ -35,8 +35,8 @@ import ./translation {
 
 // The most steps that one update, or one call of `diagnoses`, may take. A step compares two small
 // sets, or reads or copies one member, so the limit bounds both the call's time and the memory that
-// it adds, apart from reading its arguments and growing the tables that earlier updates have
-// filled.
+// it adds, apart from reading its arguments, recognizing a repeat and growing the tables that
+// earlier updates have filled.
 pub type WorkLimit = work.WorkLimit
 
 // A call that fails with this has changed nothing, and can be tried again with a higher limit.
