@@ -38,11 +38,6 @@ pub proof fn nothing_else_is_ruled_out<Fact: Equal>(
     if before.is_model(model, made) and not before.two_follow(facts, made) {
       after.is_model(smallest_model(before, made, model), made)
     }
-  } by {
-    smallest = smallest_model(before, made, model)
-    if before.is_model(model, made) and not before.two_follow(facts, made) {
-      prove before.is_model(smallest, made)
-    }
   }
 }
 

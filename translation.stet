@@ -233,8 +233,6 @@ pub proof fn only_pairs_are_added<Fact: Key + Copy + Owned>(
   spec extended = with_new_pairs(numbering, after, theory)
   claim encodes(numbering, after, extended) and extended.adds_only_pairs(theory, facts)
 
-  prove extended.statements.size == after.rules.all.size
-  prove every at, statement in theory.statements { extended.statements[at] == statement }
   prove every at in before.rules.all.size..after.rules.all.size {
     every low in group.members {
       every high in group.members {
@@ -275,7 +273,6 @@ proof fn rule_is_a_pair<Fact: Key + Copy + Owned>(
   claim encodes_rule(numbering, rule, statement) and statement.is_pair_of(facts)
 
   (a, b) = (numbering.fact(low), numbering.fact(high))
-  prove numbering.id(a) == low and numbering.id(b) == high
   prove is_part_of([a, b], statement.antecedents) and is_part_of(statement.antecedents, [a, b])
 }
 

@@ -43,15 +43,6 @@ pub fn missing_pairs(rules: Rules, group: FactSet, edit work: Work) -> List<Pair
 
   var pairs = List<Pair>()
   for at, high in group.members {
-    invariant are_new(rules, pairs)
-    invariant every pair in pairs {
-      group.members.has(pair.low) and group.members[..at].has(pair.high)
-    }
-
-    invariant every a in group.members {
-      every b in group.members[..at] { is_seen_to(rules, pairs, a, b) }
-    }
-
     for done, low in group.members[..at] {
       invariant are_new(rules, pairs)
       invariant every pair in pairs {
