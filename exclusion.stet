@@ -1,6 +1,6 @@
 // What a theory's pairs mean for its scenarios. It's only for proofs.
 
-import ./theory { Facts, Theory, is_part_of }
+import ./theory { Facts, Theory }
 
 pub proof fn two_never_follow<Fact: Equal>(theory: Theory<Fact>, facts: [Fact], made: [Fact]) {
   require theory.states_every_pair(facts)

@@ -34,7 +34,7 @@ pub fn missing_pairs(rules: Rules, group: FactSet, edit work: Work) -> List<Pair
 
   claim if succeeds {
     every low in group.members {
-      every high in group.members { is_seen_to(rules, result, low, high) }
+      every high in group.members { is_given_or_listed(rules, result, low, high) }
     }
   }
 
@@ -51,10 +51,10 @@ pub fn missing_pairs(rules: Rules, group: FactSet, edit work: Work) -> List<Pair
       }
 
       invariant every a in group.members {
-        every b in group.members[..at] { is_seen_to(rules, pairs, a, b) }
+        every b in group.members[..at] { is_given_or_listed(rules, pairs, a, b) }
       }
 
-      invariant every a in group.members[..done] { is_seen_to(rules, pairs, a, high) }
+      invariant every a in group.members[..done] { is_given_or_listed(rules, pairs, a, high) }
 
       pair = Pair { low, high }
       rule = pair.rule()
@@ -146,7 +146,7 @@ spec fn are_new(rules: Rules, pairs: [Pair]) -> Bool {
   }
 }
 
-spec fn is_seen_to(rules: Rules, pairs: [Pair], low: FactId, high: FactId) -> Bool {
+spec fn is_given_or_listed(rules: Rules, pairs: [Pair], low: FactId, high: FactId) -> Bool {
   low >= high or has_pair(rules.all, low, high) or pairs.has(Pair { low, high })
 }
 
