@@ -138,25 +138,32 @@ An update can be refused even though its labels would be small, since a rule bui
 Three costs aren't counted. One is reading and sorting the facts that you pass in. Another is finding out whether `at_most_one` is a repeat, which looks up its pairs until one is missing, and took 0.5 s for a repeat of 2,000 facts. The third is growing the system's tables, which one small update may do on behalf of many earlier ones. It evens out over a run, but it means that the limit doesn't cap any one update's time or memory in a large system. After a million facts had been mentioned, the first assumption added 80 MB and the first conflict 110 MB. With 16,000 facts that each rested on 1,000 assumptions, an update of 4,000 steps took 0.1 s, and grew the system from 660 MB to 1,000 MB.
 
 ## What's proved
-The claims on the public calls are about your own facts, and the arguments of the updates that were accepted. A set of assumptions is *consistent* if some collection of facts has them, obeys every justification and has no contradiction. A fact *follows* if it's in every such collection. [theory.stet](theory.stet) has those definitions, and shares no code with the engine.
+These hold for your own facts, after any sequence of updates. A set of assumptions is *consistent* if some collection of facts has them, obeys every justification and has no contradiction. A fact *follows* if it's in every such collection. [theory.stet](theory.stet) has those definitions, and shares no code with the engine.
 
-After any sequence of updates:
-- An accepted update records just what you gave it, and different facts are never confused. Repeating it, with its facts in any order, is accepted at any limit and changes nothing at all.
-- `at_most_one` records a contradiction for every two different facts among those given, and nothing else. If there are no such pairs, or all have been given by either call, it's accepted at any limit, takes no steps and changes nothing at all. Once it's accepted, no consistent set of assumptions leads to two of the facts, and no later update takes a pair away. A set that was consistent, and led to fewer than two of them, is still consistent.
+Updates:
+- An accepted update records just what you gave it, and different facts are never confused. For `at_most_one`, that's a contradiction for every two different facts.
+- A refused update changes nothing at all, and no update changes the limit.
+- Repeating an update, with its facts in any order, is accepted at any limit, takes no steps and changes nothing. So is an `at_most_one` that has no pairs, or only pairs that either call has given.
+- Once `at_most_one` is accepted, no consistent set of assumptions leads to two of its facts, whatever updates come later. The call rules out no set that led to fewer than two of them.
+
+Questions:
 - `label` returns the minimal consistent sets of assumptions from which the fact follows, all of them and no others. `conflicts` does the same for the minimal inconsistent sets.
-- A `Scenario` has just the assumptions that you asked for. `scenario` refuses exactly when one of them isn't an assumption, and names it, or when they're inconsistent, and names a minimal conflict among them. `is_consistent` says rightly whether they are. It and `explain_conflict` also name a fact that isn't an assumption.
+- `scenario`, `is_consistent`, `explain_conflict` and `diagnoses` fail if you ask them to assume a fact that isn't an assumption. `NotAnAssumption` always names such a fact.
+- Otherwise, `is_consistent` is true exactly when the assumptions are consistent. If they are, `scenario` makes just those assumptions. If they aren't, it fails and names a minimal conflict among them.
 - `holds` is true exactly when the fact follows, and `facts` has exactly those that do. The compiler also checks that `holds` allocates nothing.
 - `explain` has an answer exactly when the fact follows, and `explain_conflict` exactly when the assumptions are inconsistent. Each step is one of the scenario's assumptions, or one of your justifications whose antecedents are all earlier steps. The steps end with the fact, or reach all the facts of one of your contradictions.
-- Each set that `diagnoses` returns has only wanted assumptions, leaves the rest consistent with every fact to keep following from them, has no part that would do, and comes with the sum of its costs. There are at most `most`, in order of cost and then size. A diagnosis is left out only if the list has `most` sets and it goes before none of them by cost and size. An answer has counted no more steps than the limit. The call fails with `NotAnAssumption` exactly when a wanted fact isn't one, and names it.
-- An update that's refused changes nothing at all, and one that's accepted has counted no more steps than the limit. No update changes the limit.
+- Each set that `diagnoses` returns is a [diagnosis](#what-to-give-up), and comes with the sum of its costs. There are at most `most`, in order of cost and then size.
+- A diagnosis is left out only if the list already has `most` sets, and it beats none of them on cost and then size. That they're all different sets is only tested.
 
-These are proved of the engine, on its numbered facts:
+Of the work limit, it's proved that the steps which a call reports are within the limit. It isn't proved that they count all of its work, or that a call is only refused when it has to be. A call may be refused, or be slow, even when its answer is simple. [REVIEWS.md](REVIEWS.md) has examples.
+
+These are proved of the engine, which knows each of your facts by a number:
 - The order of the accepted updates makes no difference to the labels and conflicts, and circular reasoning supports nothing by itself ([proved.stet](proved.stet)).
-- Updates always end.
-- The search for diagnoses always ends. It breaks ties of cost and size by the numbers that it's given for the assumptions, also where `most` cuts the list off. That those numbers follow your ordering is only tested.
-- Firing a rule, which is where sets multiply, pays a step for each set and each member that it joins or queues, apart from one step for the set that it starts from. So those can't outgrow the limit, even in an update that goes on to be refused.
+- Updates always end, and so does the search for diagnoses.
+- Diagnoses that tie on cost and size go by their assumptions' numbers, also where `most` cuts the list off. That those numbers follow your ordering is only tested.
+- Each use of a justification or a contradiction pays for the sets that it produces: a step for each set but the first, and one for each member. That holds even in an update that goes on to be refused. `at_most_one` produces sets too, and what it pays in all is only tested.
 
-Each public claim is proved with at least one of Int, a tuple and a variant as the fact type. Your own first release proves part of them again for yours, which took about 10 seconds for each type, on top of the engine's share.
+Each claim on a public call is proved with at least one of Int, a tuple and a variant as the fact type. Your own first release proves part of them again for yours, which took about 10 seconds for each type, on top of the engine's share.
 
 ## What's only tested
 These are compared with a model that reasons forward ([tests/model.tests](tests/model.tests)), for every combination of assumptions among 7 facts, and for sampled ones among 150:
