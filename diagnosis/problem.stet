@@ -1,7 +1,7 @@
 // What a diagnosis has to do, in terms of numbered suspects.
 
 import ../engine/fact_set { FactSet, World }
-import ./priced { Cost, Priced, accounts_for, fits, is_ranking }
+import ./priced { Cost, Priced, Suspect, accounts_for, fits, is_ranking }
 
 // A fact to keep. It survives if one of its supports loses no member.
 pub data Goal { supports: List<FactSet> }
@@ -18,6 +18,10 @@ pub fn Problem.cost_to_read(self) -> Int {
 pub fn cost_to_read_sets(sets: [FactSet]) -> Int { sets.sum(set => 1 + set.size()) }
 
 // The rest is only for proofs. A world is the suspects that are given up.
+
+pub spec fn is_in_any(suspect: Suspect, sets: [FactSet]) -> Bool {
+  any set in sets { set.members.has(suspect) }
+}
 
 pub spec fn hits(world: World, set: FactSet) -> Bool {
   any suspect in set.members { world.has(suspect) }

@@ -3,11 +3,15 @@
 
 import ../engine/fact_set { FactSet, World }
 import ../engine/work { Work }
+import ./folding { best_in_forest }
+import ./forest { forest_of }
 import ./priced {
   Cost, Priced, Suspect, best_member_is_no_worse, ends_by, fits, inside, is_ranking, is_union,
   is_within, lists, outside, part_is_no_worse, score, scores_add_up,
 }
-import ./problem { Goal, Problem, all_fit, hits, hits_all, is_only_loss, needs_all, spares_all }
+import ./problem {
+  Goal, Problem, all_fit, hits, hits_all, is_in_any, is_only_loss, needs_all, spares_all,
+}
 
 // The diagnoses that have all of `given_up` and none of `spared`.
 type Branch {
@@ -111,18 +115,27 @@ fn propose(
   }
 
   work.spend(problem.cost_to_read())
-  if branch_of(problem, costs, chosen, spared) is some(branch) {
+  if branch_of(problem, costs, chosen, spared, edit work) is some(branch) {
     proof order_is_valid(queue.items() + [branch], costs)
     queue.push(branch, goes_before)
   }
 }
 
-fn branch_of(problem: Problem, costs: [Cost], chosen: FactSet, spared: FactSet) -> Branch? {
+fn branch_of(
+  problem: Problem,
+  costs: [Cost],
+  chosen: FactSet,
+  spared: FactSet,
+  edit work: Work,
+) -> Branch? {
   proved require all_fit(problem.conflicts, costs.size), not hits(chosen.world(), spared)
-  claim if result is some(branch) { branch.is_sound(problem, costs) }
-  claim every world: World {
-    if problem.is_diagnosis(world) {
-      is_between(world, chosen, spared) == (result is some(branch) and branch.has(world))
+  claim work.continues(old work)
+  claim if succeeds and result is some(branch) { branch.is_sound(problem, costs) }
+  claim if succeeds {
+    every world: World {
+      if problem.is_diagnosis(world) {
+        is_between(world, chosen, spared) == (result is some(branch) and branch.has(world))
+      }
     }
   }
 
@@ -135,11 +148,17 @@ fn branch_of(problem: Problem, costs: [Cost], chosen: FactSet, spared: FactSet) 
   open = open_conflicts(problem.conflicts, given_up, spared)
   if open.any(conflict => conflict.size() == 0) { return none }
 
-  picks = cheapest_picks(open, costs)
+  picks = best_picks(open, costs, edit work)
   hopeful = given_up.union(picks)
   proof picks_make_a_bound(costs, open, given_up, picks, hopeful)
   prove fits(given_up, costs.size)
-  next = harmful_pick(problem.goals, given_up, picks) else commonest(open, costs)
+  next = harmful_pick(problem.goals, given_up, picks)
+    else (if resolves(picks, open) {
+      wasteful_pick(problem.conflicts, given_up, picks)
+    } else {
+      none
+    })
+    else commonest(open, costs)
   prove if next is none {
     hopeful == given_up and problem.is_diagnosis(given_up.world())
   }
@@ -223,6 +242,34 @@ fn only_loss(conflict: FactSet, given_up: FactSet) -> Suspect? {
   if conflict.members.any(other => other != lost and given_up.has(other)) { none } else { lost }
 }
 
+// Returns a set that no way of resolving these conflicts beats. The nearer it is to the best way,
+// the fewer branches are tried, and for a chain or a row of linked groups it is the best.
+fn best_picks(open: [FactSet], costs: [Cost], edit work: Work) -> FactSet {
+  proved require all_fit(open, costs.size)
+  claim work.continues(old work)
+  claim if succeeds {
+    every suspect in result.members { is_in_any(suspect, open) }
+  }
+
+  claim if succeeds {
+    every world: World {
+      if hits_all(world, open) { not score(costs, world).beats(score(costs, result.world())) }
+    }
+  }
+
+  separate = Priced.of(cheapest_picks(open, costs), costs)
+  if resolves(separate.set, open) { return separate.set }
+
+  linked = Priced.of(best_in_forest(forest_of(open, edit work), costs), costs)
+  if separate.goes_before(linked) { linked.set } else { separate.set }
+}
+
+fn resolves(given_up: FactSet, conflicts: [FactSet]) -> Bool {
+  claim result == hits_all(given_up.world(), conflicts)
+
+  conflicts.all(conflict => conflict.overlaps(given_up))
+}
+
 // Takes some conflicts that share no suspects, and returns the best member of each. Those conflicts
 // each have to lose a different suspect, so no diagnosis can do better, even in a tie.
 fn cheapest_picks(open: [FactSet], costs: [Cost]) -> FactSet {
@@ -292,6 +339,24 @@ fn harmful_pick(goals: [Goal], given_up: FactSet, picks: FactSet) -> Suspect? {
   none
 }
 
+// So does a pick that would help to make it needless to have given up another suspect.
+fn wasteful_pick(conflicts: [FactSet], given_up: FactSet, picks: FactSet) -> Suspect? {
+  claim if result is some(suspect) { picks.members.has(suspect) }
+
+  var needed = Set<Suspect>()
+  for conflict in conflicts {
+    if not conflict.overlaps(picks) and only_loss(conflict, given_up) is some(suspect) {
+      needed.add(suspect)
+    }
+  }
+
+  excuse = try conflicts.first_where(conflict => {
+    only_loss(conflict, given_up) is some(suspect) and not needed.has(suspect)
+  })
+
+  excuse.members.first_where(suspect => picks.has(suspect))
+}
+
 // Returns the suspect that's in the most conflicts, or the best of those that tie. Until it's
 // decided, only one of those conflicts counts toward the bound.
 fn commonest(open: [FactSet], costs: [Cost]) -> Suspect? {
@@ -308,10 +373,6 @@ fn commonest(open: [FactSet], costs: [Cost]) -> Suspect? {
 }
 
 // The rest is only for proofs.
-
-spec fn is_in_any(suspect: Suspect, sets: [FactSet]) -> Bool {
-  any set in sets { set.members.has(suspect) }
-}
 
 spec fn is_between(world: World, given_up: FactSet, spared: FactSet) -> Bool {
   given_up.is_in(world) and not hits(world, spared)

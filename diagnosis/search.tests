@@ -40,6 +40,15 @@ test "cheap suspects that a goal needs are ruled out before the others multiply"
 
 test "suspects that there's no choice about are given up all at once" {
   problem = Problem { conflicts: List.filled_by(500, n => FactSet.of([n, 500])), goals: [] }
-  expect first(9, problem, List.filled(501, Cost(1)), limit: 5000)
+  expect first(9, problem, List.filled(501, Cost(1)), limit: 6500)
     == [[500], List.filled_by(500, n => Suspect(n))]
+}
+
+// Every fourth suspect is free, but giving it up is no use while its neighbours have to go.
+test "suspects that would be given up needlessly are ruled out before they multiply" {
+  problem = Problem { conflicts: List.filled_by(100, n => FactSet.of([n, n + 1])), goals: [] }
+  pattern: List<Cost> = [1000, 1, 0, 1]
+  odd = List.filled_by(50, n => Suspect(2 * n + 1))
+  expect first(2, problem, List.filled_by(101, n => pattern[n % 4]), limit: 200_000)
+    == [odd, [1, 2, 4, 6] + odd[3..]]
 }
