@@ -18,6 +18,7 @@ type Branch {
   given_up: FactSet,
   spared: FactSet,
   bound: Priced,   // None of those diagnoses goes before this.
+  is_exact: Bool,  // The bound is itself one of them, and so it's the best.
   next: Suspect?,  // The suspect to decide next. If there's none, `bound` is the one diagnosis.
 }
 
@@ -30,7 +31,7 @@ pub fn search(problem: Problem, costs: [Cost], most: Int, edit work: Work) -> Li
   claim if succeeds { problem.is_answered_by(result, costs, most) }
 
   var found = List<Priced>(), queue = Heap<Branch>()
-  propose(edit queue, problem, costs, FactSet.empty(), FactSet.empty(), edit work)
+  propose(edit queue, problem, costs, FactSet.empty(), FactSet.empty(), none, edit work)
   while found.size < most {
     decreases (work.left(), most - found.size)
     invariant is_sound(queue, problem, costs) and is_ranking(found, costs, most)
@@ -62,13 +63,35 @@ pub fn search(problem: Problem, costs: [Cost], most: Int, edit work: Work) -> Li
       }
     }
 
+    // A branch is only divided to find the diagnoses that come after its best.
+    if branch.is_exact and found.size + 1 == most {
+      found.push(branch.bound)
+      return found
+    }
+
     if branch.next is some(suspect) {
       decided = FactSet.of([suspect])
       given_up = branch.given_up.union(decided)
       spared = branch.spared.union(decided)
       proof branch_divides(branch, suspect, given_up, spared)
-      propose(edit queue, problem, costs, given_up, branch.spared, edit work)
-      propose(edit queue, problem, costs, branch.given_up, spared, edit work)
+      propose(
+        edit queue,
+        problem,
+        costs,
+        given_up,
+        branch.spared,
+        branch.best_if(suspect, is_given_up: true),
+        edit work,
+      )
+      propose(
+        edit queue,
+        problem,
+        costs,
+        branch.given_up,
+        spared,
+        branch.best_if(suspect, is_given_up: false),
+        edit work,
+      )
 
       // Splitting a branch loses none of its diagnoses.
       prove every world: World {
@@ -90,15 +113,22 @@ pub fn search(problem: Problem, costs: [Cost], most: Int, edit work: Work) -> Li
   found
 }
 
-// Queues a branch, unless it's plain that it has no diagnoses.
+// Returns the branch's best diagnosis, if that's known and it decides this way about a suspect.
+fn Branch.best_if(self, suspect: Suspect, is_given_up: Bool) -> Priced? {
+  if @is_exact and @bound.set.has(suspect) == is_given_up { @bound } else { none }
+}
+
+// Queues a branch, unless it's plain that it has no diagnoses. Its best may be known already.
 fn propose(
   edit queue: Heap<Branch>,
   problem: Problem,
   costs: [Cost],
   chosen: FactSet,
   spared: FactSet,
+  best: Priced?,
   edit work: Work,
 ) {
+  proved require if best is some(known) { is_best(known, problem, costs, chosen, spared) }
   proved require all_fit(problem.conflicts, costs.size), is_sound(queue, problem, costs)
   proved require not hits(chosen.world(), spared)
   claim work.continues(old work)
@@ -115,7 +145,7 @@ fn propose(
   }
 
   work.spend(problem.cost_to_read())
-  if branch_of(problem, costs, chosen, spared, edit work) is some(branch) {
+  if branch_of(problem, costs, chosen, spared, best, edit work) is some(branch) {
     proof order_is_valid(queue.items() + [branch], costs)
     queue.push(branch, goes_before)
   }
@@ -126,8 +156,10 @@ fn branch_of(
   costs: [Cost],
   chosen: FactSet,
   spared: FactSet,
+  best: Priced?,
   edit work: Work,
 ) -> Branch? {
+  proved require if best is some(known) { is_best(known, problem, costs, chosen, spared) }
   proved require all_fit(problem.conflicts, costs.size), not hits(chosen.world(), spared)
   claim work.continues(old work)
   claim if succeeds and result is some(branch) { branch.is_sound(problem, costs) }
@@ -142,6 +174,11 @@ fn branch_of(
   given_up = chosen.union(only_choices(open_conflicts(problem.conflicts, chosen, spared)))
   prove not hits(given_up.world(), spared)
 
+  if best is some(bound) {
+    next = commonest(open_conflicts(problem.conflicts, given_up, spared), costs)
+    return Branch { given_up, spared, bound, is_exact: true, next }
+  }
+
   if not all_survive(problem.goals, given_up) { return none }
   if not all_are_needed(problem.conflicts, given_up) { return none }
 
@@ -152,18 +189,20 @@ fn branch_of(
   hopeful = given_up.union(picks)
   proof picks_make_a_bound(costs, open, given_up, picks, hopeful)
   prove fits(given_up, costs.size)
-  next = harmful_pick(problem.goals, given_up, picks)
-    else (if resolves(picks, open) {
-      wasteful_pick(problem.conflicts, given_up, picks)
-    } else {
-      none
-    })
-    else commonest(open, costs)
+  is_enough = resolves(picks, open) and all_survive(problem.goals, hopeful)
+  is_exact = is_enough and all_are_needed(problem.conflicts, hopeful)
+  doubtful = if is_enough and not is_exact {
+    wasteful_pick(problem.conflicts, given_up, picks)
+  } else {
+    harmful_pick(problem.goals, given_up, picks)
+  }
+
+  next = doubtful else commonest(open, costs)
   prove if next is none {
     hopeful == given_up and problem.is_diagnosis(given_up.world())
   }
 
-  Branch { given_up, spared, bound: Priced.of(hopeful, costs), next }
+  Branch { given_up, spared, bound: Priced.of(hopeful, costs), is_exact, next }
 }
 
 // Returns the conflicts that haven't lost a member, each with just those that it still could lose.
@@ -380,6 +419,23 @@ spec fn is_between(world: World, given_up: FactSet, spared: FactSet) -> Bool {
 
 spec fn Branch.has(self, world: World) -> Bool { is_between(world, @given_up, @spared) }
 
+spec fn is_best(
+  best: Priced,
+  problem: Problem,
+  costs: [Cost],
+  given_up: FactSet,
+  spared: FactSet,
+) -> Bool {
+  best.is_right(costs)
+    and problem.is_diagnosis(best.set.world())
+    and is_between(best.set.world(), given_up, spared)
+    and every world: World {
+      if problem.is_diagnosis(world) and is_between(world, given_up, spared) {
+        not score(costs, world).beats(best.score(costs))
+      }
+    }
+}
+
 spec fn Branch.is_sound(self, problem: Problem, costs: [Cost]) -> Bool {
   @bound.is_right(costs)
     and not hits(@given_up.world(), @spared)
@@ -387,6 +443,9 @@ spec fn Branch.is_sound(self, problem: Problem, costs: [Cost]) -> Bool {
       if problem.is_diagnosis(world) and @has(world) {
         not score(costs, world).beats(@bound.score(costs))
       }
+    })
+    and (if @is_exact {
+      problem.is_diagnosis(@bound.set.world()) and @has(@bound.set.world())
     })
     and if @next is some(suspect) {
       not @given_up.members.has(suspect) and not @spared.members.has(suspect)

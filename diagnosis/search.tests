@@ -52,3 +52,9 @@ test "suspects that would be given up needlessly are ruled out before they multi
   expect first(2, problem, List.filled_by(101, n => pattern[n % 4]), limit: 200_000)
     == [odd, [1, 2, 4, 6] + odd[3..]]
 }
+
+test "the best diagnosis of a chain takes one reading, and one forest" {
+  problem = Problem { conflicts: List.filled_by(1000, n => FactSet.of([n, n + 1])), goals: [] }
+  expect first(1, problem, List.filled(1001, Cost(1)), limit: 2 * problem.cost_to_read())
+    == [List.filled_by(500, n => Suspect(2 * n + 1))]
+}
