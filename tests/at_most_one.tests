@@ -149,3 +149,22 @@ test "a group takes about the steps that its pairs would, even a large one" {
   expect whole.at_most_one(numbers(100)) <= 2 * steps
   expect whole.conflicts() == by_hand.conflicts()
 }
+
+test "a group is accepted though its members already imply the same features" {
+  (count, feature_count, conflict_count) = each((50, 200, 1225), (100, 20, 4950))
+  var system = assuming(numbers(count))
+  for model in numbers(count) {
+    for feature in numbers(feature_count) { system.justify([model], -feature) }
+  }
+
+  system.at_most_one(numbers(count))
+  expect system.conflicts().size == conflict_count
+  expect system.label(-1).size == count and system.label(-1).all(set => set.size == 1)
+}
+
+test "a group is accepted though each half of it was a group already" {
+  all = numbers(160)
+  var system = assuming(all)
+  for group in [all[..80], all[80..], all[..]] { system.at_most_one(group) }
+  expect system.conflicts().size == 12_720
+}
