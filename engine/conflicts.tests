@@ -22,11 +22,11 @@ test "a search pays for each file that it opens, and for each conflict there" {
 }
 
 test "a new conflict pays to look for larger ones, to be filed, and to meet the other new ones" {
-  // Each of these is compared with the file that has its first member, and then filed under 200.
+  // The file that has their first members is searched once, and then they're filed under 200.
   found = alternatives(61, 5, common: [200])
-  (to_look, to_file, to_meet) = (2 + 1 + 70, 2 * 30 + 3, 2 * 5 + 3)
+  (to_look, to_file, to_meet) = (2 + 1 + 3 + 1, 2 * 30 + 3, 2 * 5 + 3)
   expect steps_of((edit work) => filed().pay_to_add(found, edit work))
-    == 5 * (to_look + to_file + to_meet)
+    == 70 * 3 + 5 * (to_look + to_file + to_meet)
 }
 
 test "of many new conflicts, each pays to meet only those in its own file" {

@@ -1,6 +1,7 @@
 // A label is a collection of sets in which none contains another.
 
 import ./fact_set { FactId, FactSet, World, proper_subset_is_smaller }
+import ./set_index { SetIndex }
 import ./work { Work }
 
 // Comparing two sets counts as a step, and one more for each of this many members. Most comparisons
@@ -122,7 +123,7 @@ pub fn Label.merge(edit self, take other: Label) {
   @sets.append(take other.sets)
 }
 
-pub fn Label.remove_supersets(edit self, set: FactSet) {
+fn Label.remove_supersets(edit self, set: FactSet) {
   claim @is_pruned(old self, [set])
 
   @sets.retain(mine => not set.is_subset_of(mine))
@@ -133,6 +134,13 @@ pub fn Label.remove_covered_by(edit self, other: Label) {
   claim @is_pruned(old self, other.sets)
 
   @sets.retain(mine => not other.covers(mine))
+}
+
+// Drops each set that contains one of the index's.
+pub fn Label.prune(edit self, index: SetIndex) {
+  claim @is_pruned(old self, index.sets)
+
+  @sets.retain(mine => not index.covers(mine))
 }
 
 // The steps that it takes to compare a set with each of the label's, in either direction.

@@ -2,6 +2,7 @@
 
 import ./fact_set { FactId, FactSet, World }
 import ./label { Label, no_sets }
+import ./set_index { SetIndex }
 import ./work { Work }
 
 const no_facts = Set<FactId>()
@@ -87,62 +88,67 @@ pub fn LabelTable.pay_to_merge(self, fact: FactId, label: Label, edit work: Work
   for set in label.sets { work.spend(@get(fact).cost_to_add(set)) }
 }
 
-// Drops each set, from every label, that contains one of these conflicts.
+// Drops each set, from every label, that contains one of these conflicts. A label is read once,
+// however many of them it may contain.
 pub fn LabelTable.remove_covered_by(edit self, conflicts: Label) {
   claim every fact: FactId { @get(fact).is_pruned((old self).get(fact), conflicts.sets) }
 
-  for at, conflict in conflicts.sets {
-    invariant every fact: FactId {
-      @get(fact).is_pruned((old self).get(fact), conflicts.sets[..at])
-    }
+  suspects = @suspects(conflicts)
+  if suspects.is_empty() { return }
 
-    @remove_supersets(conflict)
-  }
-}
-
-fn LabelTable.remove_supersets(edit self, conflict: FactSet) {
-  claim every fact: FactId { @get(fact).is_pruned((old self).get(fact), [conflict]) }
-
-  suspects = @suspects(conflict)
+  by_member = SetIndex.of(conflicts.sets)
   for at, suspect in suspects {
     invariant every fact, label in @labels {
-      label.is_pruned((old @labels)[fact], [conflict])
+      label.is_pruned((old @labels)[fact], conflicts.sets)
         or (identical(label, (old @labels)[fact]) and not suspects[..at].has(fact))
     }
 
-    @labels[suspect].remove_supersets(conflict)
+    @labels[suspect].prune(by_member)
   }
 }
 
 pub fn LabelTable.pay_to_remove_covered_by(self, conflicts: Label, edit work: Work) {
-  for conflict in conflicts.sets {
-    work.spend(conflict.size())
-    work.spend(@suspect_count(conflict))
-    for fact in @suspects(conflict) { work.spend(@get(fact).cost_to_compare(conflict)) }
+  for conflict in conflicts.sets { work.spend(conflict.size()) }
+  for assumption in @rarest_members(conflicts) {
+    work.spend(if assumption is some(id) { @dependents_of(id).size } else { @labels.size })
+  }
+
+  suspects = @suspects(conflicts)
+  if suspects.is_empty() { return }
+
+  for conflict in conflicts.sets { work.spend(1 + conflict.size()) }
+  by_member = SetIndex.of(conflicts.sets)
+  for fact in suspects {
+    for set in @get(fact).sets { by_member.pay_to_search(set, edit work) }
   }
 }
 
-// Returns the facts whose labels may have a set that contains this conflict.
-fn LabelTable.suspects(self, conflict: FactSet) -> List<FactId> {
+// Returns the facts whose labels may have a set that contains one of these conflicts.
+fn LabelTable.suspects(self, conflicts: Label) -> List<FactId> {
   claim every fact, label in @labels {
     every set in label.sets {
-      if conflict.is_in(set.world()) { result.has(fact) }
+      if conflicts.holds_in(set.world()) { result.has(fact) }
     }
   }
 
-  claim result.size == @suspect_count(conflict)
+  var facts = Set<FactId>()
+  for rarest in @rarest_members(conflicts) {
+    assumption = rarest else return List.filled_by(@labels.size, fact => FactId(fact))
+    facts.add_all(@dependents_of(assumption))
+  }
 
-  rarest = @rarest(conflict) else return List.filled_by(@labels.size, fact => FactId(fact))
-  @dependents_of(rarest).keys()
+  facts.keys()
 }
 
-fn LabelTable.suspect_count(self, conflict: FactSet) -> Size {
-  if @rarest(conflict) is some(rarest) { @dependents_of(rarest).size } else { @labels.size }
-}
+// Returns the member of each conflict that the fewest labels have included, or none for the empty
+// one.
+fn LabelTable.rarest_members(self, conflicts: Label) -> Set<FactId?> {
+  var members = Set<FactId?>()
+  for conflict in conflicts.sets {
+    members.add(conflict.members.min_by(assumption => @dependents_of(assumption).size))
+  }
 
-// Returns the member that the fewest labels have included.
-fn LabelTable.rarest(self, conflict: FactSet) -> FactId? {
-  conflict.members.min_by(assumption => @dependents_of(assumption).size)
+  members
 }
 
 fn LabelTable.dependents_of(self, assumption: FactId) -> read Set<FactId> {

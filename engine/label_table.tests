@@ -6,9 +6,9 @@ test "a conflict only visits the labels that include its rarest assumption" {
   for fact in 100..200 { table.merge(fact, Label.of(FactSet.of([1, fact - 90]))) }
   table.merge(200, Label.of(FactSet.of([50])))
 
-  conflict = FactSet.of([1, 50])
+  conflict = Label.of(FactSet.of([1, 50]))
   expect table.suspects(conflict) == [140, 200]
-  table.remove_supersets(conflict)
+  table.remove_covered_by(conflict)
   expect table.get(140).is_empty() and table.all_sets().size == 100
 }
 
@@ -16,7 +16,7 @@ test "the empty conflict clears every label, even one that has no assumptions" {
   var table = LabelTable.new()
   table.merge(1, Label.of(FactSet.empty()))
   table.merge(2, Label.of(FactSet.of([2])))
-  table.remove_supersets(FactSet.empty())
+  table.remove_covered_by(Label.of(FactSet.empty()))
   expect table.all_sets().is_empty()
 }
 
@@ -32,14 +32,16 @@ test "a removal pays for each conflict's members, each label that it visits, and
   for fact in 1..=10 { table.merge(fact, alternatives(100, 30, common: [50])) }
   table.merge(11, alternatives(200, 5))
 
+  // The first conflict is indexed under 50, which every set has, and the others under their own.
   conflicts = alternatives(100, 4, common: [50])
+  (to_list, to_index, to_search) = (4 * 2 + 10, 4 * 3, 30 * (3 + 1) + 3)
   expect steps_of((edit work) => table.pay_to_remove_covered_by(conflicts, edit work))
-    == 4 * (2 + 10 + 10 * 30)
+    == to_list + to_index + 10 * to_search
 
   // The empty conflict visits the whole table, whose first label is empty.
   everywhere = Label.of(FactSet.empty())
   expect steps_of((edit work) => table.pay_to_remove_covered_by(everywhere, edit work))
-    == 12 + 10 * 30 + 5
+    == 12 + 1 + 10 * 30 + 5
 }
 
 test "a conflict with too many labels to visit is refused before any is listed" {
