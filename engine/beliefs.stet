@@ -84,7 +84,7 @@ pub fn Beliefs.rule_out(edit self, new_conflicts: Label, edit work: Work) {
     }
   }
 
-  @conflicts.pay_to_add_many(new_conflicts, edit work)
+  @conflicts.pay_to_add(new_conflicts, edit work)
   @labels.pay_to_remove_covered_by(new_conflicts, edit work)
   @conflicts.add(new_conflicts)
   @labels.remove_covered_by(new_conflicts)

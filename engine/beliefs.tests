@@ -22,7 +22,7 @@ test "ruling out pays for the new conflicts, and for what they remove" {
   beliefs.accept(Map.of_pairs([(FactId(1), alternatives(100, 50))]))
 
   conflicts = alternatives(100, 3)
-  to_file = steps_of((edit work) => beliefs.conflicts.pay_to_add_many(conflicts, edit work))
+  to_file = steps_of((edit work) => beliefs.conflicts.pay_to_add(conflicts, edit work))
   expect steps_of((edit work) => beliefs.rule_out(conflicts, edit work))
     == to_file + steps_to_remove
   expect beliefs.labels.get(1).size() == 47

@@ -1,6 +1,6 @@
 // A label is a collection of sets in which none contains another.
 
-import ./fact_set { FactId, FactSet, World, proper_subset_is_smaller }
+import ./fact_set { FactSet, World, proper_subset_is_smaller }
 import ./set_index { SetIndex }
 import ./work { Work }
 
@@ -20,7 +20,7 @@ pub fn Label.empty() -> Label { Label { sets: [] } }
 pub fn Label.of(take set: FactSet) -> Label { Label { sets: [set] } }
 
 // Returns the minimal ones of these sets. Adding them one by one would compare each with all the
-// others, but here it only meets those whose last member it has.
+// others, but here it only meets those that are filed under its members.
 pub fn Label.of_minimal(take sets: List<FactSet>, edit work: Work) -> Label {
   claim if succeeds {
     every world: World { result.holds_in(world) == any_is_in(old sets, world) }
@@ -33,46 +33,30 @@ pub fn Label.of_minimal(take sets: List<FactSet>, edit work: Work) -> Label {
   // The smallest go first, so a set that's kept is never replaced.
   sets.sort_by_int(set => set.size())
   spec sorted = sets
-  var minimal = List<FactSet>(), by_last_member = Map<FactId, Label>()
+  var minimal = SetIndex.of([])
   for at, set in take sets {
-    invariant every kept in minimal { sorted[..at].has(kept) }
-    invariant every world: World { any_is_in(minimal, world) == any_is_in(sorted[..at], world) }
-    invariant every i, part in minimal {
-      every j, whole in minimal { i == j or not part.is_in(whole.world()) }
+    invariant every kept in minimal.sets { sorted[..at].has(kept) }
+    invariant every world: World {
+      any_is_in(minimal.sets, world) == any_is_in(sorted[..at], world)
     }
 
-    invariant every kept in minimal {
-      any fact in kept.members { filed_under(by_last_member, fact).holds_in(kept.world()) }
+    invariant every i, part in minimal.sets {
+      every j, whole in minimal.sets { i == j or not part.is_in(whole.world()) }
     }
 
-    invariant every fact: FactId {
-      every filed in filed_under(by_last_member, fact).sets { minimal.has(filed) }
-    }
+    minimal.pay_to_search(set, edit work)
+    if minimal.covers(set) { continue }
 
-    last = set.members.last() else return Label.of(set)
-    for fact in set.members {
-      work.spend(1 + filed_under(by_last_member, fact).cost_to_compare(set))
-    }
-
-    if set.members.any(fact => filed_under(by_last_member, fact).covers(set)) { continue }
-
-    prove every kept in minimal { not kept.is_in(set.world()) }
-    prove every kept in minimal { not set.is_in(kept.world()) } by {
+    prove every kept in minimal.sets { not set.is_in(kept.world()) } by {
       prove kept.size() <= set.size()
       proper_subset_is_smaller(set, kept)
     }
 
-    edit file = by_last_member.get_or_insert(last, Label.empty())
-    work.spend(file.cost_to_add(set))
-    file.add(set)
-    minimal.push(set)
+    work.spend(1 + 2 * set.size())
+    minimal.add(set)
   }
 
-  Label { sets: minimal }
-}
-
-fn filed_under(files: Map<FactId, Label>, fact: FactId) -> read Label {
-  files.get(fact) else no_sets
+  Label { sets: minimal.sets }
 }
 
 pub fn Label.size(self) -> Size { @sets.size }
@@ -108,6 +92,14 @@ pub fn Label.add(edit self, take set: FactSet) -> ignorable Bool {
   @remove_supersets(set)
   @sets.push(set)
   true
+}
+
+// Adds a set that's already known neither to contain one of the label's, nor to be in one.
+pub fn Label.insert(edit self, take set: FactSet) {
+  proved require @is_apart_from(set)
+  claim @sets == old @sets + [old set]
+
+  @sets.push(set)
 }
 
 // Adds all of another label's sets, without comparing those with each other again.
@@ -157,6 +149,10 @@ pub spec fn any_is_in(sets: [FactSet], world: World) -> Bool {
 }
 
 pub spec fn Label.holds_in(self, world: World) -> Bool { any_is_in(@sets, world) }
+
+pub spec fn Label.is_apart_from(self, set: FactSet) -> Bool {
+  every mine in @sets { not mine.is_in(set.world()) and not set.is_in(mine.world()) }
+}
 
 // Whether this label has just those sets of `original` that contain none of `others`.
 pub spec fn Label.is_pruned(self, original: Label, others: [FactSet]) -> Bool {

@@ -58,8 +58,8 @@ test "adding a set costs a comparison each way with every other, and a copy" {
 test "picking out the minimal sets pays only to compare those that may contain each other" {
   sets = [FactSet.of([1, 2]), FactSet.of([3, 4]), FactSet.of([2, 5]), FactSet.of([3, 5])]
 
-  // The third set meets the first, and the fourth meets the third, whose file it then joins.
-  (to_open, to_compare, to_file) = (4 * 2, 1 + 1, 4 * 3 + 2)
+  // The first three sets meet all those before them, but the fourth only meets the one under 3.
+  (to_open, to_compare, to_file) = (1 + 2, 1 + 2 + 1, 4 * (1 + 2 * 2))
   expect steps_of((edit work) => { _ = Label.of_minimal(sets, edit work) })
     == to_open + to_compare + to_file
 }

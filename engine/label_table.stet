@@ -5,14 +5,18 @@ import ./label { Label, no_sets }
 import ./set_index { SetIndex }
 import ./work { Work }
 
-const no_facts = Set<FactId>()
+// The facts whose labels have ever included one assumption, each with the size of the largest set
+// that did.
+type Dependents = Map<FactId, Size>
+
+const no_facts = Dependents()
 
 pub type LabelTable {
   labels: List<Label>,
 
-  // For each assumption, the facts whose labels have ever included it. A new conflict only has to
-  // visit these, and not the whole table.
-  dependents: List<Set<FactId>>,
+  // These are by assumption. A new conflict only has to visit some of them, and not the whole
+  // table.
+  dependents: List<Dependents>,
 }
   claim every fact, label in @labels { is_indexed(@dependents, fact, label.sets) }
 
@@ -68,7 +72,20 @@ pub fn LabelTable.merge(edit self, fact: FactId, take label: Label) {
   @labels[fact].merge(label)
 }
 
-fn index(edit dependents: List<Set<FactId>>, fact: FactId, sets: [FactSet]) {
+// Adds a set that needn't be compared with the others in a fact's label.
+pub fn LabelTable.insert(edit self, fact: FactId, take set: FactSet) {
+  proved require @get(fact).is_apart_from(set)
+  claim @get(fact).sets == (old self).get(fact).sets + [old set]
+  claim every other: FactId {
+    other == fact or identical(@get(other), (old self).get(other))
+  }
+
+  index(edit @dependents, fact, [set])
+  @labels.grow_to(fact + 1, Label.empty())
+  @labels[fact].insert(set)
+}
+
+fn index(edit dependents: List<Dependents>, fact: FactId, sets: [FactSet]) {
   claim is_indexed(dependents, fact, sets) and only_grew(old dependents, dependents)
 
   for done, set in sets {
@@ -76,10 +93,11 @@ fn index(edit dependents: List<Set<FactId>>, fact: FactId, sets: [FactSet]) {
 
     for at, assumption in set.members {
       invariant is_indexed(dependents, fact, sets[..done]) and only_grew(old dependents, dependents)
-      invariant every earlier in set.members[..at] { lists(dependents, earlier, fact) }
+      invariant every earlier in set.members[..at] { lists(dependents, earlier, fact, set.size()) }
 
-      dependents.grow_to(assumption + 1, Set())
-      dependents[assumption].add(fact)
+      dependents.grow_to(assumption + 1, Map())
+      edit largest = dependents[assumption].get_or_insert(fact, 0)
+      largest = max(largest, set.size())
     }
   }
 }
@@ -89,11 +107,13 @@ pub fn LabelTable.pay_to_merge(self, fact: FactId, label: Label, edit work: Work
 }
 
 // Drops each set, from every label, that contains one of these conflicts. A label is read once,
-// however many of them it may contain.
-pub fn LabelTable.remove_covered_by(edit self, conflicts: Label) {
+// however many of them it may contain. If the table has none of the conflicts themselves,
+// `only_larger` saves reading the labels whose sets are no larger.
+pub fn LabelTable.remove_covered_by(edit self, conflicts: Label, only_larger: Bool = false) {
+  proved require if only_larger { @has_none_of(conflicts) }
   claim every fact: FactId { @get(fact).is_pruned((old self).get(fact), conflicts.sets) }
 
-  suspects = @suspects(conflicts)
+  suspects = @suspects(conflicts, only_larger)
   if suspects.is_empty() { return }
 
   by_member = SetIndex.of(conflicts.sets)
@@ -107,13 +127,18 @@ pub fn LabelTable.remove_covered_by(edit self, conflicts: Label) {
   }
 }
 
-pub fn LabelTable.pay_to_remove_covered_by(self, conflicts: Label, edit work: Work) {
+pub fn LabelTable.pay_to_remove_covered_by(
+  self,
+  conflicts: Label,
+  edit work: Work,
+  only_larger: Bool = false,
+) {
   for conflict in conflicts.sets { work.spend(conflict.size()) }
   for assumption in @rarest_members(conflicts) {
     work.spend(if assumption is some(id) { @dependents_of(id).size } else { @labels.size })
   }
 
-  suspects = @suspects(conflicts)
+  suspects = @suspects(conflicts, only_larger)
   if suspects.is_empty() { return }
 
   for conflict in conflicts.sets { work.spend(1 + conflict.size()) }
@@ -124,17 +149,23 @@ pub fn LabelTable.pay_to_remove_covered_by(self, conflicts: Label, edit work: Wo
 }
 
 // Returns the facts whose labels may have a set that contains one of these conflicts.
-fn LabelTable.suspects(self, conflicts: Label) -> List<FactId> {
+fn LabelTable.suspects(self, conflicts: Label, only_larger: Bool) -> List<FactId> {
   claim every fact, label in @labels {
     every set in label.sets {
-      if conflicts.holds_in(set.world()) { result.has(fact) }
+      if conflicts.holds_in(set.world()) and not (only_larger and conflicts.sets.has(set)) {
+        result.has(fact)
+      }
     }
   }
 
+  smallest = conflicts.sets.min_by(conflict => conflict.size()) else return []
+  least_size = smallest.size() + if only_larger { 1 } else { 0 }
   var facts = Set<FactId>()
   for rarest in @rarest_members(conflicts) {
     assumption = rarest else return List.filled_by(@labels.size, fact => FactId(fact))
-    facts.add_all(@dependents_of(assumption))
+    for fact, largest in @dependents_of(assumption) {
+      if largest >= least_size { facts.add(fact) }
+    }
   }
 
   facts.keys()
@@ -151,7 +182,7 @@ fn LabelTable.rarest_members(self, conflicts: Label) -> Set<FactId?> {
   members
 }
 
-fn LabelTable.dependents_of(self, assumption: FactId) -> read Set<FactId> {
+fn LabelTable.dependents_of(self, assumption: FactId) -> read Dependents {
   @dependents.get(assumption) else no_facts
 }
 
@@ -163,20 +194,26 @@ pub spec fn LabelTable.facts_holding_in(self, world: World) -> [Int] {
   range_list(0, @labels.size).filter(fact => @labels[fact].holds_in(world))
 }
 
-spec fn lists(dependents: [Set<FactId>], assumption: Int, fact: Int) -> Bool {
-  0 <= assumption < dependents.size and dependents[assumption].has(fact)
-}
-
-spec fn is_indexed(dependents: [Set<FactId>], fact: Int, sets: [FactSet]) -> Bool {
-  every set in sets {
-    every assumption in set.members { lists(dependents, assumption, fact) }
+pub spec fn LabelTable.has_none_of(self, label: Label) -> Bool {
+  every fact: FactId {
+    every set in label.sets { not @get(fact).sets.has(set) }
   }
 }
 
-spec fn only_grew(before: [Set<FactId>], after: [Set<FactId>]) -> Bool {
-  every assumption: FactId {
-    every fact: FactId {
-      if lists(before, assumption, fact) { lists(after, assumption, fact) }
-    }
+spec fn lists(dependents: [Dependents], assumption: Int, fact: FactId, size: Int) -> Bool {
+  0 <= assumption < dependents.size
+    and dependents[assumption].get(fact) is some(largest)
+    and largest >= size
+}
+
+spec fn is_indexed(dependents: [Dependents], fact: FactId, sets: [FactSet]) -> Bool {
+  every set in sets {
+    every assumption in set.members { lists(dependents, assumption, fact, set.size()) }
+  }
+}
+
+spec fn only_grew(before: [Dependents], after: [Dependents]) -> Bool {
+  every assumption, facts in before {
+    every fact, largest in facts { lists(after, assumption, fact, largest) }
   }
 }

@@ -24,8 +24,8 @@ test "each pair pays to be looked up, and a missing one to be stored" {
 test "each way to support a pair pays to be joined, to look for a conflict, and to be picked out" {
   var beliefs = Beliefs.new()
   beliefs.accept(Map.of_pairs([(FactId(1), alternatives(10, 1)), (FactId(2), alternatives(20, 5))]))
-  (to_join, to_search, to_pick) = (3, 3, 2 + 3)
+  (to_join, to_search, to_file, to_compare) = (3, 3, 1 + 2 * 2, 0 + 1 + 2 + 4 + 4)
   pairs = [Pair { low: 1, high: 2 }]
   expect steps_of((edit work) => { _ = new_conflicts(beliefs, pairs, edit work) })
-    == 5 * (to_join + to_search + to_pick)
+    == 5 * (to_join + to_search + to_file) + to_compare
 }

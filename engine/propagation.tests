@@ -30,8 +30,8 @@ test "testing a set pays to compare it with the old and new conflicts, and the o
   propagation.found[1] = alternatives(300, 80)
 
   expect steps_of((edit work) => {
-    expect not propagation.is_redundant(beliefs, 1, FactSet.of([500]), edit work)
-  }) == steps_to_search + 3 + 40 + 20 + 80
+    expect not propagation.is_redundant(beliefs, 1, run_of(10, 3), edit work)
+  }) == (1 + 3) + 3 + 40 + 20 + 80
 }
 
 test "pruning partial results pays to compare every pair of them, each way" {
