@@ -176,6 +176,33 @@ test "repeating updates takes no steps, and adds none to later ones" (updates: U
   expect_same_answers(repeated, once)
 }
 
+// Returns the steps that each update took, or none if it was refused.
+fn steps_of_each(edit system: Atms<Fact>, updates: [Update]) -> List<Int?> {
+  updates.map(update => some(apply(edit system, update)) catch _ { none })
+}
+
+test "the order of an update's facts changes no steps or explanation, then or later" (
+  updates: Updates,
+  limit: Percent,
+) {
+  var given = Atms<Fact>.new(each(limit, no_limit)), other = copy given
+  expect steps_of_each(edit other, updates.map(update => reworded(update)))
+    == steps_of_each(edit given, updates)
+
+  (given.work_limit, other.work_limit) = (no_limit, no_limit)
+  expect_same_answers(given, other)
+  for assumptions in model_of(updates).scenarios() {
+    conflict = given.explain_conflict(assumptions) catch NotAnAssumption(_) { continue }
+    expect other.explain_conflict(assumptions) == conflict
+    expect other.diagnoses(assumptions) == given.diagnoses(assumptions)
+    if conflict is not none { continue }
+
+    for fact in all_facts() {
+      expect other.scenario(assumptions).explain(fact) == given.scenario(assumptions).explain(fact)
+    }
+  }
+}
+
 test "at most one rules out just the scenarios in which two of the facts follow" (
   updates: Updates,
   group: Group,
