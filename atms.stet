@@ -153,12 +153,8 @@ pub fn Atms.at_most_one(edit self, facts: [Fact]) -> ignorable Int fails WorkLim
     nothing_else_is_ruled_out(old @theory, @theory, facts, made.list)
   }
 
-  // New facts are numbered in the user's ordering, so the order they're given in leaves no trace.
-  var sorted = copy facts
-  @ordering.sort_facts(edit sorted)
-
   var new_facts = NewFacts<Fact>.empty(), budget = Work.new(@work_limit)
-  group = FactSet.of(@numbering.assign_all(sorted, edit new_facts))
+  group = @numbered(facts, edit new_facts)
   proof pairs_stored_just_if_stated(@numbering, new_facts, @network, @theory, facts, group)
   if has_every_pair(@network.rules, group) { return 0 }
 
@@ -195,8 +191,7 @@ fn Atms.add_rule(edit self, antecedents: [Fact], conclusion: Fact?) -> Int {
     contradiction
   }
 
-  ids = @numbering.assign_all(antecedents, edit new_facts)
-  rule = Rule { antecedents: FactSet.of(ids), conclusion: id }
+  rule = Rule { antecedents: @numbered(antecedents, edit new_facts), conclusion: id }
   proof stored_just_if_stated(
     @numbering, new_facts, @network, @theory, rule, antecedents, conclusion,
   )
@@ -213,6 +208,14 @@ fn Atms.add_rule(edit self, antecedents: [Fact], conclusion: Fact?) -> Int {
 
   @theory = proof_only(@theory.stating(antecedents, conclusion))
   budget.used
+}
+
+// Returns the numbers of an update's facts. New ones are numbered in the user's ordering, so the
+// order they're given in leaves no trace.
+fn Atms.numbered(self, facts: [Fact], edit new: NewFacts<Fact>) -> FactSet {
+  var sorted = copy facts
+  @ordering.sort_facts(edit sorted)
+  FactSet.of(@numbering.assign_all(sorted, edit new))
 }
 
 // Returns the minimal consistent sets of assumptions that support a fact. That's `[]` if there are
