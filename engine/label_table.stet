@@ -1,6 +1,6 @@
 // A label for every fact. All of them start empty.
 
-import ./fact_set { FactId, FactSet, World }
+import ./fact_set { FactId, FactSet, World, proper_subset_is_smaller }
 import ./label { Label, no_sets }
 import ./set_index { SetIndex }
 import ./work { Work }
@@ -134,8 +134,10 @@ pub fn LabelTable.pay_to_remove_covered_by(
   only_larger: Bool = false,
 ) {
   for conflict in conflicts.sets { work.spend(conflict.size()) }
-  for assumption in @rarest_members(conflicts) {
-    work.spend(if assumption is some(id) { @dependents_of(id).size } else { @labels.size })
+  if @rarest_members(conflicts) is some(rarest) {
+    for assumption in rarest.members { work.spend(@dependents_of(assumption).size) }
+  } else {
+    work.spend(@labels.size)
   }
 
   suspects = @suspects(conflicts, only_larger)
@@ -160,26 +162,59 @@ fn LabelTable.suspects(self, conflicts: Label, only_larger: Bool) -> List<FactId
 
   smallest = conflicts.sets.min_by(conflict => conflict.size()) else return []
   least_size = smallest.size() + if only_larger { 1 } else { 0 }
-  var facts = Set<FactId>()
-  for rarest in @rarest_members(conflicts) {
-    assumption = rarest else return List.filled_by(@labels.size, fact => FactId(fact))
-    for fact, largest in @dependents_of(assumption) {
-      if largest >= least_size { facts.add(fact) }
+  prove every conflict in conflicts.sets { smallest.size() <= conflict.size() }
+  prove every set: FactSet {
+    every conflict in conflicts.sets {
+      if conflict.is_in(set.world()) and not (only_larger and conflict == set) {
+        set.size() >= least_size
+      }
     }
+  } by {
+    proper_subset_is_smaller(conflict, set)
+  }
+
+  rarest = @rarest_members(conflicts) else return List.filled_by(@labels.size, fact => FactId(fact))
+  var facts = Set<FactId>()
+  for at, assumption in rarest.members {
+    invariant every earlier in rarest.members[..at] {
+      every fact: FactId {
+        if lists(@dependents, earlier, fact, least_size) { facts.has(fact) }
+      }
+    }
+
+    add_large_enough(edit facts, @dependents_of(assumption), least_size)
   }
 
   facts.keys()
 }
 
-// Returns the member of each conflict that the fewest labels have included, or none for the empty
-// one.
-fn LabelTable.rarest_members(self, conflicts: Label) -> Set<FactId?> {
-  var members = Set<FactId?>()
-  for conflict in conflicts.sets {
-    members.add(conflict.members.min_by(assumption => @dependents_of(assumption).size))
+fn add_large_enough(edit facts: Set<FactId>, dependents: Dependents, least_size: Int) {
+  claim every fact in old facts { facts.has(fact) }
+  claim every fact, largest in dependents { largest < least_size or facts.has(fact) }
+
+  for fact, largest in dependents {
+    if largest >= least_size { facts.add(fact) }
+  }
+}
+
+// Returns the member of each conflict that the fewest labels have included, or none if a conflict
+// is empty.
+fn LabelTable.rarest_members(self, conflicts: Label) -> FactSet? {
+  claim if result is some(rarest) {
+    every conflict in conflicts.sets {
+      any member in conflict.members { rarest.members.has(member) }
+    }
   }
 
-  members
+  var members = List<FactId>()
+  for at, conflict in conflicts.sets {
+    invariant members.size == at
+      and every i, member in members { conflicts.sets[i].members.has(member) }
+
+    members.push(try conflict.members.min_by(assumption => @dependents_of(assumption).size))
+  }
+
+  FactSet.of(members)
 }
 
 fn LabelTable.dependents_of(self, assumption: FactId) -> read Dependents {
