@@ -1,10 +1,10 @@
 // Arranges the conflicts that have two members as a forest of cliques. For a chain, or a row of
 // linked groups, the forest has them all. Otherwise it leaves out those that would close a cycle.
 
-import ../engine/fact_set { FactSet }
+import ../engine/fact_set { FactSet, World }
 import ../engine/work { Work }
 import ./priced { Suspect }
-import ./problem { is_in_any }
+import ./problem { hits_all, is_in_any }
 
 // Every two of these suspects are a conflict, so at most one is spared. A tree's root is the one
 // child of a clique that has no parent.
@@ -35,12 +35,22 @@ fn Clashes.has(self, a: Suspect, b: Suspect) -> Bool { @pairs.has((min(a, b), ma
 pub fn forest_of(conflicts: [FactSet], edit work: Work) -> List<Clique> {
   claim work.continues(old work)
   claim if succeeds {
-    every clique in result { clique.is_among(conflicts) }
+    every suspect: Suspect {
+      if has_child(result, suspect) { is_in_any(suspect, conflicts) }
+    }
+  }
+
+  claim if succeeds {
+    every world: World {
+      if hits_all(world, conflicts) { is_obeyed(result, world) }
+    }
   }
 
   clashes = Clashes.among(conflicts)
   var forest = List<Clique>(), placed = Set<Suspect>(), parents = List<Suspect>()
   for root, _ in clashes.rivals {
+    invariant every clique in forest { clique.is_among(conflicts) }
+
     if not placed.add(root) { continue }
     forest.push(Clique { parent: none, children: [root] })
     parents.push(root)
@@ -48,12 +58,23 @@ pub fn forest_of(conflicts: [FactSet], edit work: Work) -> List<Clique> {
     // The newest goes first, so that a group takes its own members before a neighbour can.
     while parents.pop() is some(parent) {
       decreases work.left()
+      invariant every clique in forest { clique.is_among(conflicts) }
 
       rivals = clashes.rivals[parent]
       work.spend(1 + rivals.size)
       for rival in rivals {
+        invariant every clique in forest { clique.is_among(conflicts) }
+
         if not placed.add(rival) { continue }
         clique = clashes.grow(parent, rival, edit placed)
+        prove clash(conflicts, parent, rival)
+        prove every a: Suspect {
+          every b: Suspect {
+            if clashes.has(a, b) { clash(conflicts, a, b) }
+          }
+        }
+
+        prove clique.is_among(conflicts)
         parents.extend(clique.children)
         forest.push(clique)
       }
@@ -65,8 +86,19 @@ pub fn forest_of(conflicts: [FactSet], edit work: Work) -> List<Clique> {
 
 // Starts from one pair, and adds each suspect without a place that clashes with all of them so far.
 fn Clashes.grow(self, parent: Suspect, first: Suspect, edit placed: Set<Suspect>) -> Clique {
+  claim result.parent == parent
+  claim every at, child in result.children {
+    (child == first or @has(parent, child))
+      and every earlier in 0..at { @has(result.children[earlier], child) }
+  }
+
   var children: List<Suspect> = [first]
   for other in @rivals[first] {
+    invariant every at, child in children {
+      (child == first or @has(parent, child))
+        and every earlier in 0..at { @has(children[earlier], child) }
+    }
+
     if placed.has(other) or not @has(parent, other) { continue }
     if children.all(child => @has(child, other)) {
       placed.add(other)
@@ -78,6 +110,23 @@ fn Clashes.grow(self, parent: Suspect, first: Suspect, edit placed: Set<Suspect>
 }
 
 // The rest is only for proofs.
+
+pub spec fn has_child(forest: [Clique], suspect: Int) -> Bool {
+  any clique in forest {
+    any child in clique.children { child == suspect }
+  }
+}
+
+// The world spares at most one suspect of each clique.
+pub spec fn is_obeyed(forest: [Clique], world: World) -> Bool {
+  every clique in forest {
+    every at, child in clique.children {
+      world.has(child)
+        or ((if clique.parent is some(parent) { world.has(parent) })
+          and every earlier in 0..at { world.has(clique.children[earlier]) })
+    }
+  }
+}
 
 spec fn clash(conflicts: [FactSet], a: Suspect, b: Suspect) -> Bool {
   any conflict in conflicts {
@@ -93,10 +142,10 @@ spec fn Clashes.are_among(self, conflicts: [FactSet]) -> Bool {
   }
 }
 
-pub spec fn Clique.is_among(self, conflicts: [FactSet]) -> Bool {
+spec fn Clique.is_among(self, conflicts: [FactSet]) -> Bool {
   every at, child in @children {
     is_in_any(child, conflicts)
       and (if @parent is some(parent) { clash(conflicts, parent, child) })
-      and every earlier in @children[..at] { clash(conflicts, earlier, child) }
+      and every earlier in 0..at { clash(conflicts, @children[earlier], child) }
   }
 }

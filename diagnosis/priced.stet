@@ -163,7 +163,7 @@ pub proof fn score_of_list(costs: [Cost], list: [Int]) {
   }
 }
 
-proof fn first_difference_decides(costs: [Cost], a: World, b: World, first: Int) {
+pub proof fn first_difference_decides(costs: [Cost], a: World, b: World, first: Int) {
   require 0 <= first < costs.size, a.has(first), not b.has(first)
   require every suspect in 0..first { a.has(suspect) == b.has(suspect) }
   claim score(costs, a).bits > score(costs, b).bits

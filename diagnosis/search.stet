@@ -176,6 +176,14 @@ fn branch_of(
 
   if best is some(bound) {
     next = commonest(open_conflicts(problem.conflicts, given_up, spared), costs)
+
+    // If no conflict is left, the best can't need any more suspects.
+    prove if next is none { bound.set == given_up } by {
+      prove given_up.is_in(bound.set.world())
+      prove hits_all(given_up.world(), problem.conflicts)
+      prove bound.set.is_in(given_up.world())
+    }
+
     return Branch { given_up, spared, bound, is_exact: true, next }
   }
 
@@ -189,8 +197,15 @@ fn branch_of(
   hopeful = given_up.union(picks)
   proof picks_make_a_bound(costs, open, given_up, picks, hopeful)
   prove fits(given_up, costs.size)
+  prove every suspect in picks.members {
+    not given_up.members.has(suspect) and not spared.members.has(suspect)
+  }
+
+  prove is_between(hopeful.world(), given_up, spared)
   is_enough = resolves(picks, open) and all_survive(problem.goals, hopeful)
   is_exact = is_enough and all_are_needed(problem.conflicts, hopeful)
+  prove if is_enough { hits_all(hopeful.world(), open) }
+  prove if is_exact { problem.is_diagnosis(hopeful.world()) }
   doubtful = if is_enough and not is_exact {
     wasteful_pick(problem.conflicts, given_up, picks)
   } else {
@@ -198,6 +213,7 @@ fn branch_of(
   }
 
   next = doubtful else commonest(open, costs)
+  prove if next is some(suspect) { is_in_any(suspect, open) }
   prove if next is none {
     hopeful == given_up and problem.is_diagnosis(given_up.world())
   }
