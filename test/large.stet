@@ -21,7 +21,10 @@ fn main() {
   timed("at most one of 200 assumptions", () => one_group(200, are_assumed: true))
   timed("at most one of 2,000 unsupported facts", () => one_group(2000, are_assumed: false))
   timed("at most one of a million facts, refused", () => refused_group(1_000_000))
+  timed("at most one of 200 models with 200 features", () => models(200, 200))
+  timed("the pairs of 500 assumptions, in reverse", () => reversed_pairs(500))
   compare_groups_with_pairs() catch e { panic("{e}") }
+  compare_late_with_early() catch e { panic("{e}") }
 }
 
 // The problem returns the steps that its updates took.
@@ -169,6 +172,29 @@ fn refused_group(count: Size) -> Int {
   panic("it wasn't refused")
 }
 
+fn models(count: Size, feature_count: Size) -> Int {
+  var system = Atms<Int>.new(usual_limit)
+  for model in numbers(1, count) {
+    system.assume(model)
+    for feature in numbers(1, feature_count) { system.justify([model], -feature) }
+  }
+
+  steps = system.at_most_one(numbers(1, count))
+  verify(system.conflicts().size == count * (count - 1) / 2 and system.label(-1).size == count)
+  steps
+}
+
+fn reversed_pairs(count: Size) -> Int {
+  var system = Atms<Int>.new(4 * count), steps = 0
+  for fact in numbers(0, count) { system.assume(fact) }
+  for low in reverse 0..count {
+    for high in reverse low + 1..count { steps += system.contradict([low, high]) }
+  }
+
+  verify(system.conflicts().size == count * (count - 1) / 2)
+  steps
+}
+
 // Steps wouldn't show a call that copies or walks the whole system, so this compares times. It
 // takes the best of several turns, in case the machine is busy.
 fn compare_groups_with_pairs() {
@@ -202,5 +228,31 @@ fn time_for_groups_of_ten(is_by_pairs: Bool) -> Duration {
   tens = numbers(1, 2000).map(n => n * 10)
   verify(system.conflicts().size == 90_000)
   verify(system.is_consistent(tens) and not system.is_consistent(tens + [1]))
+  elapsed
+}
+
+fn compare_late_with_early() {
+  var if_late = 1h, if_early = 1h
+  for _ in 0..3 {
+    if_late = min(if_late, time_to_rule_out_the_rest(numbers(1, 200_000) + [0]))
+    if_early = min(if_early, time_to_rule_out_the_rest(numbers(0, 200_001)))
+  }
+
+  Console.print(
+    "one option against 200,000: {if_late.ms()} ms, or {if_early.ms()} ms if it's first"
+  )
+  if if_late > if_early * 3 { panic("an assumption is much slower for being made late") }
+}
+
+// Option 0 rules out each of the others.
+fn time_to_rule_out_the_rest(options: [Int]) -> Duration {
+  start = Clock.monotonic()
+  var system = Atms<Int>.new(1000)
+  for option in options { system.assume(option) }
+  for other in 1..options.size { system.contradict([0, other]) }
+  system.justify([0], -1)
+
+  elapsed = Clock.monotonic() - start
+  verify(system.conflicts().size == options.size - 1 and system.label(-1) == [[0]])
   elapsed
 }

@@ -1,7 +1,7 @@
 // Asks for the diagnoses of large problems of several shapes, checks the answers, and prints the
 // time and the steps that each question took.
 
-import atms { Atms, Count, Diagnosis, WorkLimitExceeded }
+import atms { Atms, Cost, Count, Diagnosis, WorkLimitExceeded }
 import random
 
 // A fact is a kind and a number.
@@ -10,7 +10,7 @@ type Fact = (Text, Int)
 const limit = 10_000_000
 const all = Int.max_value()
 
-data Setup { system: Atms<Fact>, wanted: List<Fact> }
+data Setup { system: Atms<Fact>, wanted: List<Fact>, costs: Map<Fact, Cost> = Map() }
 
 fn main() {
   verify(answer("the best 3 of 2^40", runs(40, 2), 3).size == 3)
@@ -19,6 +19,12 @@ fn main() {
   verify(answer("the best 10 for a conflict of 10,000", runs(1, 10_000), 10).size == 10)
   verify(answer("all 1,000 for a conflict of 1,000", runs(1, 1000), all).size == 1000)
   verify(answer("the best 3 for a chain of 500 conflicts", chain(501, 1), 3)[0].cost == 250)
+  verify(answer("the same, shuffled and with costs", uneven_chain(501), 3)[0].cost == 501)
+  verify(answer("the best for such a chain of 100,000", uneven_chain(100_000), 1)[0].cost == 99_999)
+  verify(answer("the best for 7 linked groups of ten", linked_groups(7, 10), 1)[0].cost == 63)
+  verify(answer("the best 10 for the same", linked_groups(7, 10), 10).all(each => each.cost == 63))
+  verify(answer("the best for 1,000 such groups", linked_groups(1000, 10), 1)[0].cost == 9000)
+  refusal("the best 3 for a chain of 2,000 conflicts", chain(2001, 1), 3)
   refusal("all 2^40", runs(40, 2), all)
   refusal("all 300^3", runs(3, 300), all)
   refusal("the best for 200 options that each rule out the next 5", chain(200, 5), 1)
@@ -31,7 +37,7 @@ fn verify(is_right: Bool) {
 
 fn answer(name: Str, setup: Setup, most: Count) -> List<Diagnosis<Fact>> {
   start = Clock.monotonic()
-  found = setup.system.diagnoses(setup.wanted, most: most)
+  found = setup.system.diagnoses(setup.wanted, costs: setup.costs, most: most)
   Console.print(
     "{name}: {found.steps.with_commas()} steps in {(Clock.monotonic() - start).ms()} ms"
   )
@@ -41,7 +47,11 @@ fn answer(name: Str, setup: Setup, most: Count) -> List<Diagnosis<Fact>> {
 
 fn refusal(name: Str, setup: Setup, most: Count) {
   start = Clock.monotonic()
-  _ = setup.system.diagnoses(setup.wanted, most: most) catch WorkLimitExceeded(_) {
+  _ = setup.system.diagnoses(
+    setup.wanted,
+    costs: setup.costs,
+    most: most,
+  ) catch WorkLimitExceeded(_) {
     Console.print("{name}: refused in {(Clock.monotonic() - start).ms()} ms")
     return
   }
@@ -77,6 +87,30 @@ fn chain(count: Size, reach: Size) -> Setup {
     for other in n + 1..min(n + 1 + reach, count) {
       setup.system.contradict([("option", n), ("option", other)])
     }
+  }
+
+  setup
+}
+
+// The options cost from 1 to 3, and are assumed in a random order.
+fn uneven_chain(count: Size) -> Setup {
+  var options: List<Fact> = List.filled_by(count, n => ("option", n + 1)), rng = random.new(0)
+  rng.shuffle(edit options)
+  var setup = Setup.new(options)
+  for n in 1..=count {
+    setup.costs[("option", n)] = 1 + n % 3
+    if n < count { setup.system.contradict([("option", n), ("option", n + 1)]) }
+  }
+
+  setup
+}
+
+// Each group's last option rules out the next group's first.
+fn linked_groups(count: Size, width: Size) -> Setup {
+  var setup = Setup.new(List.filled_by(count * width, n => ("option", n)))
+  for first in 0..count * width by width {
+    setup.system.at_most_one(setup.wanted[first..first + width])
+    if first > 0 { setup.system.contradict(setup.wanted[first - 1..first + 1]) }
   }
 
   setup
