@@ -9,7 +9,8 @@ None.
 2. No way of supporting a fact is missed: every consistent scenario in which it follows contains a
    set from its label.
 3. No set in a label is contradictory, or has an assumption that it could do without.
-4. The same assumptions, justifications and contradictions give the same labels in any order.
+4. The same assumptions, justifications and contradictions give the same labels, conflicts and
+   diagnoses in any order.
 5. An update that needs more work than I allowed is refused, and changes nothing.
 6. Asking whether a fact holds in a scenario gives the answer that reasoning forward would, by subset
    checks alone.
@@ -23,10 +24,13 @@ None.
     `diagnoses` counts its work.
 11. Once I've said that at most one of some facts is true, no consistent scenario has two of them.
 12. Saying so rules out no scenario in which fewer than two of them follow.
+13. The order of the facts within an update changes no answer, explanation or count of steps, then or
+    later. Nor does giving one of them twice.
 
 ## Other rules that a user would notice
-- `==` decides when two facts are the same, and the ordering only sorts the answers. Facts are hashed,
-  and needn't be able to hold floats.
+- `==` decides when two facts are the same, and the ordering sorts the answers. Facts are hashed, and
+  needn't be able to hold floats.
+- Rules 4 and 13 rely on an ordering that puts one of any two different facts first. That isn't checked.
 - An inconsistent scenario is refused, with a conflict that it contains, and gets neither a yes nor a no.
 - A refusal's text begins "the call needs more", whether the call is an update or a question.
 - The unit of work is a step on one member of one set, so a limit means the same on every machine.
@@ -35,7 +39,6 @@ None.
 - Nothing can be retracted. To be able to withdraw a justification, give it an assumption of its own
   as an extra antecedent.
 - An assumption can also be a conclusion, and `assume` can come before or after the rules that use it.
-- The order of an update's facts makes no difference, and nor does giving one of them twice.
 - `at_most_one` means a contradiction for every two different facts, and is one update: if it's refused,
   none of its pairs is kept. An explanation names the two facts that clash, and not the whole group.
 - `at_most_one` takes no steps, at any limit, if it has fewer than two different facts, or if each of its
@@ -49,10 +52,12 @@ None.
 - The limit is for each update, and each call of `diagnoses`. Other questions have none, and take time
   polynomial in what's stored.
 - An explanation assumes the first set of the label, or the first conflict, that the scenario contains.
-  If that set leads to the fact in several ways, which is shown can depend on the order of updates.
+  If that set leads to the fact in several ways, which is shown can depend on the order of updates, and
+  on the user's ordering.
 - `explain` and `explain_conflict` do reason forward, from that one set. Other questions never do.
 - Diagnoses go by cost, then by size, then by the user's ordering. Asking for at most N gives exactly
   the first N, and mustn't take the work of listing them all, though a hard question may be refused.
+  A chain, or a row of groups with one rule between each and the next, isn't hard, whatever its costs.
 - The order of the wanted and kept facts, and repeats among them, change neither the diagnoses nor their
   steps. The order of the updates can change the steps, but never the diagnoses.
 - A cost for a fact that isn't wanted is ignored, even if that fact isn't an assumption.

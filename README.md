@@ -44,7 +44,9 @@ fn main() {
 | `scenario.holds(fact)`, `scenario.facts()` | Say what's true in the scenario, by subset checks alone. |
 | `scenario.explain(fact)` | Returns the steps that derive a fact, each of which is `:assumed` or `:implied_by` earlier ones, or none. |
 
-Facts have to be usable as a Map's keys, so they can't hold a float: use a Decimal for a measurement. Each set is sorted by your ordering, and the smallest sets come first. A call that takes assumptions fails with `NotAnAssumption` if it's given any other fact. A `Scenario` borrows its system, so the compiler won't let you use one after an update.
+Facts have to be usable as a Map's keys, so they can't hold a float: use a Decimal for a measurement. Each set is sorted by your ordering, and the smallest sets come first. Your ordering has to put one of any two different facts first. If it ties two, their order, and so which diagnosis wins a tie, may depend on the order of your calls. Otherwise, the order of the facts within an update changes no answer, explanation or count of steps, then or later.
+
+A call that takes assumptions fails with `NotAnAssumption` if it's given any other fact. A `Scenario` borrows its system, so the compiler won't let you use one after an update.
 
 ## At most one
 A car has one colour, and a component is in one mode. `at_most_one` says so in one call, and means the same as giving each pair of its facts to `contradict`.
@@ -69,7 +71,11 @@ fn main() {
 - The facts may be assumptions or conclusions, and needn't have been mentioned before. The call doesn't make them assumptions, and none of them has to be true.
 - Their order makes no difference, and nor does giving one twice. With fewer than two different facts, it says nothing.
 - It takes 0 steps if it says nothing, or if each of its pairs has been given before, by either call.
-- It's one update, so all its pairs have to fit the work limit together, and a refusal keeps none of them. A limit of 10 million allows a group of about 200 assumptions, or 2,200 facts that nothing supports yet, and fewer if the facts have large labels.
+- It's one update, so all its pairs have to fit the work limit together, and a refusal keeps none of them. A limit of 10 million allows a group of about 290 assumptions, or 2,200 facts that nothing supports yet, and fewer if the facts have large labels.
+- What the facts already imply usually costs little. Each label that may lose a set is read once, and each of its sets is compared with about half of its members' new conflicts. If all its sets are single assumptions, it isn't read at all.
+- The call and its pairs may take very different steps, and either may be refused where the other fits. If ten assumptions each imply the same 200 facts, those facts' pairs take 30,000 steps in all, and the call is refused. If two facts each have 50 assumptions of their own that imply them, the call fits and `contradict` is refused.
+- An assumption that comes after its group may be refused too, since it then finds all of its conflicts at once. In a group of 2,000, the last few are.
+- A group that's accepted may be too large to diagnose. The best diagnosis for a group of 200 fits the limit, and the best two don't.
 
 ## What to give up
 A *diagnosis* is a set of wanted assumptions to give up, so that the rest are consistent and every fact to keep follows from them. It has no member that it could do without, even a free one.
@@ -106,36 +112,53 @@ fn main() {
 
 Diagnoses can be exponentially many, so this is the one question that comes under the work limit. If it needs more steps, it fails with `WorkLimitExceeded`, and never returns a shorter list. An answer's `steps` says how many it took. Reading and sorting the facts that you pass in isn't counted, and comparing or copying one of your facts is one step, however large it is.
 
-Conflicts are searched in groups, which share no assumption and no fact to keep, so many small groups are cheap. Within a group, each choice that's tried reads the whole group. A large group of tightly linked conflicts can be refused even for its best diagnosis. These are from [test/large_diagnoses.stet](test/large_diagnoses.stet), at a limit of 10 million, and the whole run took 150 MB:
+Conflicts are searched in groups, which share no assumption and no fact to keep, so many small groups are cheap. Within a group, each choice that's tried reads the whole group. For a chain, or a row of `at_most_one` groups with one contradiction between each and the next, the best diagnosis takes one reading, whatever the costs and the order of your updates. Each further one can take about the square of the size. A large group of more tightly linked conflicts can be refused even for its best diagnosis.
+
+A fact to keep may get a question refused, even if the best diagnoses keep it anyway, since it joins all the groups that support it. The best 10 for 1,000 separate pairs take 200,000 steps, but are refused if you keep a fact that one of each pair implies.
+
+These are from [test/large_diagnoses.stet](test/large_diagnoses.stet), at a limit of 10 million, and the whole run took 160 MB:
 
 | Question | Steps | Time |
 |-|-:|-:|
-| The best 10 for a 64-bit adder with four broken gates, in 200 trials | 7,000 typically, and at most 620,000 | |
+| The best 10 for a 64-bit adder with four broken gates, in 200 trials | 7,000 typically, and at most 600,000 | |
 | The best 10 for 10,000 separate pairs | 2.6 million | 30 ms |
-| All 131,072 for 17 separate pairs | 5 million | 90 ms |
-| All 1,000 for one conflict of 1,000 | 2 million | 70 ms |
-| The best 3 for a chain of 500 conflicts | 2.2 million | 0.14 s |
+| All 131,072 for 17 separate pairs | 5 million | 0.1 s |
+| All 1,000 for one conflict of 1,000 | 2 million | 60 ms |
+| The best one for 7 linked groups of ten | 4,200 | under 1 ms |
+| The best 10 for the same | 400,000 | 10 ms |
+| The best one for 1,000 linked groups of ten | 670,000 | 35 ms |
+| The best 3 for a chain of 500 conflicts | 1.5 million | 70 ms |
+| The same with costs, and assumed in a random order | 1.3 million | 90 ms |
+| The best one for such a chain of 100,000 | 3 million | 0.4 s |
+| The best 3 for a chain of 2,000 conflicts | refused | 0.6 s |
 | All 2^40 for 40 separate pairs | refused | 0.1 s |
-| The best one for 200 options that each rule out the next 5 | refused | 0.5 s |
+| The best one for 200 options that each rule out the next 5 | refused | 0.4 s |
 
 ## The work limit
 Labels can grow exponentially. If `assume`, `justify`, `contradict` or `at_most_one` would take more than `work_limit` steps, it fails with `WorkLimitExceeded` and changes nothing. You can then set `system.work_limit` higher and try again. An update that succeeds returns the steps that it took. Repeating one takes none.
 
-In our measurements a step took from 1 to about 100 ns, and up to about 40 bytes, so a limit of 10 million allows roughly a second and 400 MB. Steps that compared sets of thousands of members took up to about 1 µs. An update's steps depend on the labels that it touches, and not on the size of the whole system, but building a label takes steps in proportion to the square of its number of sets. And a rule is worked through again for each further set that an antecedent gets, so changing all of a wide rule's antecedents takes at least the square of its width. These are from [test/large.stet](test/large.stet):
+In our measurements a step took from 1 to about 150 ns, and up to about 40 bytes, so a limit of 10 million allows roughly a second and 400 MB. Steps that compared sets of thousands of members took up to about 1 µs. An update's steps depend on the labels that it touches, and on some of the conflicts that share their assumptions. They don't depend on the size of the whole system, and an assumption that's in many conflicts costs no more for being made late. But building a label takes steps in proportion to the square of its number of sets. And a rule is worked through again for each further set that an antecedent gets, so changing all of a wide rule's antecedents takes at least the square of its width. These are from [test/large.stet](test/large.stet):
 
 | Problem | Steps in all | Time |
 |-|-:|-:|
-| The 92 ways to place 8 queens | 2 million | 3 ms |
+| The 92 ways to place 8 queens | 2 million | 4 ms |
 | A justification with 10,000 antecedents | 170,000 | 9 ms |
-| 20,000 options with 100,000 conflicts | 5 million | 0.2 s |
-| At most one of 200 assumptions | 8 million | 20 ms |
-| At most one of 2,000 facts that nothing supports | 8 million | 0.5 s |
-| A ring of 500,000 facts | 5 million | 0.6 s |
+| 20,000 options with 100,000 conflicts | 4 million | 0.25 s |
+| An option that's assumed last, and rules out 200,000 others | at most 30 for a call | 0.5 s |
+| At most one of 200 assumptions | 3 million | 15 ms |
+| The same, once each implies the same 200 features | 3 million | 70 ms, with the features |
+| The pairs of 500 assumptions, given in reverse | 65 million | 0.3 s |
+| At most one of 2,000 facts that nothing supports | 8 million | 0.7 s |
+| A ring of 500,000 facts | 5 million | 0.9 s |
 | One label of 32,768 sets | 2 billion | 2 s |
 
 An update can be refused even though its labels would be small, since a rule builds all its combinations before the same update's other results can rule them out. Suppose that `go` and 30 two-way choices imply `all`, and so does `go` alone. That label has one set, but if `assume("go")` comes last, it builds 2^30 others first. So make your assumptions first, then give your contradictions and simple justifications, and leave those with many alternatives until last.
 
-Three costs aren't counted. One is reading and sorting the facts that you pass in. Another is finding out whether `at_most_one` is a repeat, which looks up its pairs until one is missing, and took 0.5 s for a repeat of 2,000 facts. The third is growing the system's tables, which one small update may do on behalf of many earlier ones. It evens out over a run, but it means that the limit doesn't cap any one update's time or memory in a large system. After a million facts had been mentioned, the first assumption added 80 MB and the first conflict 110 MB. With 16,000 facts that each rested on 1,000 assumptions, an update of 4,000 steps took 0.1 s, and grew the system from 660 MB to 1,000 MB.
+The order in which a large group's pairs are given still changes their time a little. Those of 1,000 assumptions took 2.5 s forward or in reverse, and 5 s shuffled.
+
+Facts that are always true slow every explanation, however unrelated they are, and no limit applies to that. With 10,000 of them, an explanation of three steps took about 1 ms. If you have that many, make them assumptions.
+
+Three costs aren't counted. One is reading and sorting the facts that you pass in. Another is finding out whether `at_most_one` is a repeat, which looks up its pairs until one is missing, and took 0.5 s for a repeat of 2,000 facts. The third is growing the system's tables, which one small update may do on behalf of many earlier ones. It evens out over a run, but it means that the limit doesn't cap any one update's time or memory in a large system. After a million facts had been mentioned, the first assumption added 80 MB and the first conflict 110 MB. With 11,000 facts that each rested on 1,000 assumptions, an update of 4,000 steps took 0.1 s, and grew the system from 600 MB to 860 MB.
 
 ## What's proved
 These hold for your own facts, after any sequence of updates. A set of assumptions is *consistent* if some collection of facts has them, obeys every justification and has no contradiction. A fact *follows* if it's in every such collection. [theory.stet](theory.stet) has those definitions, and shares no code with the engine.
@@ -155,7 +178,7 @@ Questions:
 - Each set that `diagnoses` returns is a [diagnosis](#what-to-give-up), and comes with the sum of its costs. There are at most `most`, in order of cost and then size.
 - A diagnosis is left out only if the list already has `most` sets, and it beats none of them on cost and then size. That they're all different sets is only tested.
 
-Of the work limit, it's proved that the steps which a call reports are within the limit. It isn't proved that they count all of its work, or that a call is only refused when it has to be. A call may be refused, or be slow, even when its answer is simple. [REVIEWS.md](REVIEWS.md) has examples.
+Of the work limit, it's proved that the steps which a call reports are within the limit. It isn't proved that they count all of its work, or that a call is only refused when it has to be. A call may be refused, or be slow, even when its answer is simple. The sections above have examples.
 
 These are proved of the engine, which knows each of your facts by a number:
 - The order of the accepted updates makes no difference to the labels and conflicts, and circular reasoning supports nothing by itself ([proved.stet](proved.stet)).
@@ -170,7 +193,12 @@ These are compared with a model that reasons forward ([tests/model.tests](tests/
 - The order of an answer's sets and facts, and that none is listed twice. For `diagnoses`, which is also tried with 9 assumptions, that's just the order within a set, how your ordering breaks ties of cost and size, and that no set is listed twice.
 - Which conflict `Inconsistent` names, which set an explanation assumes, and that none of its steps is repeated or unused.
 
+Giving an update's facts in another order, or one twice, is tested to change no later steps, refusal or explanation. The first few diagnoses for generated chains and rows of up to 120 assumptions are compared with a model that walks along the row ([tests/many_rows.tests](tests/many_rows.tests)).
+
 Of the work limit, these are tested:
+- Those chains and rows fit a limit of 10 million, with shuffled facts and updates, and with equal, free or lopsided costs.
+- A stored set costs `at_most_one` at most a step for each of its members and each fact of the group.
+- Assumptions that are in hundreds of conflicts keep each update under 150 steps, whenever they were made, and one that's in 200,000 takes at most three times as long for being last.
 - An update within the limit is accepted, and one that says something new takes at least a step.
 - `at_most_one` of 100 assumptions takes at most twice the steps of its pairs, and 2,000 groups of ten take at most three times as long as theirs.
 - `diagnoses` is answered at a limit of its own steps, and refused below that. The order of its facts doesn't change its steps, and the questions in the table above fit the limit, apart from those marked as refused. That its steps account for its time and memory is only measured.
