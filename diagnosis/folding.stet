@@ -61,7 +61,6 @@ fn Subtree.new(top: Suspect?, costs: [Cost]) -> Subtree {
 
   if_given_up = if top is some(suspect) { Tally.of(suspect, costs) } else { Tally.empty() }
   spec region = if_given_up.world()
-  proof score_of_list(costs, [])
   proof score_of_list(costs, if_given_up.suspects)
   proof scores_add_up(costs, World { facts: [] }, World { facts: [] }, World { facts: [] })
   Subtree {
@@ -114,7 +113,6 @@ fn Subtree.add_sibling(edit self, take sibling: Subtree, costs: [Cost]) {
   claim every world: World {
     if both_bound(old self, old sibling, world, costs) { @bounds(world, costs) }
   } by {
-    prove @spares(world) == ((old self).spares(world) or (old sibling).spares(world))
     scores_add_up(
       costs,
       inside(world, @region),
@@ -179,7 +177,6 @@ pub fn best_in_forest(forest: [Clique], costs: [Cost]) -> FactSet {
   prove every world: World {
     if is_obeyed(forest, world) { not score(costs, world).beats(score(costs, best.world())) }
   } by {
-    prove whole.bounds(world, costs) and not whole.spares(world)
     part_is_no_worse(costs, inside(world, whole.region), world)
   }
 
@@ -350,7 +347,5 @@ proof fn weights_decide(costs: [Cost], mine: Weight, a: World, theirs: Weight, b
     first_difference_decides(costs, a, b, mine.first)
   } else if theirs.first < mine.first {
     first_difference_decides(costs, b, a, theirs.first)
-  } else {
-    part_is_no_worse(costs, b, a)
   }
 }

@@ -58,13 +58,10 @@ pub fn forest_of(conflicts: [FactSet], edit work: Work) -> List<Clique> {
     // The newest goes first, so that a group takes its own members before a neighbour can.
     while parents.pop() is some(parent) {
       decreases work.left()
-      invariant every clique in forest { clique.is_among(conflicts) }
 
       rivals = clashes.rivals[parent]
       work.spend(1 + rivals.size)
       for rival in rivals {
-        invariant every clique in forest { clique.is_among(conflicts) }
-
         if not placed.add(rival) { continue }
         clique = clashes.grow(parent, rival, edit placed)
         prove clash(conflicts, parent, rival)
@@ -94,11 +91,6 @@ fn Clashes.grow(self, parent: Suspect, first: Suspect, edit placed: Set<Suspect>
 
   var children: List<Suspect> = [first]
   for other in @rivals[first] {
-    invariant every at, child in children {
-      (child == first or @has(parent, child))
-        and every earlier in 0..at { @has(children[earlier], child) }
-    }
-
     if placed.has(other) or not @has(parent, other) { continue }
     if children.all(child => @has(child, other)) {
       placed.add(other)

@@ -53,10 +53,6 @@ pub fn search(problem: Problem, costs: [Cost], most: Int, edit work: Work) -> Li
       awaits(earlier, world) == (branch.has(world) or awaits(queue, world))
     }
 
-    prove every other in earlier.items() {
-      not other.bound.score(costs).beats(branch.bound.score(costs))
-    }
-
     prove every world: World {
       if problem.is_diagnosis(world) and awaits(earlier, world) {
         not score(costs, world).beats(branch.bound.score(costs))
@@ -179,7 +175,6 @@ fn branch_of(
 
     // If no conflict is left, the best can't need any more suspects.
     prove if next is none { bound.set == given_up } by {
-      prove given_up.is_in(bound.set.world())
       prove hits_all(given_up.world(), problem.conflicts)
       prove bound.set.is_in(given_up.world())
     }
@@ -205,7 +200,6 @@ fn branch_of(
   is_enough = resolves(picks, open) and all_survive(problem.goals, hopeful)
   is_exact = is_enough and all_are_needed(problem.conflicts, hopeful)
   prove if is_enough { hits_all(hopeful.world(), open) }
-  prove if is_exact { problem.is_diagnosis(hopeful.world()) }
   doubtful = if is_enough and not is_exact {
     wasteful_pick(problem.conflicts, given_up, picks)
   } else {
@@ -213,7 +207,6 @@ fn branch_of(
   }
 
   next = doubtful else commonest(open, costs)
-  prove if next is some(suspect) { is_in_any(suspect, open) }
   prove if next is none {
     hopeful == given_up and problem.is_diagnosis(given_up.world())
   }

@@ -40,6 +40,7 @@ pub fn Label.of_minimal(take sets: List<FactSet>, edit work: Work) -> Label {
       any_is_in(minimal.sets, world) == any_is_in(sorted[..at], world)
     }
 
+    // None of those that are kept contains another, as a label requires.
     invariant every i, part in minimal.sets {
       every j, whole in minimal.sets { i == j or not part.is_in(whole.world()) }
     }
@@ -48,7 +49,6 @@ pub fn Label.of_minimal(take sets: List<FactSet>, edit work: Work) -> Label {
     if minimal.covers(set) { continue }
 
     prove every kept in minimal.sets { not set.is_in(kept.world()) } by {
-      prove kept.size() <= set.size()
       proper_subset_is_smaller(set, kept)
     }
 

@@ -162,7 +162,6 @@ fn LabelTable.suspects(self, conflicts: Label, only_larger: Bool) -> List<FactId
 
   smallest = conflicts.sets.min_by(conflict => conflict.size()) else return []
   least_size = smallest.size() + if only_larger { 1 } else { 0 }
-  prove every conflict in conflicts.sets { smallest.size() <= conflict.size() }
   prove every set: FactSet {
     every conflict in conflicts.sets {
       if conflict.is_in(set.world()) and not (only_larger and conflict == set) {

@@ -34,11 +34,7 @@ pub fn SetIndex.of(sets: [FactSet]) -> SetIndex {
   claim result.sets == sets
 
   var index = SetIndex { sets: [], files: Map(), largest_size: 0 }
-  for at, set in sets {
-    invariant index.sets == sets[..at]
-
-    index.add(set)
-  }
+  for set in sets { index.add(set) }
 
   index
 }
