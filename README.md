@@ -156,7 +156,7 @@ An update can be refused even though its labels would be small, since a rule bui
 
 The order in which a large group's pairs are given still changes their time a little. Those of 1,000 assumptions took 2.5 s forward or in reverse, and 5 s shuffled.
 
-Facts that are always true slow every explanation, however unrelated they are, and no limit applies to that. With 10,000 of them, an explanation of three steps took about 1 ms. If you have that many, make them assumptions.
+Facts that are always true slow every explanation, however unrelated they are, and no limit applies to that. With 10,000 of them, an explanation of three steps took about 1 ms.
 
 Three costs aren't counted. One is reading and sorting the facts that you pass in. Another is finding out whether `at_most_one` is a repeat, which looks up its pairs until one is missing, and took 0.5 s for a repeat of 2,000 facts. The third is growing the system's tables, which one small update may do on behalf of many earlier ones. It evens out over a run, but it means that the limit doesn't cap any one update's time or memory in a large system. After a million facts had been mentioned, the first assumption added 80 MB and the first conflict 110 MB. With 11,000 facts that each rested on 1,000 assumptions, an update of 4,000 steps took 0.1 s, and grew the system from 600 MB to 860 MB.
 
