@@ -134,12 +134,7 @@ pub fn LabelTable.pay_to_remove_covered_by(
   only_larger: Bool = false,
 ) {
   for conflict in conflicts.sets { work.spend(conflict.size()) }
-  if @rarest_members(conflicts) is some(rarest) {
-    for assumption in rarest.members { work.spend(@dependents_of(assumption).size) }
-  } else {
-    work.spend(@labels.size)
-  }
-
+  work.spend(@cost_to_list_suspects(conflicts))
   suspects = @suspects(conflicts, only_larger)
   if suspects.is_empty() { return }
 
@@ -160,6 +155,8 @@ fn LabelTable.suspects(self, conflicts: Label, only_larger: Bool) -> List<FactId
     }
   }
 
+  claim result.size <= @cost_to_list_suspects(conflicts)
+
   smallest = conflicts.sets.min_by(conflict => conflict.size()) else return []
   least_size = smallest.size() + if only_larger { 1 } else { 0 }
   prove every set: FactSet {
@@ -175,6 +172,7 @@ fn LabelTable.suspects(self, conflicts: Label, only_larger: Bool) -> List<FactId
   rarest = @rarest_members(conflicts) else return List.filled_by(@labels.size, fact => FactId(fact))
   var facts = Set<FactId>()
   for at, assumption in rarest.members {
+    invariant facts.size <= rarest.members[..at].sum(earlier => @dependents_of(earlier).size)
     invariant every earlier in rarest.members[..at] {
       every fact: FactId {
         if lists(@dependents, earlier, fact, least_size) { facts.has(fact) }
@@ -187,7 +185,13 @@ fn LabelTable.suspects(self, conflicts: Label, only_larger: Bool) -> List<FactId
   facts.keys()
 }
 
+fn LabelTable.cost_to_list_suspects(self, conflicts: Label) -> Int {
+  rarest = @rarest_members(conflicts) else return @labels.size
+  rarest.members.sum(assumption => @dependents_of(assumption).size)
+}
+
 fn add_large_enough(edit facts: Set<FactId>, dependents: Dependents, least_size: Int) {
+  claim facts.size <= old facts.size + dependents.size
   claim every fact in old facts { facts.has(fact) }
   claim every fact, largest in dependents { largest < least_size or facts.has(fact) }
 
