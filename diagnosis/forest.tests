@@ -1,6 +1,4 @@
-import ../engine/samples { steps_of }
-
-fn sets_of(lists: [List<Suspect>]) -> List<FactSet> { lists.map(list => FactSet.of(list)) }
+import ../engine/samples { sets_of, steps_of }
 
 fn forest(lists: [List<Suspect>]) -> List<(Suspect?, List<Suspect>)> {
   var budget = Work.new(1000)

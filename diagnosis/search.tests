@@ -1,4 +1,4 @@
-fn sets_of(lists: [List<Suspect>]) -> List<FactSet> { lists.map(list => FactSet.of(list)) }
+import ../engine/samples { sets_of }
 
 fn first(most: Int, problem: Problem, costs: [Cost], limit: Int = 1000) -> List<List<Suspect>> {
   var budget = Work.new(limit)

@@ -1,8 +1,10 @@
-// Sets and labels for the tests of what each operation is charged.
+// Sets and labels for the tests of the package's inner parts, and what each operation is charged.
 
 import ./fact_set { FactId, FactSet }
 import ./label { Label }
 import ./work { Work, WorkLimitExceeded }
+
+pub fn sets_of(lists: [List<FactId>]) -> List<FactSet> { lists.map(list => FactSet.of(list)) }
 
 // Returns the set of `count` facts in a row.
 pub fn run_of(first: FactId, count: Size) -> FactSet {

@@ -2,6 +2,7 @@
 // that each took.
 
 import atms { Atms, WorkLimitExceeded }
+import ./common { numbers, verify }
 
 // A fact is a kind and a number.
 type Fact = (Text, Int)
@@ -32,10 +33,6 @@ fn timed<E>(name: Str, problem: fn() -> Int fails E) fails E {
   start = Clock.monotonic()
   steps = problem()
   Console.print("{name}: {steps.with_commas()} steps in {(Clock.monotonic() - start).ms()} ms")
-}
-
-fn verify(is_right: Bool) {
-  if not is_right { panic("a wrong answer") }
 }
 
 // One update has to go all the way around, and so does the explanation.
@@ -150,8 +147,6 @@ fn refused(count: Size) -> Int {
 
   panic("it wasn't refused")
 }
-
-fn numbers(first: Int, count: Size) -> List<Int> { List.filled_by(count, n => first + n) }
 
 fn one_group(count: Size, are_assumed: Bool) -> Int {
   var system = Atms<Int>.new(usual_limit)

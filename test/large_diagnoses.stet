@@ -3,6 +3,7 @@
 
 import atms { Atms, Cost, Count, Diagnosis, WorkLimitExceeded }
 import random
+import ./common { verify }
 
 // A fact is a kind and a number.
 type Fact = (Text, Int)
@@ -29,10 +30,6 @@ fn main() {
   refusal("all 300^3", runs(3, 300), all)
   refusal("the best for 200 options that each rule out the next 5", chain(200, 5), 1)
   adders(200)
-}
-
-fn verify(is_right: Bool) {
-  if not is_right { panic("a wrong answer") }
 }
 
 fn answer(name: Str, setup: Setup, most: Count) -> List<Diagnosis<Fact>> {

@@ -4,8 +4,7 @@ import atms { Atms, Cost, Inconsistent, NotAnAssumption, WorkLimitExceeded }
 import random
 import ./checks { expect_derives, first_within }
 import ./model { Fact, Group, Model, Update, Updates, all_facts, record }
-
-const no_limit = Int.max_value()
+import ./helpers { no_limit, with_costs }
 
 fn apply(edit system: Atms<Fact>, update: Update) -> ignorable Int {
   match update {
@@ -231,6 +230,6 @@ test "the diagnoses are those found by trying everything" (
   wanted = model.assumptions.keys().filter(fact => not unwanted.has(fact))
   var costs = Map<Fact, Cost>()
   for (fact, cost) in prices { costs[fact] = cost }
-  expect system.diagnoses(wanted, keep, costs).best.map(each => (each.give_up, each.cost))
+  expect with_costs(system.diagnoses(wanted, keep, costs))
     == model.diagnoses(wanted, keep, fact => costs.get(fact) else 1)
 }

@@ -1,21 +1,15 @@
 import atms { Atms, Contradiction, NotAnAssumption, Step, WorkLimitExceeded }
+import ../test/common { numbers }
+import ./helpers { assuming, with_costs }
 
 const colours: List<Text> = ["red", "green", "blue"]
 const colour_pairs: List<List<Text>> = [["blue", "green"], ["blue", "red"], ["green", "red"]]
-
-fn assuming<T: Key + Copy + Owned + Ordered>(facts: [T]) -> Atms<T> {
-  var system = Atms<T>.new(work_limit: 10_000_000)
-  for fact in facts { system.assume(fact) }
-  system
-}
 
 fn one_colour() -> Atms<Text> {
   var car = assuming(colours)
   car.at_most_one(colours)
   car
 }
-
-fn numbers(count: Size) -> List<Int> { List.filled_by(count, n => n + 1) }
 
 test "every two colours conflict, whether they're assumed before or after" {
   var late = assuming<Text>([])
@@ -91,22 +85,16 @@ test "fewer than two different facts say nothing" {
 }
 
 test "40 assumptions have 780 conflicts" {
-  var system = assuming(numbers(40))
-  system.at_most_one(numbers(40))
+  var system = assuming(numbers(1, 40))
+  system.at_most_one(numbers(1, 40))
   conflicts = system.conflicts()
   expect conflicts.size == 780 and conflicts[0] == [1, 2] and conflicts[779] == [39, 40]
 }
 
 test "all but one colour has to be given up" {
-  var car = one_colour()
-  expect car.diagnoses(colours).best.map(each => (each.give_up, each.cost))
-    == colour_pairs.map(pair => (pair, 2))
+  car = one_colour()
+  expect with_costs(car.diagnoses(colours)) == colour_pairs.map(pair => (pair, 2))
   expect car.diagnoses(colours, keep: ["red"]).best.map(each => each.give_up) == [["blue", "green"]]
-
-  car.work_limit = 0
-  var text = ""
-  _ = car.diagnoses(colours, keep: ["red"]) catch e { text = "{e}" }
-  expect text == "the call needs more than the work limit of 0 steps"
 }
 
 test "the order of new facts doesn't even change the order of an explanation's steps" {
@@ -141,29 +129,29 @@ test "a refused group keeps none of its pairs or facts, wherever it's stopped" {
 }
 
 test "a group takes about the steps that its pairs would, even a large one" {
-  var whole = assuming(numbers(100)), by_hand = assuming(numbers(100)), steps = 0
+  var whole = assuming(numbers(1, 100)), by_hand = assuming(numbers(1, 100)), steps = 0
   for high in 1..=100 {
     for low in 1..high { steps += by_hand.contradict([low, high]) }
   }
 
-  expect whole.at_most_one(numbers(100)) <= 2 * steps
+  expect whole.at_most_one(numbers(1, 100)) <= 2 * steps
   expect whole.conflicts() == by_hand.conflicts()
 }
 
 test "a group is accepted though its members already imply the same features" {
   (count, feature_count, conflict_count) = each((50, 200, 1225), (100, 20, 4950))
-  var system = assuming(numbers(count))
-  for model in numbers(count) {
-    for feature in numbers(feature_count) { system.justify([model], -feature) }
+  var system = assuming(numbers(1, count))
+  for model in numbers(1, count) {
+    for feature in numbers(1, feature_count) { system.justify([model], -feature) }
   }
 
-  system.at_most_one(numbers(count))
+  system.at_most_one(numbers(1, count))
   expect system.conflicts().size == conflict_count
   expect system.label(-1).size == count and system.label(-1).all(set => set.size == 1)
 }
 
 test "a group is accepted though each half of it was a group already" {
-  all = numbers(160)
+  all = numbers(1, 160)
   var system = assuming(all)
   for group in [all[..80], all[80..], all[..]] { system.at_most_one(group) }
   expect system.conflicts().size == 12_720

@@ -1,55 +1,54 @@
 import atms { Atms, Cost, Diagnoses, NotAnAssumption, WorkLimitExceeded }
+import ../test/common { numbers }
+import ./helpers { assuming, with_costs }
 
 const all_four: List<Text> = ["a", "b", "c", "d"]
 
 fn example() -> Atms<Text> {
-  var system = Atms<Text>.new(work_limit: 1000)
-  for fact in all_four { system.assume(fact) }
+  var system = assuming(all_four, work_limit: 1000)
   system.contradict(["a", "b"])
   system.contradict(["b", "c"])
   system.justify(["b", "d"], "x")
   system
 }
 
-fn shown(answer: Diagnoses<Text>) -> List<Text> {
-  answer.best.map(each => "[{each.give_up.join(" ")}] at {each.cost}")
-}
-
 fn costing(facts: [Text], cost: Cost) -> Map<Text, Cost> { Map.of(facts, fact => (fact, cost)) }
 
 test "the cheapest diagnosis comes first, and then the smallest" {
   system = example()
-  expect shown(system.diagnoses(all_four)) == ["[b] at 1", "[a c] at 2"]
-  expect shown(system.diagnoses(all_four, costs: costing(["d"], 0))) == ["[b] at 1", "[a c] at 2"]
-  expect shown(system.diagnoses(all_four, costs: costing(["b"], 2))) == ["[b] at 2", "[a c] at 2"]
+  expect with_costs(system.diagnoses(all_four)) == [(["b"], 1), (["a", "c"], 2)]
+  expect with_costs(system.diagnoses(all_four, costs: costing(["d"], 0)))
+    == [(["b"], 1), (["a", "c"], 2)]
+  expect with_costs(system.diagnoses(all_four, costs: costing(["b"], 2)))
+    == [(["b"], 2), (["a", "c"], 2)]
 
   costs = costing(["b"], 3)
-  expect shown(system.diagnoses(all_four, costs: costs)) == ["[a c] at 2", "[b] at 3"]
-  expect shown(system.diagnoses(all_four, costs: costs, most: 1)) == ["[a c] at 2"]
-  expect shown(system.diagnoses(all_four, costs: costs, most: 0)) == []
+  expect with_costs(system.diagnoses(all_four, costs: costs)) == [(["a", "c"], 2), (["b"], 3)]
+  expect with_costs(system.diagnoses(all_four, costs: costs, most: 1)) == [(["a", "c"], 2)]
+  expect with_costs(system.diagnoses(all_four, costs: costs, most: 0)) == []
 }
 
 test "the largest costs add up, and those of other facts are ignored" {
   costs = costing(all_four + ["x", "never mentioned"], 1_000_000_000)
-  expect shown(example().diagnoses(all_four, costs: costs))
-    == ["[b] at 1000000000", "[a c] at 2000000000"]
+  expect with_costs(example().diagnoses(all_four, costs: costs))
+    == [(["b"], 1_000_000_000), (["a", "c"], 2_000_000_000)]
 }
 
 test "a diagnosis leaves every fact to keep" {
   system = example()
-  expect shown(system.diagnoses(all_four, keep: ["x"])) == ["[a c] at 2"]
-  expect shown(system.diagnoses(all_four, keep: ["b"])) == ["[a c] at 2"]
-  expect shown(system.diagnoses(all_four, keep: ["x", "a"])) == []
-  expect shown(system.diagnoses(all_four, keep: ["never mentioned"])) == []
+  expect with_costs(system.diagnoses(all_four, keep: ["x"])) == [(["a", "c"], 2)]
+  expect with_costs(system.diagnoses(all_four, keep: ["b"])) == [(["a", "c"], 2)]
+  expect with_costs(system.diagnoses(all_four, keep: ["x", "a"])) == []
+  expect with_costs(system.diagnoses(all_four, keep: ["never mentioned"])) == []
 }
 
 test "only the wanted assumptions are made" {
   system = example()
-  expect shown(system.diagnoses(["a", "c", "d"])) == ["[] at 0"]
-  expect shown(system.diagnoses(["a", "c", "d"], keep: ["x"])) == []
-  expect shown(system.diagnoses(["a"], keep: ["d"])) == []
-  expect shown(system.diagnoses([])) == ["[] at 0"]
-  expect shown(system.diagnoses(["b", "a", "a"])) == ["[a] at 1", "[b] at 1"]
+  expect with_costs(system.diagnoses(["a", "c", "d"])) == [([], 0)]
+  expect with_costs(system.diagnoses(["a", "c", "d"], keep: ["x"])) == []
+  expect with_costs(system.diagnoses(["a"], keep: ["d"])) == []
+  expect with_costs(system.diagnoses([])) == [([], 0)]
+  expect with_costs(system.diagnoses(["b", "a", "a"])) == [(["a"], 1), (["b"], 1)]
 }
 
 test "a wanted fact that isn't an assumption is named, whatever else is asked" {
@@ -72,26 +71,25 @@ test "there's no diagnosis if a contradiction follows from no assumptions" {
   var system = example()
   system.justify([], "y")
   system.contradict(["y"])
-  expect shown(system.diagnoses(all_four)) == []
-  expect shown(system.diagnoses([])) == []
+  expect with_costs(system.diagnoses(all_four)) == []
+  expect with_costs(system.diagnoses([])) == []
 }
 
 test "an assumption can't be given up while a remaining one implies it" {
-  var system = Atms<Text>.new(work_limit: 1000)
-  for fact in ["p", "q", "r"] { system.assume(fact) }
+  var system = assuming<Text>(["p", "q", "r"], work_limit: 1000)
   system.justify(["p"], "q")
   system.contradict(["q", "r"])
-  expect shown(system.diagnoses(["p", "q", "r"])) == ["[r] at 1", "[p q] at 2"]
-  expect shown(system.diagnoses(["p", "r"], keep: ["q"])) == ["[r] at 1"]
+  expect with_costs(system.diagnoses(["p", "q", "r"])) == [(["r"], 1), (["p", "q"], 2)]
+  expect with_costs(system.diagnoses(["p", "r"], keep: ["q"])) == [(["r"], 1)]
 }
-
-fn numbers(count: Size) -> List<Int> { List.filled_by(count, n => n + 1) }
 
 // The numbers from 1 are assumptions, and each run of `width` of them is a conflict.
 fn runs(count: Size, width: Size) -> Atms<Int> {
-  var system = Atms<Int>.new(work_limit: 10_000_000)
-  for n in numbers(count * width) { system.assume(n) }
-  for run in 0..count { system.contradict(numbers(width).map(n => run * width + n)) }
+  var system = assuming(numbers(1, count * width))
+  for run in 0..count {
+    system.contradict(numbers(1, width).map(n => run * width + n))
+  }
+
   system
 }
 
@@ -99,16 +97,16 @@ test "the best 3 of 2^40 diagnoses fit the limit, and all of them don't" {
   set_time_limit(120s)
   system = runs(40, 2)
   odd = List.filled_by(38, n => 2 * n + 1)
-  answer = system.diagnoses(numbers(80), most: 3)
+  answer = system.diagnoses(numbers(1, 80), most: 3)
   expect answer.best.map(each => each.give_up) == [odd + [77, 79], odd + [77, 80], odd + [78, 79]]
   expect answer.best.all(each => each.cost == 40)
-  expect system.diagnoses(numbers(80)) fails WorkLimitExceeded { limit: 10_000_000 }
-  expect system.diagnoses(numbers(80), most: 3) == answer
+  expect system.diagnoses(numbers(1, 80)) fails WorkLimitExceeded { limit: 10_000_000 }
+  expect system.diagnoses(numbers(1, 80), most: 3) == answer
 }
 
 test "the best 3 of 30^8 diagnoses take just the steps that the answer says" {
   var system = runs(8, 30), costs = Map<Int, Cost>()
-  wanted = numbers(240)
+  wanted = numbers(1, 240)
   for n in wanted {
     costs[n] = if n % 30 == 0 { 1 } else { 2 }
   }
@@ -132,8 +130,8 @@ test "30 separate choices of one option in three don't multiply" {
     system.contradict([n + 1, n / 3 * 3 + (n + 1) % 3 + 1])
   }
 
-  first = numbers(87).filter(n => n % 3 != 0)
-  expect system.diagnoses(numbers(90), most: 2).best.map(each => each.give_up)
+  first = numbers(1, 87).filter(n => n % 3 != 0)
+  expect system.diagnoses(numbers(1, 90), most: 2).best.map(each => each.give_up)
     == [first + [88, 89], first + [88, 90]]
 }
 
@@ -142,5 +140,5 @@ test "asking for all isn't refused when the facts to keep leave none" {
   system.justify([101], 100)
   system.work_limit = 10_000
   keep: List<Int> = each([1, 2], [79, 80], [100])
-  expect system.diagnoses(numbers(80), keep).best == []
+  expect system.diagnoses(numbers(1, 80), keep).best == []
 }

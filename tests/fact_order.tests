@@ -1,8 +1,7 @@
 // The order of the facts within an update makes no difference, then or later.
 
 import atms { Atms, Step }
-
-fn numbers(first: Int, count: Size) -> List<Int> { List.filled_by(count, n => first + n) }
+import ../test/common { numbers }
 
 fn steps_of_each_call(antecedents: [Int]) -> List<Int> {
   var system = Atms<Int>.new(work_limit: 10_000_000)

@@ -1,13 +1,8 @@
 import atms { Atms }
-
-fn assuming(facts: [Text]) -> Atms<Text> {
-  var system = Atms<Text>.new(work_limit: 1000)
-  for fact in facts { system.assume(fact) }
-  system
-}
+import ./helpers { assuming }
 
 test "a label has each minimal way to support a fact, smallest first" {
-  var system = assuming(["sprinkler", "rain", "power", "hose"])
+  var system = assuming<Text>(["sprinkler", "rain", "power", "hose"], work_limit: 1000)
   system.justify(["sprinkler", "power"], "wet")
   system.justify(["rain", "power"], "wet")
   system.justify(["power", "hose"], "wet")
@@ -18,14 +13,14 @@ test "a label has each minimal way to support a fact, smallest first" {
 }
 
 test "a fact with no antecedents needs no assumptions, even if it's an assumption itself" {
-  var system = assuming(["a", "b"])
+  var system = assuming<Text>(["a", "b"], work_limit: 1000)
   system.justify(["a", "b"], "c")
   system.justify([], "a")
   expect system.label("a") == [[]] and system.label("c") == [["b"]]
 }
 
 test "circular reasoning supports nothing by itself" {
-  var system = assuming(["a"])
+  var system = assuming<Text>(["a"], work_limit: 1000)
   system.justify(["p"], "q")
   system.justify(["q"], "p")
   system.justify(["r", "a"], "r")
@@ -36,7 +31,7 @@ test "circular reasoning supports nothing by itself" {
 }
 
 test "a contradiction removes the sets that contain it, now and later" {
-  var system = assuming(["a", "b", "c"])
+  var system = assuming<Text>(["a", "b", "c"], work_limit: 1000)
   system.justify(["a"], "p")
   system.justify(["p", "b", "c"], "q")
   system.contradict(["p", "b"])
@@ -48,7 +43,7 @@ test "a contradiction removes the sets that contain it, now and later" {
 }
 
 test "a smaller conflict replaces a larger one, and can rule out an assumption" {
-  var system = assuming(["a", "b", "c"])
+  var system = assuming<Text>(["a", "b", "c"], work_limit: 1000)
   system.contradict(["a", "b"])
   system.contradict(["b", "c"])
   system.contradict(["a"])
@@ -56,14 +51,14 @@ test "a smaller conflict replaces a larger one, and can rule out an assumption" 
 }
 
 test "if the contradiction needs no assumptions, nothing has a consistent set" {
-  var system = assuming(["a"])
+  var system = assuming<Text>(["a"], work_limit: 1000)
   system.justify([], "p")
   system.contradict(["p"])
   system.assume("b")
   expect system.conflicts() == [[]]
   expect system.label("a") == [] and system.label("b") == [] and system.label("p") == []
 
-  var other = assuming(["a"])
+  var other = assuming<Text>(["a"], work_limit: 1000)
   other.contradict([])
   expect other.conflicts() == [[]] and other.label("a") == []
 }

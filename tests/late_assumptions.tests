@@ -3,11 +3,11 @@
 
 import atms { Atms }
 import random { Rng }
+import ../test/common { numbers }
+import ./helpers { assuming, shuffled }
 
 test "an option that's assumed last can rule out each of the older ones" {
-  var system = Atms<Int>.new(work_limit: 1000)
-  for n in 1..=2000 { system.assume(n) }
-  system.assume(0)
+  var system = assuming(numbers(1, 2000) + [0], work_limit: 1000)
   for n in 1..=2000 { system.contradict([0, n]) }
   system.justify([0], -1)
   expect system.conflicts().size == 2000 and system.label(-1) == [[0]]
@@ -21,13 +21,13 @@ type Width = Int where 1 <= it <= 3
 type Timing = first | last | shuffled
 
 // The options count from 0, and the shared assumptions are negative.
-fn assuming(common: List<Int>, timing: Timing, edit rng: Rng) -> Atms<Int> {
-  options = List.filled_by(option_count, n => n)
-  var system = Atms<Int>.new(work_limit: 10_000_000)
-  var facts = if timing is :first { common + options } else { options + common }
-  if timing is :shuffled { rng.shuffle(edit facts) }
-  for fact in facts { system.assume(fact) }
-  system
+fn options_with(common: List<Int>, timing: Timing, edit rng: Rng) -> Atms<Int> {
+  options = numbers(0, option_count)
+  assuming(match timing {
+    :first => common + options
+    :last => options + common
+    :shuffled => shuffled(options + common, edit rng)
+  })
 }
 
 test "assumptions that are in many conflicts cost an update little, whenever they were made" (
@@ -36,14 +36,14 @@ test "assumptions that are in many conflicts cost an update little, whenever the
   timing: Timing,
   seed: u64,
 ) {
-  var rng = random.new(seed), starts = List.filled_by(option_count - width + 1, n => n)
+  var rng = random.new(seed), starts = numbers(0, option_count - width + 1)
   common = List.filled_by(common_count, n => -1 - n)
-  var system = assuming(common, timing, edit rng)
+  var system = options_with(common, timing, edit rng)
   system.justify(common, -10)
   system.work_limit = 150
   rng.shuffle(edit starts)
   for start in starts {
-    options = List.filled_by(width, n => start + n)
+    options = numbers(start, width)
     match rng.below(3) {
       0 => system.contradict(options + common)
       1 => system.contradict(options + [-10])
@@ -65,7 +65,7 @@ test "so they do if one update finds all of those conflicts" (
 ) {
   var rng = random.new(seed)
   common = List.filled_by(common_count, n => -1 - n)
-  var system = assuming(common, timing, edit rng)
+  var system = options_with(common, timing, edit rng)
   system.justify(common, -10)
   for option in 0..option_count { system.justify([option], -20) }
   expect system.at_most_one([-10, -20]) <= 50 * option_count
@@ -74,7 +74,7 @@ test "so they do if one update finds all of those conflicts" (
 
 test "a pair's steps are in proportion to its group, whatever order they come in" (seed: u64) {
   count = 60
-  var rng = random.new(seed), system = assuming([], :first, edit rng), pairs = List<List<Int>>()
+  var rng = random.new(seed), system = assuming(numbers(0, option_count)), pairs = List<List<Int>>()
   for high in 0..count {
     for low in 0..high { pairs.push([low, high]) }
   }

@@ -4,6 +4,8 @@
 import atms { Atms, Cost, Diagnoses, WorkLimitExceeded }
 import random { Rng }
 import ./model { Model }
+import ../test/common { numbers }
+import ./helpers { no_limit, shuffled, with_costs }
 
 const assumption_count = 9
 const conclusion_count = 3
@@ -18,7 +20,7 @@ fn some_facts(count: Int, edit rng: Rng) -> List<Int> {
 
 fn question(edit rng: Rng) -> Question {
   fact_count = assumption_count + conclusion_count
-  assumptions = List.filled_by(assumption_count, n => n)
+  assumptions = numbers(0, assumption_count)
   var model = Model<Int> { assumptions: Set.of(assumptions) }, costs = Map<Int, Cost>()
   for _ in 0..2 + rng.below(5) {
     model.contradictions.push(some_facts(assumption_count + rng.below(2) * 2, edit rng))
@@ -34,14 +36,9 @@ fn question(edit rng: Rng) -> Question {
   Question { model, wanted: assumptions.filter(_ => rng.below(12) > 0), keep, costs }
 }
 
-fn shuffled<T: Copy + Owned>(take items: List<T>, edit rng: Rng) -> List<T> {
-  rng.shuffle(edit items)
-  items
-}
-
 // The updates come in a random order, so the facts' numbers aren't in the user's ordering.
 fn system_of(model: Model<Int>, edit rng: Rng) -> Atms<Int> {
-  var system = Atms<Int>.new(Int.max_value())
+  var system = Atms<Int>.new(no_limit)
   for facts in shuffled(model.contradictions, edit rng) { system.contradict(facts) }
   for fact in shuffled(model.assumptions.keys(), edit rng) { system.assume(fact) }
   for each in shuffled(model.justifications, edit rng) {
@@ -51,18 +48,14 @@ fn system_of(model: Model<Int>, edit rng: Rng) -> Atms<Int> {
   system
 }
 
-fn pairs(answer: Diagnoses<Int>) -> List<(List<Int>, Int)> {
-  answer.best.map(each => (each.give_up, each.cost))
-}
-
 test "at most N gives the first N of those found by trying everything" (seed: u64) {
   var rng = random.new(seed)
   Question { model, wanted, keep, costs } = question(edit rng)
   system = system_of(model, edit rng)
   all = model.diagnoses(wanted, keep, fact => costs.get(fact) else 1)
-  expect pairs(system.diagnoses(wanted, keep, costs)) == all
+  expect with_costs(system.diagnoses(wanted, keep, costs)) == all
   for most in 0..all.size + 2 {
-    expect pairs(system.diagnoses(wanted, keep, costs, most)) == all.first_items(most)
+    expect with_costs(system.diagnoses(wanted, keep, costs, most)) == all.first_items(most)
   }
 }
 

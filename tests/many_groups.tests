@@ -2,16 +2,12 @@
 
 import atms { Atms }
 import random
+import ../test/common { numbers }
+import ./helpers { assuming }
 
 const count = 60
 const feature_count = 20
 const extra_count = 3
-
-fn assuming(facts: [Int]) -> Atms<Int> {
-  var system = Atms<Int>.new(work_limit: 10_000_000)
-  for fact in facts { system.assume(fact) }
-  system
-}
 
 type Few = Int where 0 <= it <= 3
 
@@ -21,7 +17,7 @@ test "a set that's stored costs a group steps for each member, and not for each 
   earlier_groups: Few,
   seed: u64,
 ) {
-  var rng = random.new(seed), facts = List.filled_by(count + extra_count, n => n)
+  var rng = random.new(seed), facts = numbers(0, count + extra_count)
   rng.shuffle(edit facts)
   var system = assuming(facts), bare = copy system
   rng.shuffle(edit facts)

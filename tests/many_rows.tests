@@ -3,6 +3,8 @@
 
 import atms { Atms, Cost }
 import random { Rng }
+import ../test/common { numbers }
+import ./helpers { assuming, shuffled, with_costs }
 
 // At most one option of each group is true, and each link is a contradiction between an option of
 // one group and one of the next.
@@ -79,9 +81,7 @@ table Shape | count: Size | narrowest: Size | widest: Size {
 }
 
 fn draw_row(shape: Shape, pricing: Pricing, edit rng: Rng) -> Row {
-  var names = List.filled_by(shape.count * shape.widest, n => n)
-  rng.shuffle(edit names)
-
+  var names = shuffled(numbers(0, shape.count * shape.widest), edit rng)
   var groups = List<List<Int>>(), links = List<(Int, Int)>(), costs = Map<Int, Cost>()
   for _ in 0..shape.count {
     width = shape.narrowest + rng.below(shape.widest - shape.narrowest + 1)
@@ -95,12 +95,9 @@ fn draw_row(shape: Shape, pricing: Pricing, edit rng: Rng) -> Row {
 }
 
 fn system_of(row: Row, edit rng: Rng) -> Atms<Int> {
-  var system = Atms<Int>.new(work_limit: 10_000_000), options = row.costs.keys()
-  var exclusions = row.groups + row.links.map(((a, b)) => List<Int>() + [a, b])
-  rng.shuffle(edit options)
-  rng.shuffle(edit exclusions)
-  for option in options { system.assume(option) }
-  for facts in exclusions { system.at_most_one(facts) }
+  var system = assuming(shuffled(row.costs.keys(), edit rng))
+  exclusions = row.groups + row.links.map(((a, b)) => List<Int>() + [a, b])
+  for facts in shuffled(exclusions, edit rng) { system.at_most_one(facts) }
   system
 }
 
@@ -116,5 +113,5 @@ test "a row's first few diagnoses fit the limit, and are those that one pass fin
   var rng = random.new(seed)
   row = draw_row(shape, pricing, edit rng)
   found = system_of(row, edit rng).diagnoses(row.costs.keys(), costs: row.costs, most: most)
-  expect found.best.map(each => (each.give_up, each.cost)) == row.diagnoses(most)
+  expect with_costs(found) == row.diagnoses(most)
 }

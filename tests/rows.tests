@@ -1,14 +1,8 @@
 // Rows of linked groups, and chains, which have far too many diagnoses to list.
 
 import atms { Atms, Cost }
-
-fn numbers(first: Int, count: Size) -> List<Int> { List.filled_by(count, n => first + n) }
-
-fn assuming(facts: [Int]) -> Atms<Int> {
-  var system = Atms<Int>.new(work_limit: 10_000_000)
-  for fact in facts { system.assume(fact) }
-  system
-}
+import ../test/common { numbers }
+import ./helpers { assuming, with_costs }
 
 // The options count from 1, and each group's last rules out the next group's first.
 fn linked_groups(count: Size, width: Size) -> Atms<Int> {
@@ -19,7 +13,7 @@ fn linked_groups(count: Size, width: Size) -> Atms<Int> {
 }
 
 fn best(system: Atms<Int>, wanted: [Int], costs: Map<Int, Cost> = Map()) -> List<(List<Int>, Int)> {
-  system.diagnoses(wanted, costs: costs, most: 1).best.map(each => (each.give_up, each.cost))
+  with_costs(system.diagnoses(wanted, costs: costs, most: 1))
 }
 
 test "the best diagnosis for linked groups leaves the last option of each" {

@@ -2,6 +2,7 @@
 
 import atms { Atms }
 import random
+import ./helpers { no_limit }
 
 // A fact is a kind and a number.
 type Fact = (Text, Int)
@@ -51,7 +52,7 @@ test "a wide rule's steps are in proportion to its width, whenever its anteceden
     }
   }
 
-  var system = Atms<Fact>.new(Int.max_value()), rng = random.new(seed), steps = 0
+  var system = Atms<Fact>.new(no_limit), rng = random.new(seed), steps = 0
   rng.shuffle(edit updates)
   for update in updates { steps += apply(edit system, update) }
 
@@ -62,7 +63,7 @@ test "a wide rule's steps are in proportion to its width, whenever its anteceden
 
 // Every part rests on the same assumptions, and so the whole does too.
 fn steps_to_settle_one_part(part: Int, assumption_count: Size) -> Int {
-  var system = Atms<Fact>.new(Int.max_value())
+  var system = Atms<Fact>.new(no_limit)
   causes: List<Fact> = List.filled_by(assumption_count, n => ("cause", n))
   parts: List<Fact> = List.filled_by(part_count, n => ("part", n))
   for cause in causes { system.assume(cause) }

@@ -1,4 +1,6 @@
 import atms { Atms, NotAnAssumption, WorkLimitExceeded }
+import ../test/common { numbers }
+import ./helpers { assuming }
 
 // Each of the choices is supported by either of two assumptions, so all of them together have
 // 2^count minimal sets.
@@ -118,9 +120,8 @@ test "saying a justification again doesn't get a later update refused" {
 }
 
 test "a conflict among 3,000 assumptions fits the limit that README suggests" {
-  var system = Atms<Int>.new(work_limit: 10_000_000)
-  parts = List.filled_by(3000, n => n)
-  for part in parts { system.assume(part) }
+  parts = numbers(0, 3000)
+  var system = assuming(parts)
   expect system.contradict(parts) succeeds
   expect system.conflicts() == [parts]
 }
