@@ -2,43 +2,11 @@
 
 import atms { Atms, Cost, Inconsistent, NotAnAssumption, WorkLimitExceeded }
 import random
-import ./checks { expect_derives, first_within }
-import ./model { Fact, Group, Model, Update, Updates, all_facts, record }
-import ./helpers { no_limit, with_costs }
-
-fn apply(edit system: Atms<Fact>, update: Update) -> ignorable Int {
-  match update {
-    :assume(fact) => system.assume(fact)
-    :state(fact) => system.justify([], fact)
-    :imply(a, fact) => system.justify([a], fact)
-    :imply_by_two(a, b, fact) => system.justify([a, b], fact)
-    :imply_by_three(a, b, c, fact) => system.justify([a, b, c], fact)
-    :contradict_two(a, b) => system.contradict([a, b])
-    :contradict_three(a, b, c) => system.contradict([a, b, c])
-    :at_most_one(facts) => system.at_most_one(facts)
-  }
-}
-
-fn system_of(updates: [Update]) -> Atms<Fact> {
-  var system = Atms<Fact>.new(no_limit)
-  for update in updates { apply(edit system, update) }
-  system
-}
-
-fn model_of(updates: [Update]) -> Model<Fact> {
-  var model = Model<Fact> {}
-  for update in updates { record(edit model, update) }
-  model
-}
-
-fn expect_agrees(system: Atms<Fact>, model: Model<Fact>) {
-  for fact in all_facts() { expect system.label(fact) == model.label(fact) }
-  expect system.conflicts() == model.conflicts()
-}
-
-fn expect_same_answers(first: Atms<Fact>, second: Atms<Fact>) {
-  for fact in all_facts() { expect first.label(fact) == second.label(fact) }
-  expect first.conflicts() == second.conflicts()
+import ./support/checks { expect_derives, first_within }
+import ./support/helpers { no_limit, with_costs }
+import ./support/model { Fact, Group, Model, Update, Updates, all_facts, record }
+import ./support/small_systems {
+  Percent, apply, expect_agrees, expect_same_answers, model_of, reworded, system_of,
 }
 
 test "after each update, the labels are those found by trying everything" (updates: Updates) {
@@ -117,8 +85,6 @@ fn is_repeat(earlier: [Update], update: Update) -> Bool {
     })
 }
 
-type Percent = Int where 0 <= it <= 100
-
 test "an update is refused exactly if it needs more than the limit, and then changes nothing" (
   earlier: Updates,
   update: Update,
@@ -150,19 +116,6 @@ test "refused updates leave no trace in later answers" (updates: Updates, limit:
   }
 
   expect_agrees(system, model)
-}
-
-// Says the same thing, with its facts in another order or one of them twice.
-fn reworded(update: Update) -> Update {
-  match update {
-    :imply(a, fact) => :imply_by_two(a, a, fact)
-    :imply_by_two(a, b, fact) => :imply_by_three(b, a, b, fact)
-    :imply_by_three(a, b, c, fact) => :imply_by_three(c, a, b, fact)
-    :contradict_two(a, b) => :contradict_three(b, a, b)
-    :contradict_three(a, b, c) => :contradict_three(c, a, b)
-    :at_most_one(facts) => :at_most_one(Group(facts.reversed()))
-    :assume(_) | :state(_) => update
-  }
 }
 
 test "repeating updates takes no steps, and adds none to later ones" (updates: Updates) {

@@ -1,6 +1,6 @@
 import atms { Atms, Contradiction, NotAnAssumption, Step, WorkLimitExceeded }
 import ../test/common { numbers }
-import ./helpers { assuming, with_costs }
+import ./support/helpers { assuming, with_costs }
 
 const colours: List<Text> = ["red", "green", "blue"]
 const colour_pairs: List<List<Text>> = [["blue", "green"], ["blue", "red"], ["green", "red"]]

@@ -1,6 +1,6 @@
 import atms { Atms, Cost, Diagnoses, NotAnAssumption, WorkLimitExceeded }
 import ../test/common { numbers }
-import ./helpers { assuming, with_costs }
+import ./support/helpers { assuming, with_costs }
 
 const all_four: List<Text> = ["a", "b", "c", "d"]
 

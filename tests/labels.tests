@@ -1,5 +1,5 @@
 import atms { Atms }
-import ./helpers { assuming }
+import ./support/helpers { assuming }
 
 test "a label has each minimal way to support a fact, smallest first" {
   var system = assuming<Text>(["sprinkler", "rain", "power", "hose"], work_limit: 1000)

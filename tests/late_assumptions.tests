@@ -4,7 +4,7 @@
 import atms { Atms }
 import random { Rng }
 import ../test/common { numbers }
-import ./helpers { assuming, shuffled }
+import ./support/helpers { assuming, shuffled }
 
 test "an option that's assumed last can rule out each of the older ones" {
   var system = assuming(numbers(1, 2000) + [0], work_limit: 1000)

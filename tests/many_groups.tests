@@ -1,9 +1,8 @@
 // Generated groups whose members are already in many labels and conflicts.
 
-import atms { Atms }
 import random
 import ../test/common { numbers }
-import ./helpers { assuming }
+import ./support/helpers { assuming }
 
 const count = 60
 const feature_count = 20

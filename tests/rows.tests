@@ -2,7 +2,7 @@
 
 import atms { Atms, Cost }
 import ../test/common { numbers }
-import ./helpers { assuming, with_costs }
+import ./support/helpers { assuming, with_costs }
 
 // The options count from 1, and each group's last rules out the next group's first.
 fn linked_groups(count: Size, width: Size) -> Atms<Int> {

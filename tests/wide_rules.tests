@@ -2,7 +2,7 @@
 
 import atms { Atms }
 import random
-import ./helpers { no_limit }
+import ./support/helpers { no_limit }
 
 // A fact is a kind and a number.
 type Fact = (Text, Int)

@@ -1,6 +1,6 @@
 import atms { Atms, NotAnAssumption, WorkLimitExceeded }
 import ../test/common { numbers }
-import ./helpers { assuming }
+import ./support/helpers { assuming }
 
 // Each of the choices is supported by either of two assumptions, so all of them together have
 // 2^count minimal sets.

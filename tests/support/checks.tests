@@ -1,4 +1,4 @@
-// What the small and the large generated tests share.
+// Checks of explanations, against the model.
 
 import atms { Step }
 import ./model { Model }
