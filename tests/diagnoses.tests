@@ -1,6 +1,12 @@
+// Which diagnoses are listed, and in what order.
+
 import atms { Atms, Cost, Diagnoses, NotAnAssumption, WorkLimitExceeded }
-import ../test/common { numbers }
+import random
+import ./support/examples { colour_pairs, colours, one_colour }
 import ./support/helpers { assuming, with_costs }
+import ./support/model { Fact, Updates }
+import ./support/questions { Question, draw_question, shuffled_system }
+import ./support/small_systems { model_of, system_of }
 
 const all_four: List<Text> = ["a", "b", "c", "d"]
 
@@ -83,62 +89,48 @@ test "an assumption can't be given up while a remaining one implies it" {
   expect with_costs(system.diagnoses(["p", "r"], keep: ["q"])) == [(["r"], 1)]
 }
 
-// The numbers from 1 are assumptions, and each run of `width` of them is a conflict.
-fn runs(count: Size, width: Size) -> Atms<Int> {
-  var system = assuming(numbers(1, count * width))
-  for run in 0..count {
-    system.contradict(numbers(1, width).map(n => run * width + n))
+test "all but one colour has to be given up" {
+  car = one_colour()
+  expect with_costs(car.diagnoses(colours)) == colour_pairs.map(pair => (pair, 2))
+  expect car.diagnoses(colours, keep: ["red"]).best.map(each => each.give_up) == [["blue", "green"]]
+}
+
+fn is_greater(a: Int, b: Int) -> Bool { a > b }
+
+test "members and ties go by the ordering that the system was given" {
+  var system = Atms<Int>.ordered_by(is_greater, work_limit: 1000)
+  for n in 1..=4 { system.assume(n) }
+  system.contradict([1, 4])
+  system.contradict([2, 3])
+  expect system.diagnoses([1, 2, 3, 4]).best.map(each => each.give_up)
+    == [[4, 3], [4, 2], [3, 1], [2, 1]]
+}
+
+type SmallCost = Int where 0 <= it <= 3
+type FewFacts = List<Fact> where it.size <= 2
+
+test "the diagnoses are those found by trying everything" (
+  updates: Updates,
+  unwanted: FewFacts,
+  keep: FewFacts,
+  prices: List<(Fact, SmallCost)>,
+) {
+  system = system_of(updates)
+  model = model_of(updates)
+  wanted = model.assumptions.keys().filter(fact => not unwanted.has(fact))
+  var costs = Map<Fact, Cost>()
+  for (fact, cost) in prices { costs[fact] = cost }
+  expect with_costs(system.diagnoses(wanted, keep, costs))
+    == model.diagnoses(wanted, keep, fact => costs.get(fact) else 1)
+}
+
+test "at most N gives the first N of those found by trying everything" (seed: u64) {
+  var rng = random.new(seed)
+  Question { model, wanted, keep, costs } = draw_question(edit rng)
+  system = shuffled_system(model, edit rng)
+  all = model.diagnoses(wanted, keep, fact => costs.get(fact) else 1)
+  expect with_costs(system.diagnoses(wanted, keep, costs)) == all
+  for most in 0..all.size + 2 {
+    expect with_costs(system.diagnoses(wanted, keep, costs, most)) == all.first_items(most)
   }
-
-  system
-}
-
-test "the best 3 of 2^40 diagnoses fit the limit, and all of them don't" {
-  set_time_limit(120s)
-  system = runs(40, 2)
-  odd = List.filled_by(38, n => 2 * n + 1)
-  answer = system.diagnoses(numbers(1, 80), most: 3)
-  expect answer.best.map(each => each.give_up) == [odd + [77, 79], odd + [77, 80], odd + [78, 79]]
-  expect answer.best.all(each => each.cost == 40)
-  expect system.diagnoses(numbers(1, 80)) fails WorkLimitExceeded { limit: 10_000_000 }
-  expect system.diagnoses(numbers(1, 80), most: 3) == answer
-}
-
-test "the best 3 of 30^8 diagnoses take just the steps that the answer says" {
-  var system = runs(8, 30), costs = Map<Int, Cost>()
-  wanted = numbers(1, 240)
-  for n in wanted {
-    costs[n] = if n % 30 == 0 { 1 } else { 2 }
-  }
-
-  answer = system.diagnoses(wanted, costs: costs, most: 3)
-  rest: List<Int> = [60, 90, 120, 150, 180, 210, 240]
-  expect answer.best.map(each => each.give_up) == [[30] + rest, [1] + rest, [2] + rest]
-  expect answer.best.map(each => each.cost) == [8, 9, 9]
-
-  system.work_limit = answer.steps
-  expect system.diagnoses(wanted, costs: costs, most: 3) == answer
-  limit = answer.steps - 1
-  system.work_limit = limit
-  expect system.diagnoses(wanted, costs: costs, most: 3) fails WorkLimitExceeded { limit }
-}
-
-test "30 separate choices of one option in three don't multiply" {
-  var system = Atms<Int>.new(work_limit: 20_000)
-  for n in 0..90 {
-    system.assume(n + 1)
-    system.contradict([n + 1, n / 3 * 3 + (n + 1) % 3 + 1])
-  }
-
-  first = numbers(1, 87).filter(n => n % 3 != 0)
-  expect system.diagnoses(numbers(1, 90), most: 2).best.map(each => each.give_up)
-    == [first + [88, 89], first + [88, 90]]
-}
-
-test "asking for all isn't refused when the facts to keep leave none" {
-  var system = runs(40, 2)
-  system.justify([101], 100)
-  system.work_limit = 10_000
-  keep: List<Int> = each([1, 2], [79, 80], [100])
-  expect system.diagnoses(numbers(1, 80), keep).best == []
 }

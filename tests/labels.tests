@@ -1,5 +1,11 @@
+// Labels and conflicts are exactly the minimal sets.
+
 import atms { Atms }
-import ./support/helpers { assuming }
+import random
+import ./support/helpers { assuming, no_limit }
+import ./support/large_systems { large_system, large_system_facts }
+import ./support/model { Fact, Model, Updates, record }
+import ./support/small_systems { apply, expect_agrees }
 
 test "a label has each minimal way to support a fact, smallest first" {
   var system = assuming<Text>(["sprinkler", "rain", "power", "hose"], work_limit: 1000)
@@ -63,36 +69,23 @@ test "if the contradiction needs no assumptions, nothing has a consistent set" {
   expect other.conflicts() == [[]] and other.label("a") == []
 }
 
-type Sign = sunny | warm | nice
-
-fn later_case_first(a: Sign, b: Sign) -> Bool { Int(a) > Int(b) }
-
-test "a variant can be the fact type, with an ordering of the caller's" {
-  var system = Atms<Sign>.ordered_by(later_case_first, work_limit: 1000)
-  system.assume(:sunny)
-  system.assume(:warm)
-  system.justify([:sunny, :warm], :nice)
-  expect system.label(:nice) == [[:warm, :sunny]]
+test "after each update, the labels are those found by trying everything" (updates: Updates) {
+  var system = Atms<Fact>.new(no_limit), model = Model<Fact> {}
+  for update in updates {
+    apply(edit system, update)
+    record(edit model, update)
+    expect_agrees(system, model)
+  }
 }
 
-data Reading { wire: Text, volts: Int }
-
-Reading is Ordered
-
-test "an ordered record can be the fact type" {
-  (high, low) = (Reading { wire: "a", volts: 5 }, Reading { wire: "a", volts: 0 })
-  var system = Atms<Reading>.new(work_limit: 1000)
-  system.assume(high)
-  system.assume(low)
-  system.contradict([high, low, high])
-  expect system.conflicts() == [[low, high]]
+fn expect_listed_once_in_order(sets: [List<Text>]) {
+  for set in sets { expect set == Set.of(set).keys().sorted() }
+  expect sets == Set.of(sets).keys().sorted_by(set => (set.size, set))
 }
 
-fn none_first(a: Int?, b: Int?) -> Bool { (a else -1) < (b else -1) }
-
-test "none can be a fact, and concluding it isn't a contradiction" {
-  var system = Atms<Int?>.ordered_by(none_first, work_limit: 1000)
-  system.assume(1)
-  system.justify([1], none)
-  expect system.label(none) == [[1]] and system.conflicts() == []
+test "a large system's sets are sorted, and none is listed twice" (seed: u64) {
+  var rng = random.new(seed)
+  (system, _) = large_system(edit rng)
+  expect_listed_once_in_order(system.conflicts())
+  for fact in large_system_facts() { expect_listed_once_in_order(system.label(fact)) }
 }

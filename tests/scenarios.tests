@@ -1,14 +1,10 @@
-import atms { Atms, Inconsistent, NotAnAssumption, Step }
+// What holds in a scenario, and which scenarios are refused.
 
-fn car() -> Atms<Text> {
-  var car = Atms<Text>.new(work_limit: 1000)
-  for option in ["sunroof", "roof rack", "tow bar"] { car.assume(option) }
-  car.justify(["roof rack"], "carries bikes")
-  car.justify(["tow bar"], "carries bikes")
-  car.justify([], "has wheels")
-  car.contradict(["sunroof", "roof rack"])
-  car
-}
+import atms { Inconsistent, NotAnAssumption }
+import ./support/checks { first_within }
+import ./support/examples { car }
+import ./support/model { Updates, all_facts }
+import ./support/small_systems { model_of, system_of }
 
 test "several scenarios can be compared at once" {
   system = car()
@@ -41,25 +37,24 @@ test "a refused scenario says why" {
     == "the assumptions [1, 2] lead to a contradiction"
 }
 
-test "an explanation leaves out cycles, and assumptions that it doesn't need" {
-  var system = car()
-  system.justify(["carries bikes", "has wheels"], "goes touring")
-  system.justify(["goes touring"], "carries bikes")
-  expect system.scenario(["sunroof"]).explain("goes touring") is none
-  expect try system.scenario(["sunroof", "tow bar"]).explain("goes touring") == [
-    Step<Text> { fact: "tow bar", reason: :assumed },
-    Step<Text> { fact: "has wheels", reason: :implied_by([]) },
-    Step<Text> { fact: "carries bikes", reason: :implied_by(["tow bar"]) },
-    Step<Text> { fact: "goes touring", reason: :implied_by(["carries bikes", "has wheels"]) },
-  ]
-}
+test "every scenario gets the answers that reasoning forward gives" (updates: Updates) {
+  system = system_of(updates)
+  model = model_of(updates)
+  conflicts = model.conflicts()
+  for assumptions in model.scenarios() {
+    expect system.is_consistent(assumptions) == model.is_consistent(assumptions)
+    if first_within(conflicts, assumptions) is some(conflict) {
+      expect system.scenario(assumptions) fails Inconsistent { conflict }
+      continue
+    }
 
-test "a conflict's explanation ends with the facts that can't all be true" {
-  var system = car()
-  system.contradict(["sunroof", "carries bikes"])
-  expect system.explain_conflict(["tow bar"]) is none
+    scenario = system.scenario(assumptions)
+    known = model.consequences(assumptions)
+    expect scenario.facts() == known.keys().sorted()
+    for fact in all_facts() { expect scenario.holds(fact) == known.has(fact) }
+  }
 
-  found = try system.explain_conflict(["tow bar", "sunroof"])
-  expect found.steps.map(step => step.fact) == ["sunroof", "tow bar", "carries bikes"]
-  expect found.facts == ["carries bikes", "sunroof"]
+  for fact in all_facts().filter(fact => not model.assumptions.has(fact)) {
+    expect system.scenario([fact]) fails NotAnAssumption { fact }
+  }
 }

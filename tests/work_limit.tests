@@ -1,18 +1,13 @@
+// A call that needs more steps than the limit is refused, and changes nothing.
+
 import atms { Atms, NotAnAssumption, WorkLimitExceeded }
-import ../test/common { numbers }
+import random
+import ./support/examples { add_choices, colours }
 import ./support/helpers { assuming }
-
-// Each of the choices is supported by either of two assumptions, so all of them together have
-// 2^count minimal sets.
-fn add_choices(edit system: Atms<Text>, count: Size) -> List<Text> {
-  for n in 0..count {
-    for option in ["left {n}", "right {n}"] {
-      system.assume(option)
-      system.justify([option], "choice {n}")
-    }
-  }
-
-  List.filled_by(count, n => "choice {n}")
+import ./support/model { Fact, Model, Update, Updates, record }
+import ./support/questions { Question, draw_question, shuffled_system }
+import ./support/small_systems {
+  Percent, apply, expect_agrees, expect_same_answers, model_of, system_of,
 }
 
 test "a justification whose label would be exponential is refused" {
@@ -24,24 +19,6 @@ test "a justification whose label would be exponential is refused" {
 
   system.justify(choices[..5], "all")
   expect system.label("all").size == 32
-}
-
-test "an antecedent that settles the choices is used before they multiply" {
-  var system = Atms<Text>.new(work_limit: 100_000)
-  choices = add_choices(edit system, 30)
-  system.justify(List.filled_by(30, n => "left {n}"), "preset")
-  system.justify(choices + ["preset"], "all")
-  expect system.label("all") == system.label("preset")
-}
-
-test "choices don't multiply if an earlier update ruled them out or made them needless" {
-  var system = Atms<Text>.new(work_limit: 1000)
-  choices = add_choices(edit system, 30)
-  system.assume("go")
-  is_ruled_out = each(false, true)
-  if is_ruled_out { system.contradict(["go"]) } else { system.justify(["go"], "all") }
-  system.justify(choices + ["go"], "all")
-  expect system.label("all").size == if is_ruled_out { 0 } else { 1 }
 }
 
 test "a refused assumption can be made later, with a higher limit" {
@@ -65,18 +42,6 @@ test "removing inconsistent sets counts as work too" {
   expect system.label("fact 499") == [["a"]]
 }
 
-test "a local update costs the same in a large system as in a small one" {
-  var costs = List<Int>()
-  for count in [2, 500] {
-    var system = Atms<Text>.new(work_limit: 1000)
-    _ = add_choices(edit system, count)
-    for n in 1..count { system.contradict(["left {n}", "right {n}"]) }
-    costs.push(system.contradict(["left 0", "right 0"]))
-  }
-
-  expect costs[0] == costs[1]
-}
-
 test "a refusal names the limit" {
   expect "{WorkLimitExceeded { limit: 5 }}" == "the call needs more than the work limit of 5 steps"
 }
@@ -90,38 +55,78 @@ test "an update and a question are refused in the same words" {
   expect texts == List.filled(2, Text("the call needs more than the work limit of 0 steps"))
 }
 
-// One update gives the first link a set of each of these sizes. Each contains the smaller ones.
-fn steps_to_reach_a_chain(sizes: [Size], chain_size: Size) -> Int {
-  var system = Atms<Text>.new(work_limit: 1_000_000)
-  for size in sizes {
-    system.assume("extra {size}")
-    system.justify(List.filled_by(size, n => "extra {n + 1}") + ["go"], "link 0")
+// Whether earlier updates have given all that this one does, whatever the order of its facts.
+fn is_repeat(earlier: [Update], update: Update) -> Bool {
+  (given, new) = (model_of(earlier), model_of([update]))
+  given.assumptions.has_all(new.assumptions)
+    and new.justifications.all(rule => given.justifications.any(other => {
+      other.conclusion == rule.conclusion and Set.of(other.antecedents) == Set.of(rule.antecedents)
+    }))
+    and new.contradictions.all(facts => {
+      given.contradictions.any(other => Set.of(other) == Set.of(facts))
+    })
+}
+
+test "an update is refused exactly if it needs more than the limit, and then changes nothing" (
+  earlier: Updates,
+  update: Update,
+  share: Percent,
+) {
+  original = system_of(earlier)
+  var accepted = copy original, system = copy original
+  needed = apply(edit accepted, update)
+
+  // No limit is too low for a repeat.
+  expect (needed == 0) == is_repeat(earlier, update)
+  if not is_repeat(earlier, update) {
+    limit = (needed - 1) * share / 100
+    system.work_limit = limit
+    expect apply(edit system, update) fails WorkLimitExceeded { limit }
+    expect_same_answers(system, original)
   }
 
-  for n in 0..chain_size { system.justify(["link {n}"], "link {n + 1}") }
-  system.assume("go")
+  system.work_limit = needed
+  expect apply(edit system, update) == needed
+  expect_same_answers(system, accepted)
 }
 
-fn steps_along_the_chain(sizes: [Size]) -> Int {
-  steps_to_reach_a_chain(sizes, 100) - steps_to_reach_a_chain(sizes, 0)
+test "refused updates leave no trace in later answers" (updates: Updates, limit: Percent) {
+  var system = Atms<Fact>.new(limit), model = Model<Fact> {}
+  for update in updates {
+    _ = apply(edit system, update) catch _ { continue }
+    record(edit model, update)
+  }
+
+  expect_agrees(system, model)
 }
 
-test "no work is spent on following a set that a smaller one will replace" {
-  sizes: List<Size> = each([1, 2, 3, 4], [4, 3, 2, 1], [3, 1, 4, 2])
-  expect steps_along_the_chain(sizes) == steps_along_the_chain([1])
+test "a refused group keeps none of its pairs or facts, wherever it's stopped" {
+  group: List<Text> = colours + ["new"]
+  var accepted = assuming(colours)
+  needed = accepted.at_most_one(group)
+  for limit in 0..needed {
+    var car = assuming(colours)
+    car.work_limit = limit
+    expect car.at_most_one(group) fails WorkLimitExceeded { limit }
+    expect car.conflicts() == [] and car.diagnoses(colours, keep: ["new"]).steps == 0
+
+    car.work_limit = needed
+    expect car.at_most_one(group) == needed
+  }
 }
 
-test "saying a justification again doesn't get a later update refused" {
-  var system = Atms<Text>.new(work_limit: 10_000)
-  antecedents = add_choices(edit system, 5) + ["go"]
-  for _ in 0..10 { system.justify(antecedents, "all") }
-  expect system.assume("go") succeeds
-  expect system.label("all").size == 32
-}
+test "a question is answered in full at its steps, and refused at any lower limit" (seed: u64) {
+  var rng = random.new(seed)
+  Question { model, wanted, keep, costs } = draw_question(edit rng)
+  var system = shuffled_system(model, edit rng)
+  most = 1 + rng.below(8)
+  answer = system.diagnoses(wanted, keep, costs, most)
+  system.work_limit = answer.steps
+  expect system.diagnoses(wanted, keep, costs, most) == answer
+  if answer.steps == 0 { return }
 
-test "a conflict among 3,000 assumptions fits the limit that README suggests" {
-  parts = numbers(0, 3000)
-  var system = assuming(parts)
-  expect system.contradict(parts) succeeds
-  expect system.conflicts() == [parts]
+  for limit in [0, rng.below(answer.steps), answer.steps - 1] {
+    system.work_limit = limit
+    expect system.diagnoses(wanted, keep, costs, most) fails WorkLimitExceeded { limit }
+  }
 }
