@@ -2,6 +2,7 @@
 
 import atms { Atms, Cost, Diagnoses, NotAnAssumption, WorkLimitExceeded }
 import random
+import ../test/common { numbers }
 import ./support/examples { colour_pairs, colours, one_colour }
 import ./support/helpers { assuming, with_costs }
 import ./support/model { Fact, Updates }
@@ -93,6 +94,53 @@ test "all but one colour has to be given up" {
   car = one_colour()
   expect with_costs(car.diagnoses(colours)) == colour_pairs.map(pair => (pair, 2))
   expect car.diagnoses(colours, keep: ["red"]).best.map(each => each.give_up) == [["blue", "green"]]
+}
+
+const all_five: List<Text> = ["a", "b", "c", "d", "e"]
+
+test "a ring of five conflicts loses three, and spares a dear one" {
+  var system = assuming(all_five)
+  for at, fact in all_five { system.contradict([fact, all_five[(at + 1) % 5]]) }
+  expect with_costs(system.diagnoses(all_five)) == [
+    (["a", "b", "d"], 3),
+    (["a", "c", "d"], 3),
+    (["a", "c", "e"], 3),
+    (["b", "c", "e"], 3),
+    (["b", "d", "e"], 3),
+  ]
+
+  expect with_costs(system.diagnoses(all_five, costs: costing(["a"], 5), most: 1))
+    == [(["b", "c", "e"], 3)]
+}
+
+test "two groups can share an option" {
+  var system = assuming(all_five)
+  system.at_most_one(["a", "b", "c"])
+  system.at_most_one(["c", "d", "e"])
+  expect with_costs(system.diagnoses(all_five)) == [
+    (["a", "c", "d"], 3),
+    (["a", "c", "e"], 3),
+    (["b", "c", "d"], 3),
+    (["b", "c", "e"], 3),
+    (["a", "b", "d", "e"], 4),
+  ]
+
+  expect with_costs(system.diagnoses(all_five, costs: costing(["c"], 3), most: 2))
+    == [(["a", "b", "d", "e"], 4), (["a", "c", "d"], 5)]
+}
+
+test "a fact to keep changes which options of linked groups are left" {
+  wanted = numbers(1, 9)
+  var system = assuming(wanted)
+  for first in [1, 4, 7] { system.at_most_one(numbers(first, 3)) }
+  for first in [4, 7] {
+    system.contradict([first - 1, first])
+    system.justify([first], 0)
+  }
+
+  expect with_costs(system.diagnoses(wanted, most: 1)) == [([1, 2, 4, 5, 7, 8], 6)]
+  expect with_costs(system.diagnoses(wanted, keep: [0], most: 2))
+    == [([1, 2, 4, 6, 8, 9], 6), ([1, 3, 4, 6, 8, 9], 6)]
 }
 
 fn is_greater(a: Int, b: Int) -> Bool { a > b }

@@ -93,6 +93,13 @@ test "linked groups keep the dearer option of each link" {
     == [(wanted.filter(n => n != 9 and not dearest.has(n)), 77)]
 }
 
+test "the best diagnosis for a group of 200 leaves its last option" {
+  wanted = numbers(1, 200)
+  var system = assuming(wanted)
+  system.at_most_one(wanted)
+  expect best(system, wanted) == [(numbers(1, 199), 199)]
+}
+
 test "a chain with costs has a best diagnosis" {
   (count, cost) = each((60, 60), (100, 99))
   wanted = numbers(1, count)

@@ -1,6 +1,7 @@
 // The types that facts can have, and the orderings that can be given for them.
 
 import atms { Atms }
+import ./support/helpers { assuming }
 
 type Sign = sunny | warm | nice
 
@@ -34,4 +35,14 @@ test "none can be a fact, and concluding it isn't a contradiction" {
   system.assume(1)
   system.justify([1], none)
   expect system.label(none) == [[1]] and system.conflicts() == []
+}
+
+type Hundredths = Decimal(2)
+
+test "decimals go by their value, however they're written" {
+  amounts: List<Hundredths> = [10, 2.5, 0.5]
+  var system = assuming(amounts)
+  system.at_most_one(amounts)
+  expect system.conflicts() == [[0.5, 2.5], [0.5, 10], [2.5, 10]]
+  expect system.assume(2.50) == 0
 }

@@ -1,8 +1,9 @@
 // What holds in a scenario, and which scenarios are refused.
 
-import atms { Inconsistent, NotAnAssumption }
+import atms { Contradiction, Inconsistent, NotAnAssumption }
 import ./support/checks { first_within }
 import ./support/examples { car }
+import ./support/helpers { assuming, with_costs }
 import ./support/model { Updates, all_facts }
 import ./support/small_systems { model_of, system_of }
 
@@ -35,6 +36,25 @@ test "a refused scenario says why" {
   expect "{NotAnAssumption { fact: 7 }}" == "7 isn't an assumption"
   expect "{Inconsistent<Int> { conflict: [1, 2] }}"
     == "the assumptions [1, 2] lead to a contradiction"
+}
+
+test "a justification can be withdrawn through an assumption of its own" {
+  wanted: List<Text> = ["dry", "rain", "rule"]
+  var system = assuming(wanted)
+  system.justify(["rain", "rule"], "wet")
+  system.contradict(["wet", "dry"])
+  expect system.scenario(["rain", "rule"]).holds("wet")
+  expect not system.scenario(["rain"]).holds("wet")
+  expect system.conflicts() == [["dry", "rain", "rule"]]
+  expect with_costs(system.diagnoses(wanted, keep: ["dry", "rain"])) == [(["rule"], 1)]
+}
+
+test "a contradiction of no facts leaves no scenario, nothing to explain and no diagnosis" {
+  var system = assuming<Text>(["a"])
+  system.contradict([])
+  expect system.scenario([]) fails Inconsistent { conflict: [] }
+  expect system.explain_conflict(["a"]) == Contradiction<Text> { steps: [], facts: [] }
+  expect system.diagnoses(["a"]).best == []
 }
 
 test "every scenario gets the answers that reasoning forward gives" (updates: Updates) {
