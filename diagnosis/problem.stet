@@ -17,6 +17,50 @@ pub fn Problem.cost_to_read(self) -> Int {
 
 pub fn cost_to_read_sets(sets: [FactSet]) -> Int { sets.sum(set => 1 + set.size()) }
 
+pub fn resolves(given_up: FactSet, conflicts: [FactSet]) -> Bool {
+  claim result == hits_all(given_up.world(), conflicts)
+
+  conflicts.all(conflict => conflict.overlaps(given_up))
+}
+
+pub fn all_survive(goals: [Goal], given_up: FactSet) -> Bool {
+  claim result == spares_all(given_up.world(), goals)
+  claim every world: World {
+    if given_up.is_in(world) and spares_all(world, goals) { result }
+  }
+
+  goals.all(goal => goal.supports.any(support => not support.overlaps(given_up)))
+}
+
+// Whether each suspect that's given up is the only one that some conflict loses.
+pub fn all_are_needed(conflicts: [FactSet], given_up: FactSet) -> Bool {
+  claim result == needs_all(conflicts, given_up.world())
+  claim every world: World {
+    if given_up.is_in(world) and needs_all(conflicts, world) { result }
+  }
+
+  var needed = Set<Suspect>()
+  for at, conflict in conflicts {
+    invariant every suspect in given_up.members {
+      needed.has(suspect)
+        == any earlier in conflicts[..at] { is_only_loss(suspect, earlier, given_up.world()) }
+    }
+
+    if only_loss(conflict, given_up) is some(suspect) { needed.add(suspect) }
+  }
+
+  given_up.members.all(suspect => needed.has(suspect))
+}
+
+pub fn only_loss(conflict: FactSet, given_up: FactSet) -> Suspect? {
+  claim every suspect in given_up.members {
+    (result == suspect) == is_only_loss(suspect, conflict, given_up.world())
+  }
+
+  lost = try conflict.members.first_where(suspect => given_up.has(suspect))
+  if conflict.members.any(other => other != lost and given_up.has(other)) { none } else { lost }
+}
+
 // The rest is only for proofs. A world is the suspects that are given up.
 
 pub spec fn is_in_any(suspect: Suspect, sets: [FactSet]) -> Bool {

@@ -3,14 +3,13 @@
 
 import ../engine/fact_set { FactSet, World }
 import ../engine/work { Work }
-import ./folding { best_in_forest }
-import ./forest { forest_of }
+import ./bounds { best_picks, picks_make_a_bound }
+import ./next_suspect { commonest, harmful_pick, wasteful_pick }
 import ./priced {
-  Cost, Priced, Suspect, best_member_is_no_worse, ends_by, fits, inside, is_ranking, is_union,
-  is_within, lists, outside, part_is_no_worse, score, scores_add_up,
+  Cost, Priced, Suspect, ends_by, fits, is_ranking, is_union, is_within, lists, score,
 }
 import ./problem {
-  Goal, Problem, all_fit, hits, hits_all, is_in_any, is_only_loss, needs_all, spares_all,
+  Problem, all_are_needed, all_fit, all_survive, hits, hits_all, is_in_any, resolves,
 }
 
 // The diagnoses that have all of `given_up` and none of `spared`.
@@ -252,174 +251,6 @@ fn only_choices(open: [FactSet]) -> FactSet {
   FactSet.of(open.filter_map(conflict => if conflict.members is [only] { only } else { none }))
 }
 
-fn all_survive(goals: [Goal], given_up: FactSet) -> Bool {
-  claim result == spares_all(given_up.world(), goals)
-  claim every world: World {
-    if given_up.is_in(world) and spares_all(world, goals) { result }
-  }
-
-  goals.all(goal => goal.supports.any(support => not support.overlaps(given_up)))
-}
-
-// Whether each suspect that's given up is the only one that some conflict loses.
-fn all_are_needed(conflicts: [FactSet], given_up: FactSet) -> Bool {
-  claim result == needs_all(conflicts, given_up.world())
-  claim every world: World {
-    if given_up.is_in(world) and needs_all(conflicts, world) { result }
-  }
-
-  var needed = Set<Suspect>()
-  for at, conflict in conflicts {
-    invariant every suspect in given_up.members {
-      needed.has(suspect)
-        == any earlier in conflicts[..at] { is_only_loss(suspect, earlier, given_up.world()) }
-    }
-
-    if only_loss(conflict, given_up) is some(suspect) { needed.add(suspect) }
-  }
-
-  given_up.members.all(suspect => needed.has(suspect))
-}
-
-fn only_loss(conflict: FactSet, given_up: FactSet) -> Suspect? {
-  claim every suspect in given_up.members {
-    (result == suspect) == is_only_loss(suspect, conflict, given_up.world())
-  }
-
-  lost = try conflict.members.first_where(suspect => given_up.has(suspect))
-  if conflict.members.any(other => other != lost and given_up.has(other)) { none } else { lost }
-}
-
-// Returns a set that no way of resolving these conflicts beats. The nearer it is to the best way,
-// the fewer branches are tried, and for a chain or a row of linked groups it is the best.
-fn best_picks(open: [FactSet], costs: [Cost], edit work: Work) -> FactSet {
-  proved require all_fit(open, costs.size)
-  claim work.continues(old work)
-  claim if succeeds {
-    every suspect in result.members { is_in_any(suspect, open) }
-  }
-
-  claim if succeeds {
-    every world: World {
-      if hits_all(world, open) { not score(costs, world).beats(score(costs, result.world())) }
-    }
-  }
-
-  separate = Priced.of(cheapest_picks(open, costs), costs)
-  if resolves(separate.set, open) { return separate.set }
-
-  linked = Priced.of(best_in_forest(forest_of(open, edit work), costs), costs)
-  if separate.goes_before(linked) { linked.set } else { separate.set }
-}
-
-fn resolves(given_up: FactSet, conflicts: [FactSet]) -> Bool {
-  claim result == hits_all(given_up.world(), conflicts)
-
-  conflicts.all(conflict => conflict.overlaps(given_up))
-}
-
-// Takes some conflicts that share no suspects, and returns the best member of each. Those conflicts
-// each have to lose a different suspect, so no diagnosis can do better, even in a tie.
-fn cheapest_picks(open: [FactSet], costs: [Cost]) -> FactSet {
-  proved require all_fit(open, costs.size)
-  claim every suspect in result.members { is_in_any(suspect, open) }
-  claim every world: World {
-    if hits_all(world, open) { not score(costs, world).beats(score(costs, result.world())) }
-  }
-
-  // Small conflicts go first, since more of those can be taken.
-  by_size = open.sorted_by(conflict => conflict.size())
-  var picks = List<Suspect>(), taken = Set<Suspect>()
-  spec var side = World { facts: [] }
-
-  for conflict in by_size {
-    invariant every suspect: Suspect { side.has(suspect) == taken.has(suspect) }
-    invariant every suspect in picks { side.has(suspect) and is_in_any(suspect, open) }
-    invariant every world: World {
-      if hits_all(world, open) { is_bound(costs, picks, side, world) }
-    }
-
-    if conflict.members.any(suspect => taken.has(suspect)) { continue }
-    pick = cheapest(conflict, costs)
-    spec wider = World { facts: side.facts + conflict.world().facts }
-    prove every world: World {
-      if hits_all(world, open) { is_bound(costs, picks + [pick], wider, world) }
-    } by {
-      one_more_pick(costs, picks, side, conflict, pick, world)
-    }
-
-    spec side = wider
-    taken.extend(conflict.members)
-    picks.push(pick)
-  }
-
-  set = FactSet.of(picks)
-  proof part_is_no_worse(costs, set.world(), World { facts: picks })
-  prove every world: World {
-    if hits_all(world, open) { not score(costs, world).beats(score(costs, set.world())) }
-  } by {
-    part_is_no_worse(costs, inside(world, side), world)
-  }
-
-  set
-}
-
-fn cheapest(conflict: FactSet, costs: [Cost]) -> Suspect {
-  proved require fits(conflict, costs.size)
-  claim is_best_of(result, conflict, costs)
-
-  conflict.members.min_by(suspect => costs[suspect]) else panic("an open conflict is empty")
-}
-
-// The choice of the next suspect can't change the answer, but it decides how soon a bound that's
-// too hopeful is found out. So a pick goes first if it's one of several that would together lose a
-// goal.
-fn harmful_pick(goals: [Goal], given_up: FactSet, picks: FactSet) -> Suspect? {
-  claim if result is some(suspect) { picks.members.has(suspect) }
-
-  for goal in goals {
-    if goal.supports.all(support => support.overlaps(given_up) or support.overlaps(picks)) {
-      intact = try goal.supports.first_where(support => not support.overlaps(given_up))
-      return intact.members.first_where(suspect => picks.has(suspect))
-    }
-  }
-
-  none
-}
-
-// So does a pick that would help to make it needless to have given up another suspect.
-fn wasteful_pick(conflicts: [FactSet], given_up: FactSet, picks: FactSet) -> Suspect? {
-  claim if result is some(suspect) { picks.members.has(suspect) }
-
-  var needed = Set<Suspect>()
-  for conflict in conflicts {
-    if not conflict.overlaps(picks) and only_loss(conflict, given_up) is some(suspect) {
-      needed.add(suspect)
-    }
-  }
-
-  excuse = try conflicts.first_where(conflict => {
-    only_loss(conflict, given_up) is some(suspect) and not needed.has(suspect)
-  })
-
-  excuse.members.first_where(suspect => picks.has(suspect))
-}
-
-// Returns the suspect that's in the most conflicts, or the best of those that tie. Until it's
-// decided, only one of those conflicts counts toward the bound.
-fn commonest(open: [FactSet], costs: [Cost]) -> Suspect? {
-  claim if result is some(suspect) {
-    is_in_any(suspect, open)
-  } else {
-    every conflict in open { conflict.members.is_empty() }
-  }
-
-  suspects = open.flat_map(conflict => conflict.members)
-  var counts = Map<Suspect, Int>()
-  for suspect in suspects { counts.increment(suspect) }
-  suspects.min_by(suspect => (-counts[suspect], costs[suspect], suspect))
-}
-
 // The rest is only for proofs.
 
 spec fn is_between(world: World, given_up: FactSet, spared: FactSet) -> Bool {
@@ -489,70 +320,4 @@ proof fn order_is_valid(branches: [Branch], costs: [Cost]) {
 proof fn no_diagnosis_contains_another(problem: Problem, part: World, whole: World) {
   require problem.is_diagnosis(part), problem.is_diagnosis(whole), is_within(part, whole)
   claim is_within(whole, part)
-}
-
-spec fn is_best_of(best: Suspect, conflict: FactSet, costs: [Cost]) -> Bool {
-  fits(conflict, costs.size) and conflict.members.has(best) and every other in conflict.members {
-    costs[best] < costs[other] or (costs[best] == costs[other] and best <= other)
-  }
-}
-
-// The part of a world that's on this side doesn't beat the picks.
-spec fn is_bound(costs: [Cost], picks: [Int], side: World, world: World) -> Bool {
-  not score(costs, inside(world, side)).beats(score(costs, World { facts: picks }))
-}
-
-proof fn one_more_pick(
-  costs: [Cost],
-  picks: [Suspect],
-  side: World,
-  conflict: FactSet,
-  pick: Suspect,
-  world: World,
-) {
-  require is_bound(costs, picks, side, world),
-    hits(world, conflict),
-    is_best_of(pick, conflict, costs)
-  require not hits(side, conflict), every suspect in picks { side.has(suspect) }
-
-  spec wider = World { facts: side.facts + conflict.world().facts }
-  claim is_bound(costs, picks + [pick], wider, world)
-
-  lost = inside(world, conflict.world())
-  if conflict.members.first_where(suspect => world.has(suspect)) is some(other) {
-    best_member_is_no_worse(costs, pick, other, lost)
-  }
-
-  scores_add_up(costs, inside(world, wider), inside(world, side), lost)
-  scores_add_up(
-    costs,
-    World { facts: picks + [pick] },
-    World { facts: picks },
-    World { facts: [pick] },
-  )
-}
-
-proof fn picks_make_a_bound(
-  costs: [Cost],
-  open: [FactSet],
-  given_up: FactSet,
-  picks: FactSet,
-  both: FactSet,
-) {
-  require is_union(both.world(), given_up.world(), picks.world())
-  require every conflict in open { not hits(given_up.world(), conflict) }
-  require every suspect in picks.members { is_in_any(suspect, open) }
-  require every world: World {
-    if hits_all(world, open) { not score(costs, world).beats(score(costs, picks.world())) }
-  }
-
-  claim every world: World {
-    if hits_all(world, open) and given_up.is_in(world) {
-      not score(costs, world).beats(score(costs, both.world()))
-    }
-  } by {
-    rest = outside(world, given_up.world())
-    scores_add_up(costs, world, given_up.world(), rest)
-    scores_add_up(costs, both.world(), given_up.world(), picks.world())
-  }
 }

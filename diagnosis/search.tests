@@ -1,4 +1,5 @@
 import ../engine/samples { sets_of }
+import ./problem { Goal }
 
 fn first(most: Int, problem: Problem, costs: [Cost], limit: Int = 1000) -> List<List<Suspect>> {
   var budget = Work.new(limit)
