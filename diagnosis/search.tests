@@ -1,4 +1,6 @@
+import ../engine/fact_set { FactSet }
 import ../engine/samples { sets_of }
+import ./priced { Suspect }
 import ./problem { Goal }
 
 fn first(most: Int, problem: Problem, costs: [Cost], limit: Int = 1000) -> List<List<Suspect>> {
