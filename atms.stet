@@ -12,8 +12,7 @@ import ./diagnosis/problem { Problem, hits_all }
 import ./diagnosis/suspects { Choice, Suspects, all_hold }
 import ./engine/conflicts { contradiction, only_those_within_matter }
 import ./engine/derivation { Inference, derive, has_a_model, is_derivation }
-import ./engine/fact_set { FactId, FactSet, World }
-import ./engine/label { any_is_in }
+import ./engine/fact_set { FactId, FactSet, World, any_is_in }
 import ./engine/network { Network }
 import ./engine/pairs { has_every_pair }
 import ./engine/rules { Rule }

@@ -1,7 +1,6 @@
 // Combines the diagnoses of two problems that share no suspects.
 
-import ../engine/fact_set { World }
-import ../engine/label { members_per_step }
+import ../engine/fact_set { World, members_per_step }
 import ../engine/work { Work }
 import ./priced {
   Cost, Priced, Score, accounts_for, are_alike, are_apart, ends_by, is_ranking, is_union, lists,

@@ -1,7 +1,7 @@
 // Translates between the engine's numbers for the suspects and a problem's.
 
-import ../engine/fact_set { FactId, FactSet, World }
-import ../engine/label { Label, any_is_in }
+import ../engine/fact_set { FactId, FactSet, World, any_is_in }
+import ../engine/label { Label }
 import ../engine/label_table { LabelTable }
 import ../engine/work { Work }
 import ./priced { Suspect, fits }

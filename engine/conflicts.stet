@@ -1,7 +1,7 @@
 // The minimal contradictory sets of assumptions, which the literature calls nogoods.
 
-import ./fact_set { FactId, FactSet, World }
-import ./label { Label, any_is_in }
+import ./fact_set { FactId, FactSet, World, any_is_in }
+import ./label { Label }
 import ./label_table { LabelTable }
 import ./set_index { emptiest_file }
 import ./work { Work }

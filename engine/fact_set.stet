@@ -4,6 +4,10 @@
 // The engine knows a fact only by its number.
 pub type FactId = Size
 
+// Comparing two sets counts as a step, and one more for each of this many members. Most comparisons
+// end at the signatures, but one that doesn't may read every member of the smaller set.
+pub const members_per_step = 16
+
 // The members are in ascending order, so a set's memory doesn't depend on how many other facts
 // there are. The signature has a bit for each member, and settles most subset tests by itself.
 pub type FactSet { signature: u64, pub readonly members: List<FactId> }
@@ -140,6 +144,10 @@ pub spec fn FactSet.world(self) -> World { World { facts: @members } }
 
 pub spec fn FactSet.is_in(self, world: World) -> Bool {
   every fact in @members { world.has(fact) }
+}
+
+pub spec fn any_is_in(sets: [FactSet], world: World) -> Bool {
+  any set in sets { set.is_in(world) }
 }
 
 pub proof fn subset_is_in_the_same_worlds(part: FactSet, whole: FactSet, world: World) {

@@ -1,12 +1,8 @@
 // A label is a collection of sets in which none contains another.
 
-import ./fact_set { FactSet, World, proper_subset_is_smaller }
+import ./fact_set { FactSet, World, any_is_in, members_per_step, proper_subset_is_smaller }
 import ./set_index { SetIndex }
 import ./work { Work }
-
-// Comparing two sets counts as a step, and one more for each of this many members. Most comparisons
-// end at the signatures, but one that doesn't may read every member of the smaller set.
-pub const members_per_step = 16
 
 pub type Label { pub readonly sets: List<FactSet> }
   claim every i, part in @sets {
@@ -89,7 +85,7 @@ pub fn Label.add(edit self, take set: FactSet) -> ignorable Bool {
   claim every mine in @sets { mine == old set or (old @sets).has(mine) }
 
   if @covers(set) { return false }
-  @remove_supersets(set)
+  @remove_where(mine => set.is_subset_of(mine))
   @sets.push(set)
   true
 }
@@ -115,24 +111,20 @@ pub fn Label.merge(edit self, take other: Label) {
   @sets.append(take other.sets)
 }
 
-fn Label.remove_supersets(edit self, set: FactSet) {
-  claim @is_pruned(old self, [set])
-
-  @sets.retain(mine => not set.is_subset_of(mine))
-}
-
 // Drops each set that contains one of the other label's.
 pub fn Label.remove_covered_by(edit self, other: Label) {
   claim @is_pruned(old self, other.sets)
 
-  @sets.retain(mine => not other.covers(mine))
+  @remove_where(mine => other.covers(mine))
 }
 
-// Drops each set that contains one of the index's.
-pub fn Label.prune(edit self, index: SetIndex) {
-  claim @is_pruned(old self, index.sets)
+// This is the one way in which a label loses sets. The caller says which are supersets, since it
+// knows the quickest way to tell.
+pub fn Label.remove_where(edit self, is_superset: fn(FactSet) -> Bool) {
+  claim every mine in @sets { (old @sets).has(mine) and not is_superset(mine) }
+  claim every mine in old @sets { @sets.has(mine) or is_superset(mine) }
 
-  @sets.retain(mine => not index.covers(mine))
+  @sets.retain(mine => not is_superset(mine))
 }
 
 // The steps that it takes to compare a set with each of the label's, in either direction.
@@ -143,10 +135,6 @@ pub fn Label.cost_to_compare(self, set: FactSet) -> Int {
 pub fn Label.cost_to_add(self, set: FactSet) -> Int { 2 * @cost_to_compare(set) + 1 + set.size() }
 
 // The rest is only for proofs.
-
-pub spec fn any_is_in(sets: [FactSet], world: World) -> Bool {
-  any set in sets { set.is_in(world) }
-}
 
 pub spec fn Label.holds_in(self, world: World) -> Bool { any_is_in(@sets, world) }
 

@@ -123,7 +123,7 @@ pub fn LabelTable.remove_covered_by(edit self, conflicts: Label, only_larger: Bo
         or (identical(label, (old @labels)[fact]) and not suspects[..at].has(fact))
     }
 
-    @labels[suspect].prune(by_member)
+    @labels[suspect].remove_where(set => by_member.covers(set))
   }
 }
 

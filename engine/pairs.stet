@@ -2,8 +2,8 @@
 
 import ./beliefs { Beliefs }
 import ./conflicts { contradiction }
-import ./fact_set { FactId, FactSet, World, same_members_same_set }
-import ./label { Label, any_is_in }
+import ./fact_set { FactId, FactSet, World, same_members_same_set, any_is_in }
+import ./label { Label }
 import ./propagation { unions }
 import ./rules { Rule, Rules }
 import ./work { Work }

@@ -3,8 +3,8 @@
 
 import ./beliefs { Beliefs, Findings, found_for }
 import ./conflicts { contradiction }
-import ./fact_set { FactId, FactSet, World }
-import ./label { Label, any_is_in }
+import ./fact_set { FactId, FactSet, World, any_is_in }
+import ./label { Label }
 import ./rules { Rule, Rules }
 import ./work { Work }
 

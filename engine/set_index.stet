@@ -1,7 +1,6 @@
 // Many sets, filed so that it's quick to tell whether another set contains one of them.
 
-import ./fact_set { FactId, FactSet, World }
-import ./label { any_is_in, members_per_step }
+import ./fact_set { FactId, FactSet, World, any_is_in, members_per_step }
 import ./work { Work }
 
 // Returns the member to file a set under, which is the one with the fewest so far. A search reads
