@@ -1,16 +1,15 @@
 // The minimal contradictory sets of assumptions, which the literature calls nogoods.
 
 import ./fact_set { FactId, FactSet, World, any_is_in }
+import ./filing { empty_set_file, file_for, may_be_filed, pay_to_search_files, search_files }
 import ./label { Label }
 import ./label_table { LabelTable }
-import ./set_index { emptiest_file }
 import ./work { Work }
 
 // A contradiction is a rule with this as its conclusion. No fact of the user's has this number.
 pub const contradiction: FactId = 0
 
-// Each conflict is filed under one of its members, and the empty one under `contradiction`. So a
-// set only has to be compared with the conflicts that are filed under its own members.
+// filing.stet says how the conflicts are filed, and why the files are a table of labels.
 pub type Conflicts { files: LabelTable }
   claim every file: FactId {
     every conflict in @files.get(file).sets { may_be_filed(conflict, file) }
@@ -33,7 +32,7 @@ pub fn Conflicts.new() -> Conflicts {
 pub fn Conflicts.covers(self, set: FactSet) -> Bool {
   claim result == @holds_in(set.world())
 
-  @files.get(contradiction).covers(set) or set.members.any(fact => @files.get(fact).covers(set))
+  search_files(set, file => @files.get(file).covers(set))
 }
 
 // Returns the conflicts that a set contains.
@@ -44,7 +43,7 @@ pub fn Conflicts.within(self, set: FactSet) -> List<FactSet> {
     if @has(conflict) and conflict.is_in(set.world()) { result.has(conflict) }
   }
 
-  var conflicts = @files.get(contradiction).within(set)
+  var conflicts = @files.get(empty_set_file).within(set)
   for at, fact in set.members {
     invariant every conflict: FactSet {
       if @has(conflict) and conflict.is_in(set.world()) {
@@ -60,8 +59,7 @@ pub fn Conflicts.within(self, set: FactSet) -> List<FactSet> {
 }
 
 pub fn Conflicts.pay_to_search(self, set: FactSet, edit work: Work) {
-  work.spend(1 + @files.get(contradiction).cost_to_compare(set))
-  for fact in set.members { work.spend(1 + @files.get(fact).cost_to_compare(set)) }
+  pay_to_search_files(set, edit work, file => @files.get(file).cost_to_compare(set))
 }
 
 // Pays for `within`, which may read and copy every conflict in the files of the set's members.
@@ -93,7 +91,7 @@ pub fn Conflicts.add(edit self, found: Label) {
         == (any_file_holds_in(pruned, world) or any_is_in(found.sets[..at], world))
     }
 
-    file = emptiest_file(conflict, fact => @files.get(fact).size()) else contradiction
+    file = file_for(conflict, fact => @files.get(fact).size())
     @files.insert(file, conflict)
   }
 }
@@ -115,10 +113,6 @@ pub fn Conflicts.list(self) -> List<FactSet> {
 
 pub spec fn Conflicts.has(self, set: FactSet) -> Bool {
   any file: FactId { @files.get(file).sets.has(set) }
-}
-
-spec fn may_be_filed(conflict: FactSet, file: FactId) -> Bool {
-  if conflict.members.is_empty() { file == contradiction } else { conflict.members.has(file) }
 }
 
 // Whether a world contains a conflict.
