@@ -77,7 +77,7 @@ pub fn Conflicts.add(edit self, found: Label) {
     @holds_in(world) == ((old self).holds_in(world) or found.holds_in(world))
   }
 
-  @files.remove_covered_by(found, only_larger: true)
+  @files.prune(@files_to_prune(found), found)
   spec pruned = @files
   for at, conflict in found.sets {
     invariant every file: FactId {
@@ -97,10 +97,17 @@ pub fn Conflicts.add(edit self, found: Label) {
 }
 
 pub fn Conflicts.pay_to_add(self, found: Label, edit work: Work) {
-  @files.pay_to_remove_covered_by(found, edit work, only_larger: true)
+  @files.pay_to_list_visits(found, edit work)
+  @files.pay_to_prune(@files_to_prune(found), found, edit work)
 
   // Each member's file is looked at, and then the conflict is copied.
   for conflict in found.sets { work.spend(1 + 2 * conflict.size()) }
+}
+
+// A new conflict isn't stored yet, so it can only replace a larger one. That saves reading the
+// files of a large group's pairs for each pair that's added.
+fn Conflicts.files_to_prune(self, found: Label) -> List<FactId> {
+  @files.facts_to_visit(found, least_size: found.smallest_size() + 1)
 }
 
 pub fn Conflicts.list(self) -> List<FactSet> {

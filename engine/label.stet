@@ -59,6 +59,23 @@ pub fn Label.size(self) -> Size { @sets.size }
 
 pub fn Label.is_empty(self) -> Bool { @sets.is_empty() }
 
+// No smaller set can contain one of the label's. It's 0 if the label is empty.
+pub fn Label.smallest_size(self) -> Size {
+  claim every set: FactSet {
+    if @holds_in(set.world()) {
+      set.size() >= result + if @sets.has(set) { 0 } else { 1 }
+    }
+  } by {
+    prove every mine in @sets {
+      if mine.is_in(set.world()) and mine != set { mine.size() < set.size() }
+    } by {
+      proper_subset_is_smaller(mine, set)
+    }
+  }
+
+  @sets.min_by(set => set.size())?.size() else 0
+}
+
 // Whether one of the label's sets is a subset of this one.
 pub fn Label.covers(self, set: FactSet) -> Bool {
   claim result == @holds_in(set.world())

@@ -1,6 +1,6 @@
 // A label for every fact. All of them start empty.
 
-import ./fact_set { FactId, FactSet, World, proper_subset_is_smaller }
+import ./fact_set { FactId, FactSet, World }
 import ./label { Label, no_sets }
 import ./set_index { SetIndex }
 import ./work { Work }
@@ -106,69 +106,64 @@ pub fn LabelTable.pay_to_merge(self, fact: FactId, label: Label, edit work: Work
   for set in label.sets { work.spend(@get(fact).cost_to_add(set)) }
 }
 
-// Drops each set, from every label, that contains one of these conflicts. A label is read once,
-// however many of them it may contain. If the table has none of the conflicts themselves,
-// `only_larger` saves reading the labels whose sets are no larger.
-pub fn LabelTable.remove_covered_by(edit self, conflicts: Label, only_larger: Bool = false) {
-  proved require if only_larger { @has_none_of(conflicts) }
+// Drops each set, from every label, that contains one of these conflicts.
+pub fn LabelTable.remove_covered_by(edit self, conflicts: Label) {
   claim every fact: FactId { @get(fact).is_pruned((old self).get(fact), conflicts.sets) }
 
-  suspects = @suspects(conflicts, only_larger)
-  if suspects.is_empty() { return }
+  @prune(@facts_to_visit(conflicts, conflicts.smallest_size()), conflicts)
+}
+
+pub fn LabelTable.pay_to_remove_covered_by(self, conflicts: Label, edit work: Work) {
+  @pay_to_list_visits(conflicts, edit work)
+  @pay_to_prune(@facts_to_visit(conflicts, conflicts.smallest_size()), conflicts, edit work)
+}
+
+// Does that removal, given all the facts whose labels may lose a set. Each label is read once,
+// however many of the conflicts it may contain.
+pub fn LabelTable.prune(edit self, facts: [FactId], conflicts: Label) {
+  proved require every fact: FactId {
+    every set in @get(fact).sets {
+      if conflicts.holds_in(set.world()) { facts.has(fact) }
+    }
+  }
+
+  claim every fact: FactId { @get(fact).is_pruned((old self).get(fact), conflicts.sets) }
+
+  if facts.is_empty() { return }
 
   by_member = SetIndex.of(conflicts.sets)
-  for at, suspect in suspects {
+  for at, visited in facts {
     invariant every fact, label in @labels {
       label.is_pruned((old @labels)[fact], conflicts.sets)
-        or (identical(label, (old @labels)[fact]) and not suspects[..at].has(fact))
+        or (identical(label, (old @labels)[fact]) and not facts[..at].has(fact))
     }
 
-    @labels[suspect].remove_where(set => by_member.covers(set))
+    @labels[visited].remove_where(set => by_member.covers(set))
   }
 }
 
-pub fn LabelTable.pay_to_remove_covered_by(
-  self,
-  conflicts: Label,
-  edit work: Work,
-  only_larger: Bool = false,
-) {
-  for conflict in conflicts.sets { work.spend(conflict.size()) }
-  work.spend(@cost_to_list_suspects(conflicts))
-  suspects = @suspects(conflicts, only_larger)
-  if suspects.is_empty() { return }
+pub fn LabelTable.pay_to_prune(self, facts: [FactId], conflicts: Label, edit work: Work) {
+  if facts.is_empty() { return }
 
   for conflict in conflicts.sets { work.spend(1 + conflict.size()) }
   by_member = SetIndex.of(conflicts.sets)
-  for fact in suspects {
+  for fact in facts {
     for set in @get(fact).sets { by_member.pay_to_search(set, edit work) }
   }
 }
 
-// Returns the facts whose labels may have a set that contains one of these conflicts.
-fn LabelTable.suspects(self, conflicts: Label, only_larger: Bool) -> List<FactId> {
-  claim every fact, label in @labels {
-    every set in label.sets {
-      if conflicts.holds_in(set.world()) and not (only_larger and conflicts.sets.has(set)) {
-        result.has(fact)
-      }
+// Returns the facts whose labels may have a set of at least this size that contains one of the
+// conflicts.
+pub fn LabelTable.facts_to_visit(self, conflicts: Label, least_size: Int) -> List<FactId> {
+  claim every fact: FactId {
+    every set in @get(fact).sets {
+      if conflicts.holds_in(set.world()) and set.size() >= least_size { result.has(fact) }
     }
   }
 
-  claim result.size <= @cost_to_list_suspects(conflicts)
+  claim result.size <= @cost_to_list_visits(conflicts)
 
-  smallest = conflicts.sets.min_by(conflict => conflict.size()) else return []
-  least_size = smallest.size() + if only_larger { 1 } else { 0 }
-  prove every set: FactSet {
-    every conflict in conflicts.sets {
-      if conflict.is_in(set.world()) and not (only_larger and conflict == set) {
-        set.size() >= least_size
-      }
-    }
-  } by {
-    proper_subset_is_smaller(conflict, set)
-  }
-
+  if conflicts.is_empty() { return [] }
   rarest = @rarest_members(conflicts) else return List.filled_by(@labels.size, fact => FactId(fact))
   var facts = Set<FactId>()
   for at, assumption in rarest.members {
@@ -185,7 +180,13 @@ fn LabelTable.suspects(self, conflicts: Label, only_larger: Bool) -> List<FactId
   facts.keys()
 }
 
-fn LabelTable.cost_to_list_suspects(self, conflicts: Label) -> Int {
+// Pays for `facts_to_visit`, which reads each conflict and the dependents of its rarest member.
+pub fn LabelTable.pay_to_list_visits(self, conflicts: Label, edit work: Work) {
+  for conflict in conflicts.sets { work.spend(conflict.size()) }
+  work.spend(@cost_to_list_visits(conflicts))
+}
+
+fn LabelTable.cost_to_list_visits(self, conflicts: Label) -> Int {
   rarest = @rarest_members(conflicts) else return @labels.size
   rarest.members.sum(assumption => @dependents_of(assumption).size)
 }
@@ -230,12 +231,6 @@ pub spec fn LabelTable.facts_holding_in(self, world: World) -> [Int] {
   claim every fact: FactId { result.has(fact) == @get(fact).holds_in(world) }
 
   range_list(0, @labels.size).filter(fact => @labels[fact].holds_in(world))
-}
-
-pub spec fn LabelTable.has_none_of(self, label: Label) -> Bool {
-  every fact: FactId {
-    every set in label.sets { not @get(fact).sets.has(set) }
-  }
 }
 
 spec fn lists(dependents: [Dependents], assumption: Int, fact: FactId, size: Int) -> Bool {

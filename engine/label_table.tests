@@ -7,7 +7,7 @@ test "a conflict only visits the labels that include its rarest assumption" {
   table.merge(200, Label.of(FactSet.of([50])))
 
   conflict = Label.of(FactSet.of([1, 50]))
-  expect table.suspects(conflict, only_larger: false) == [140]
+  expect table.facts_to_visit(conflict, conflict.smallest_size()) == [140]
   table.remove_covered_by(conflict)
   expect table.get(140).is_empty() and table.all_sets().size == 100
 }
@@ -17,8 +17,8 @@ test "a conflict only visits the labels that have had a set large enough to cont
   for size in 1..=3 { table.merge(size, Label.of(run_of(1, size))) }
 
   conflict = Label.of(run_of(1, 2))
-  expect table.suspects(conflict, only_larger: false) == [2, 3]
-  expect table.suspects(conflict, only_larger: true) == [3]
+  expect table.facts_to_visit(conflict, conflict.smallest_size()) == [2, 3]
+  expect table.facts_to_visit(conflict, conflict.smallest_size() + 1) == [3]
 }
 
 test "the empty conflict clears every label, even one that has no assumptions" {
