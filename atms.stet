@@ -6,7 +6,7 @@ pub module
 
 part scenarios, explanations, diagnoses
 
-import ./diagnosis/groups { diagnose }
+import ./diagnosis/clusters { diagnose }
 import ./diagnosis/priced { Priced, are_alike, score }
 import ./diagnosis/problem { Problem, hits_all }
 import ./diagnosis/suspects { Choice, Suspects, all_hold }

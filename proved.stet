@@ -42,8 +42,8 @@ pub proof fn order_makes_no_difference(a: Network, b: Network, fact: FactId, set
   conflicts_are_exact(b, set)  // So in both networks, the sets depend only on what follows.
 }
 
-// Take any group of facts in which none is an assumption, and every rule for one of them needs one
-// of them. Then nothing supports any of them.
+// Take any collection of facts in which none is an assumption, and every rule for one of them needs
+// one of them. Then nothing supports any of them.
 pub proof fn circles_support_nothing(
   network: Network,
   circle: [FactId],

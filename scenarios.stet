@@ -12,7 +12,8 @@ pub type Scenario<Fact: Key + Copy + Owned> {
   claim every id in @assumptions.members { @system.network.assumptions.has(id) }
   claim not @system.network.follows(contradiction, @assumptions.world())
 
-// A scenario named a fact that `assume` hasn't marked.
+// A call that takes assumptions was given this fact, which `assume` hasn't marked. Those calls are
+// `scenario`, `is_consistent`, `explain_conflict` and `diagnoses`.
 pub data NotAnAssumption<Fact> { fact: Fact }
 
 // A scenario contains this conflict, which is the first such one in `conflicts()`.

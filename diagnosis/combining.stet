@@ -3,7 +3,7 @@
 import ../engine/fact_set { World, members_per_step }
 import ../engine/work { Work }
 import ./priced {
-  Cost, Priced, Score, accounts_for, are_alike, are_apart, ends_by, is_ranking, is_union, lists,
+  Cost, Priced, Score, accounts_for, are_alike, are_apart, ends_by, includes, is_ranking, is_union,
   part_is_no_worse, score, scores_add_up,
 }
 
@@ -297,6 +297,6 @@ pub proof fn unions_are_accounted_for(
   prove grid.has(at) and not score(costs, whole).beats(grid.score_at(at, costs))
   if grid.is_listed(at, found) and at.row + at.column + 1 < most {
     prove grid.has_union(at, whole)
-    prove lists(found, whole)
+    prove includes(found, whole)
   }
 }

@@ -223,7 +223,7 @@ pub spec fn is_ranking(list: [Priced], costs: [Cost], most: Int) -> Bool {
   }
 }
 
-pub spec fn lists(list: [Priced], world: World) -> Bool {
+pub spec fn includes(list: [Priced], world: World) -> Bool {
   any each in list { are_alike(each.set.world(), world) }
 }
 
@@ -233,5 +233,5 @@ pub spec fn ends_by(list: [Priced], costs: [Cost], end: Score) -> Bool {
 
 // The list has this set, or else it's full and the set doesn't beat any in it.
 pub spec fn accounts_for(list: [Priced], costs: [Cost], most: Int, world: World) -> Bool {
-  lists(list, world) or (list.size == most and ends_by(list, costs, score(costs, world)))
+  includes(list, world) or (list.size == most and ends_by(list, costs, score(costs, world)))
 }

@@ -3,7 +3,7 @@
 import ../engine/fact_set { World }
 import ../engine/work { Work }
 import ./branch { Branch, is_in_branch }
-import ./priced { Cost, Priced, ends_by, is_ranking, is_within, lists, score }
+import ./priced { Cost, Priced, ends_by, includes, is_ranking, is_within, score }
 import ./problem { Problem, all_fit }
 
 fn goes_before(a: Branch, b: Branch) -> Bool { a.bound.goes_before(b.bound) }
@@ -26,7 +26,7 @@ pub fn search(problem: Problem, costs: [Cost], most: Int, edit work: Work) -> Li
     }
 
     invariant every world: World {
-      if problem.is_diagnosis(world) { lists(found, world) or awaits(queue, world) }
+      if problem.is_diagnosis(world) { includes(found, world) or awaits(queue, world) }
     }
 
     spec earlier = queue

@@ -93,7 +93,9 @@ fn index(edit dependents: List<Dependents>, fact: FactId, sets: [FactSet]) {
 
     for at, assumption in set.members {
       invariant is_indexed(dependents, fact, sets[..done]) and only_grew(old dependents, dependents)
-      invariant every earlier in set.members[..at] { lists(dependents, earlier, fact, set.size()) }
+      invariant every earlier in set.members[..at] {
+        is_dependent(dependents, earlier, fact, set.size())
+      }
 
       dependents.grow_to(assumption + 1, Map())
       edit largest = dependents[assumption].get_or_insert(fact, 0)
@@ -170,7 +172,7 @@ pub fn LabelTable.facts_to_visit(self, conflicts: Label, least_size: Int) -> Lis
     invariant facts.size <= rarest.members[..at].sum(earlier => @dependents_of(earlier).size)
     invariant every earlier in rarest.members[..at] {
       every fact: FactId {
-        if lists(@dependents, earlier, fact, least_size) { facts.has(fact) }
+        if is_dependent(@dependents, earlier, fact, least_size) { facts.has(fact) }
       }
     }
 
@@ -233,7 +235,7 @@ pub spec fn LabelTable.facts_holding_in(self, world: World) -> [Int] {
   range_list(0, @labels.size).filter(fact => @labels[fact].holds_in(world))
 }
 
-spec fn lists(dependents: [Dependents], assumption: Int, fact: FactId, size: Int) -> Bool {
+spec fn is_dependent(dependents: [Dependents], assumption: Int, fact: FactId, size: Int) -> Bool {
   0 <= assumption < dependents.size
     and dependents[assumption].get(fact) is some(largest)
     and largest >= size
@@ -241,12 +243,12 @@ spec fn lists(dependents: [Dependents], assumption: Int, fact: FactId, size: Int
 
 spec fn is_indexed(dependents: [Dependents], fact: FactId, sets: [FactSet]) -> Bool {
   every set in sets {
-    every assumption in set.members { lists(dependents, assumption, fact, set.size()) }
+    every assumption in set.members { is_dependent(dependents, assumption, fact, set.size()) }
   }
 }
 
 spec fn only_grew(before: [Dependents], after: [Dependents]) -> Bool {
   every assumption, facts in before {
-    every fact, largest in facts { lists(after, assumption, fact, largest) }
+    every fact, largest in facts { is_dependent(after, assumption, fact, largest) }
   }
 }

@@ -1,9 +1,10 @@
-// The justifications that a network has been given, indexed by their antecedents.
+// The justifications and contradictions that a network has been given, indexed by their
+// antecedents.
 
 import ./conflicts { contradiction }
 import ./fact_set { FactId, FactSet, World, is_ascending }
 
-// The antecedents together imply the conclusion.
+// The antecedents together imply the conclusion. If that's `contradiction`, they can't all be true.
 pub data Rule { antecedents: FactSet, conclusion: FactId }
 
 pub type Rules {

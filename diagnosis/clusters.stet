@@ -1,6 +1,6 @@
-// Divides a problem into groups that share no suspects, searches each by itself, and combines their
-// diagnoses. One search of them all would retry each group's dead ends for every choice in the
-// others.
+// Divides a problem into clusters, which share no suspects, searches each by itself, and combines
+// their diagnoses. One search of them all would retry each cluster's dead ends for every choice in
+// the others.
 
 import graph { UnionFind }
 import ../engine/fact_set { FactSet, World }
@@ -20,10 +20,10 @@ pub fn diagnose(problem: Problem, costs: [Cost], most: Int, edit work: Work) -> 
   claim terminates
 
   work.spend(problem.cost_to_read())
-  leader_of = group_leaders(problem, costs.size)
+  leader_of = cluster_leaders(problem, costs.size)
   leaders = FactSet.of(leader_of).members
 
-  // A goal may leave one group with no diagnoses, and then the others' mustn't be listed first.
+  // A goal may leave one cluster with no diagnoses, and then the others' mustn't be listed first.
   if most > 1 and leaders.size > 1 and not problem.goals.is_empty() {
     if by_halves(problem, costs, leader_of, leaders, 1, edit work).is_empty() { return [] }
   }
@@ -31,52 +31,53 @@ pub fn diagnose(problem: Problem, costs: [Cost], most: Int, edit work: Work) -> 
   by_halves(problem, costs, leader_of, leaders, most, edit work)
 }
 
-// Returns, for each suspect, the first one in its group.
-fn group_leaders(problem: Problem, suspect_count: Size) -> List<Suspect> {
+// Returns, for each suspect, the first one in its cluster.
+fn cluster_leaders(problem: Problem, suspect_count: Size) -> List<Suspect> {
   proved require problem.fits(suspect_count)
-  claim is_grouped(problem, result)
+  claim is_clustered(problem, result)
 
-  var groups = UnionFind.new()
+  var clusters = UnionFind.new()
   for at, conflict in problem.conflicts {
-    invariant every earlier in problem.conflicts[..at] { are_linked(groups, earlier.members) }
+    invariant every earlier in problem.conflicts[..at] { are_linked(clusters, earlier.members) }
 
-    link(edit groups, conflict.members)
+    link(edit clusters, conflict.members)
   }
 
   for at, goal in problem.goals {
-    invariant every conflict in problem.conflicts { are_linked(groups, conflict.members) }
+    invariant every conflict in problem.conflicts { are_linked(clusters, conflict.members) }
     invariant every earlier in problem.goals[..at] {
       every a in earlier.supports {
-        every b in earlier.supports { are_all_linked(groups, a.members, b.members) }
+        every b in earlier.supports { are_all_linked(clusters, a.members, b.members) }
       }
     }
 
     suspects = goal.supports.flat_map(support => support.members)
-    link(edit groups, suspects)
+    link(edit clusters, suspects)
   }
 
-  spec linked = groups
+  spec linked = clusters
   var leader_of = List<Suspect>()
   for suspect in 0..suspect_count {
     invariant leader_of.size == suspect
       and every at, leader in leader_of { leader == linked.smallest_in_set(at) }
     invariant every other: Suspect {
-      groups.smallest_in_set(other) == linked.smallest_in_set(other)
+      clusters.smallest_in_set(other) == linked.smallest_in_set(other)
     }
 
-    leader_of.push(groups.find(suspect))
+    leader_of.push(clusters.find(suspect))
   }
 
   leader_of
 }
 
-fn link(edit groups: UnionFind, suspects: [Suspect]) {
-  claim are_linked(groups, suspects) and only_merged(old groups, groups)
+fn link(edit clusters: UnionFind, suspects: [Suspect]) {
+  claim are_linked(clusters, suspects) and only_merged(old clusters, clusters)
 
-  for suspect in suspects { _ = groups.union(suspects[0], suspect) }
+  for suspect in suspects { _ = clusters.union(suspects[0], suspect) }
 }
 
-// Halving the groups means that a diagnosis isn't copied again for each group that's added to it.
+// Halving the clusters means that a diagnosis isn't copied again for each cluster that's added to
+// it.
 fn by_halves(
   problem: Problem,
   costs: [Cost],
@@ -85,7 +86,7 @@ fn by_halves(
   most: Int,
   edit work: Work,
 ) -> List<Priced> {
-  proved require most >= 1, problem.fits(costs.size), is_grouped(problem, leader_of)
+  proved require most >= 1, problem.fits(costs.size), is_clustered(problem, leader_of)
   decreases leaders.size
   claim work.continues(old work)
   claim if succeeds { problem.is_answered_by(result, costs, most) }
@@ -110,12 +111,13 @@ fn by_halves(
   found
 }
 
-// Returns the part of a problem whose groups' leaders come before `cut`, and the rest. A goal with
-// no supports goes in the first part, so that it ends the search before any other group is tried.
+// Returns the part of a problem whose clusters' leaders come before `cut`, and the rest. A goal
+// with no supports goes in the first part, so that it ends the search before any other cluster is
+// tried.
 fn divided(problem: Problem, leader_of: [Suspect], cut: Suspect) -> (Problem, Problem) {
-  proved require is_grouped(problem, leader_of)
+  proved require is_clustered(problem, leader_of)
   claim is_divided(problem, result.0, result.1, late_side(leader_of, cut))
-  claim is_grouped(result.0, leader_of) and is_grouped(result.1, leader_of)
+  claim is_clustered(result.0, leader_of) and is_clustered(result.1, leader_of)
   claim every count: Size {
     if problem.fits(count) { result.0.fits(count) and result.1.fits(count) }
   }
@@ -139,21 +141,21 @@ fn is_late(set: FactSet, leader_of: [Suspect], cut: Suspect) -> Bool {
 
 // The rest is only for proofs.
 
-spec fn are_all_linked(groups: UnionFind, some_suspects: [Suspect], others: [Suspect]) -> Bool {
+spec fn are_all_linked(clusters: UnionFind, some_suspects: [Suspect], others: [Suspect]) -> Bool {
   every a in some_suspects {
-    every b in others { groups.smallest_in_set(a) == groups.smallest_in_set(b) }
+    every b in others { clusters.smallest_in_set(a) == clusters.smallest_in_set(b) }
   }
 }
 
-spec fn are_linked(groups: UnionFind, suspects: [Suspect]) -> Bool {
-  are_all_linked(groups, suspects, suspects)
+spec fn are_linked(clusters: UnionFind, suspects: [Suspect]) -> Bool {
+  are_all_linked(clusters, suspects, suspects)
 }
 
-spec fn only_merged(earlier: UnionFind, groups: UnionFind) -> Bool {
+spec fn only_merged(earlier: UnionFind, clusters: UnionFind) -> Bool {
   every a: Suspect {
     every b: Suspect {
       if earlier.smallest_in_set(a) == earlier.smallest_in_set(b) {
-        groups.smallest_in_set(a) == groups.smallest_in_set(b)
+        clusters.smallest_in_set(a) == clusters.smallest_in_set(b)
       }
     }
   }
@@ -167,8 +169,8 @@ spec fn have_one_leader(first: FactSet, second: FactSet, leader_of: [Suspect]) -
   }
 }
 
-// No conflict or goal reaches across two groups.
-spec fn is_grouped(problem: Problem, leader_of: [Suspect]) -> Bool {
+// No conflict or goal reaches across two clusters.
+spec fn is_clustered(problem: Problem, leader_of: [Suspect]) -> Bool {
   (every conflict in problem.conflicts { have_one_leader(conflict, conflict, leader_of) })
     and every goal in problem.goals {
       every a in goal.supports {
