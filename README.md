@@ -161,7 +161,7 @@ Facts that are always true slow every explanation, however unrelated they are, a
 Three costs aren't counted. One is reading and sorting the facts that you pass in. Another is finding out whether `at_most_one` is a repeat, which looks up its pairs until one is missing, and took 0.5 s for a repeat of 2,000 facts. The third is growing the system's tables, which one small update may do on behalf of many earlier ones. It evens out over a run, but it means that the limit doesn't cap any one update's time or memory in a large system. After a million facts had been mentioned, the first assumption added 80 MB and the first conflict 110 MB. With 11,000 facts that each rested on 1,000 assumptions, an update of 4,000 steps took 0.1 s, and grew the system from 600 MB to 860 MB.
 
 ## What's proved
-These hold for your own facts, after any sequence of updates. A set of assumptions is *consistent* if some collection of facts has them, obeys every justification and has no contradiction. A fact *follows* if it's in every such collection. [theory.stet](theory.stet) has those definitions, and shares no code with the engine.
+These hold for your own facts, after any sequence of updates. A set of assumptions is *consistent* if some collection of facts has them, obeys every justification and has no contradiction. A fact *follows* if it's in every such collection. [claims/theory.stet](claims/theory.stet) has those definitions, and shares no code with the engine.
 
 Updates:
 - An accepted update records just what you gave it, and different facts are never confused. For `at_most_one`, that's a contradiction for every two different facts.
@@ -181,7 +181,7 @@ Questions:
 Of the work limit, it's proved that the steps which a call reports are within the limit. It isn't proved that they count all of its work, or that a call is only refused when it has to be. A call may be refused, or be slow, even when its answer is simple. The sections above have examples.
 
 These are proved of the engine, which knows each of your facts by a number:
-- The order of the accepted updates makes no difference to the labels and conflicts, and circular reasoning supports nothing by itself ([proved.stet](proved.stet)).
+- The order of the accepted updates makes no difference to the labels and conflicts, and circular reasoning supports nothing by itself ([claims/proved.stet](claims/proved.stet)).
 - Updates always end, and so does the search for diagnoses.
 - Diagnoses that tie on cost and size go by their assumptions' numbers, also where `most` cuts the list off. That those numbers follow your ordering is only tested.
 - Each use of a justification or a contradiction pays for the sets that it produces: a step for each set but the first, and one for each member. That holds even in an update that goes on to be refused. `at_most_one` produces sets too, and what it pays in all is only tested.
@@ -189,11 +189,11 @@ These are proved of the engine, which knows each of your facts by a number:
 Each claim on a public call is proved with at least one of Int, a tuple and a variant as the fact type. Your own first release proves part of them again for yours, which took about 10 seconds for each type, on top of the engine's share.
 
 ## What's only tested
-These are compared with a model that reasons forward ([tests/model.tests](tests/model.tests)), for every combination of assumptions among 7 facts, and for sampled ones among 150:
+These are compared with a model that reasons forward ([tests/support/model.tests](tests/support/model.tests)), for every combination of assumptions among 7 facts, and for sampled ones among 150:
 - The order of an answer's sets and facts, and that none is listed twice. For `diagnoses`, which is also tried with 9 assumptions, that's just the order within a set, how your ordering breaks ties of cost and size, and that no set is listed twice.
 - Which conflict `Inconsistent` names, which set an explanation assumes, and that none of its steps is repeated or unused.
 
-Giving an update's facts in another order, or one twice, is tested to change no later steps, refusal or explanation. The first few diagnoses for generated chains and rows of up to 120 assumptions are compared with a model that walks along the row ([tests/many_rows.tests](tests/many_rows.tests)).
+Giving an update's facts in another order, or one twice, is tested to change no later steps, refusal or explanation. The first few diagnoses for generated chains and rows of up to 120 assumptions are compared with a model that walks along the row ([tests/support/row_model.tests](tests/support/row_model.tests)).
 
 Of the work limit, these are tested:
 - Those chains and rows fit a limit of 10 million, with shuffled facts and updates, and with equal, free or lopsided costs.

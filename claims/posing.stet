@@ -1,13 +1,13 @@
 // How a question, in the user's facts, corresponds to a problem, in numbered suspects. It's only
 // for proofs. `names` has each suspect's fact.
 
-import ./diagnosis/priced {
+import ../engine/fact_set { World }
+import ../solver/priced {
   Cost, Suspect, are_alike, is_within, part_is_no_worse, score, score_of_list,
 }
-import ./diagnosis/problem { Problem, hits_all, is_only_loss, needs_all, spares_all }
+import ../solver/problem { Problem, hits_all, is_only_loss, needs_all, spares_all }
 import ./question { Question }
 import ./theory { Facts, is_part_of, remaining }
-import ./engine/fact_set { World }
 
 // The suspects among some facts.
 pub spec fn numbers_of<Fact: Key + Copy + Owned>(names: [Fact], set: [Fact]) -> World {

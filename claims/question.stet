@@ -1,7 +1,7 @@
 // What a call of `diagnoses` asks, and what makes its answer right. It's only for claims, and knows
 // nothing of how the search works.
 
-import ./diagnosis/priced { Cost }
+import ../solver/priced { Cost }
 import ./theory { Theory }
 
 pub spec data Question<Fact: Key + Copy + Owned> {

@@ -1,9 +1,9 @@
 // The spec's rules about labels, for any network that updates can build. This file is only here for
 // its proofs.
 
-import ./engine/conflicts { contradiction }
-import ./engine/fact_set { FactId, FactSet, World }
-import ./engine/network { Network }
+import ../engine/conflicts { contradiction }
+import ../engine/fact_set { FactId, FactSet, World }
+import ../engine/network { Network }
 
 spec fn is_consistent(network: Network, set: FactSet) -> Bool {
   not network.follows(contradiction, set.world())

@@ -1,11 +1,11 @@
 // How a theory, in the user's facts, corresponds to a network, in numbers. It's only for proofs.
 
-import ./engine/conflicts { contradiction }
-import ./engine/fact_set { FactId, FactSet, World }
-import ./engine/network { Network }
-import ./engine/pairs { excludes, gains_only_pairs, has_pair, is_rule_for }
-import ./engine/rules { Rule }
-import ./numbering { NewFacts, Numbering }
+import ../engine/conflicts { contradiction }
+import ../engine/fact_set { FactId, FactSet, World }
+import ../engine/network { Network }
+import ../engine/pairs { excludes, gains_only_pairs, has_pair, is_rule_for }
+import ../engine/rules { Rule }
+import ../numbering { NewFacts, Numbering }
 import ./theory { Facts, Statement, Theory, is_part_of }
 
 // The network has the theory's assumptions and statements, and no others.
