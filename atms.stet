@@ -8,19 +8,18 @@ part scenarios, explanations, diagnoses
 
 import ./claims/exclusion { nothing_else_is_ruled_out, two_never_follow }
 import ./claims/posing {
-  agree_about, is_named, is_posed, is_priced, numbers_of, only_suspects_are_given_up, same_cost,
-  same_diagnoses, same_order,
+  answer_is_right, are_members_of, is_spelled_out, problem_is_posed, unknown_fact_is_never_kept,
 }
-import ./claims/question { Question }
-import ./claims/theory { Facts, Statement, Theory, is_part_of, remaining }
+import ./claims/question { Question, is_answer }
+import ./claims/theory { Facts, Statement, Theory, is_part_of }
 import ./claims/translation {
   encodes, encodes_assumptions, encodes_rule, rule_is_stated, stored_just_if_stated,
   same_consequences, same_parts, conflict_is_minimal, label_set_is_a_minimal_support,
   only_pairs_are_added, pairs_stored_just_if_stated, with_new_pairs,
 }
-import ./engine/conflicts { contradiction, only_those_within_matter }
+import ./engine/conflicts { contradiction }
 import ./engine/derivation { Inference, derive, has_a_model, is_derivation }
-import ./engine/fact_set { FactId, FactSet, World, any_is_in }
+import ./engine/fact_set { FactId, FactSet, any_is_in }
 import ./engine/network { Network }
 import ./engine/pairs { has_every_pair }
 import ./engine/rules { Rule }
@@ -28,9 +27,8 @@ import ./engine/work { Work }
 import ./numbering { NewFacts, Numbering }
 import ./ordering { Ordering }
 import ./solver/clusters { diagnose }
-import ./solver/priced { Priced, are_alike, score }
-import ./solver/problem { Problem, hits_all }
-import ./solver/suspects { Choice, Suspects, all_hold }
+import ./solver/priced { Priced }
+import ./solver/suspects { Suspects }
 
 // The most steps that one update, or one call of `diagnoses`, may take. A step compares two small
 // sets, or reads or copies one member, so the limit bounds both the call's time and the memory that

@@ -35,7 +35,7 @@ pub fn Atms.diagnoses(
   assumptions = @assumption_set(wanted)
   if most == 0 { return Diagnoses { best: [], steps: 0 } }
   if keep.any(fact => @numbering.id(fact) is none) {
-    proof unknown_fact_is_never_kept(self, question)
+    proof unknown_fact_is_never_kept(@numbering, @network, question)
     return Diagnoses { best: [], steps: 0 }
   }
 
@@ -58,7 +58,9 @@ pub fn Atms.diagnoses(
   best = found.map(each => spelled_out(each, names))
 
   // These come last, or an importer would have to prove them again just to call the search.
-  proof problem_is_posed(self, question, assumptions, kept, conflicts, names, suspects, problem)
+  proof problem_is_posed(
+    @numbering, @network, question, assumptions, kept, conflicts, names, suspects, problem,
+  )
   proof answer_is_right(question, problem, prices, names, most, found, best)
   Diagnoses { best, steps: budget.used }
 }
@@ -73,207 +75,4 @@ fn spelled_out<Fact: Key + Copy + Owned>(found: Priced, names: [Fact]) -> Diagno
   claim is_spelled_out(names, found, result)
 
   Diagnosis { give_up: found.set.members.map(suspect => names[suspect]), cost: found.cost }
-}
-
-// The rest is only for proofs.
-
-// The list has only diagnoses, with their costs, in order. One is left out only if the list is
-// full, and it needn't go before any that's there.
-spec fn is_answer<Fact: Key + Copy + Owned>(
-  question: Question<Fact>,
-  most: Int,
-  best: [Diagnosis<Fact>],
-) -> Bool {
-  best.size <= most
-    and (every each in best {
-      question.has_diagnosis(each.give_up) and each.cost == question.total(each.give_up)
-    })
-    and (every j in 0..best.size {
-      every i in 0..j { not question.prefers(best[j].give_up, best[i].give_up) }
-    })
-    and every set: Facts<Fact> {
-      if question.has_diagnosis(set.list) { is_not_missed(question, most, best, set.list) }
-    }
-}
-
-spec fn is_not_missed<Fact: Key + Copy + Owned>(
-  question: Question<Fact>,
-  most: Int,
-  best: [Diagnosis<Fact>],
-  set: [Fact],
-) -> Bool {
-  (any each in best {
-    is_part_of(set, each.give_up) and is_part_of(each.give_up, set)
-  }) or (best.size == most and every each in best { not question.prefers(set, each.give_up) })
-}
-
-spec fn are_members_of(ids: [FactId], sets: [FactSet]) -> Bool {
-  (every id in ids {
-    any set in sets { set.members.has(id) }
-  })
-    and every set in sets {
-      every id in set.members { ids.has(id) }
-    }
-}
-
-spec fn is_spelled_out<Fact: Key + Copy + Owned>(
-  names: [Fact],
-  found: Priced,
-  diagnosis: Diagnosis<Fact>,
-) -> Bool {
-  diagnosis.cost == found.cost
-    and diagnosis.give_up.size == found.set.members.size
-    and every at, suspect in found.set.members {
-      suspect < names.size and diagnosis.give_up[at] == names[suspect]
-    }
-}
-
-proof fn unknown_fact_is_never_kept<Fact: Key + Copy + Owned>(
-  system: Atms<Fact>,
-  question: Question<Fact>,
-) {
-  require question.theory == system.theory,
-    any fact in question.keep { system.numbering.id(fact) is none }
-  claim every set: Facts<Fact> { not question.has_diagnosis(set.list) } by {
-    rest = remaining(question.wanted, set.list)
-    same_consequences(
-      system.numbering,
-      system.network,
-      system.theory,
-      rest,
-      system.numbering.world_of(rest),
-    )
-  }
-}
-
-proof fn problem_is_posed<Fact: Key + Copy + Owned>(
-  system: Atms<Fact>,
-  question: Question<Fact>,
-  wanted: FactSet,
-  kept: FactSet,
-  conflicts: [FactSet],
-  names: [Fact],
-  suspects: Suspects,
-  problem: Problem,
-) {
-  require question.theory == system.theory, are_members_of(suspects.ids, conflicts)
-  require system.numbering.translates(question.wanted, wanted.members)
-  require system.numbering.translates(question.keep, kept.members)
-  require every set: FactSet {
-    conflicts.has(set) == (system.network.beliefs.conflicts.has(set) and set.is_in(wanted.world()))
-  }
-
-  require suspects.poses(problem, conflicts, system.network.beliefs.labels, wanted, kept)
-  require system.numbering.matches(names, suspects.ids)
-  claim is_posed(question, problem, names)
-
-  numbering = system.numbering
-  beliefs = system.network.beliefs
-  prove names.size == suspects.ids.size
-    and every at, id in suspects.ids { numbering.id(names[at]) == id }
-  prove names.all_distinct(fact => fact) and is_part_of(names, question.wanted)
-  prove every set: Facts<Fact> { agree_about(question, problem, names, set.list) } by {
-    rest = remaining(question.wanted, set.list)
-    world = priced.inside(wanted.world(), numbering.world_of(rest))
-    prove numbering.agree(rest, world)
-    choice = Choice { given_up: numbers_of(names, set.list), rest: world }
-    prove suspects.divides(choice)
-    prove if is_part_of(set.list, names) { suspects.leaves(choice, wanted) }
-    only_those_within_matter(beliefs.conflicts, wanted, conflicts, world)
-    labels_decide(system, rest, world, question.keep, kept)
-  }
-}
-
-proof fn labels_decide<Fact: Key + Copy + Owned>(
-  system: Atms<Fact>,
-  made: [Fact],
-  world: World,
-  keep: [Fact],
-  kept: FactSet,
-) {
-  require system.numbering.agree(made, world), system.numbering.translates(keep, kept.members)
-  claim system.theory.is_consistent(made) != system.network.beliefs.conflicts.holds_in(world)
-  claim if system.theory.is_consistent(made) {
-    all_hold(system.network.beliefs.labels, kept.members, world)
-      == every fact in keep { system.theory.follows(fact, made) }
-  }
-
-  same_consequences(system.numbering, system.network, system.theory, made, world)
-}
-
-proof fn spelling_names<Fact: Key + Copy + Owned>(
-  names: [Fact],
-  found: Priced,
-  diagnosis: Diagnosis<Fact>,
-) {
-  require names.all_distinct(fact => fact), is_spelled_out(names, found, diagnosis)
-  claim is_named(names, found.set.world(), diagnosis.give_up)
-}
-
-proof fn same_numbers_same_facts<Fact: Key + Copy + Owned>(
-  names: [Fact],
-  world: World,
-  a: [Fact],
-  b: [Fact],
-) {
-  claim if is_named(names, world, a) and is_named(names, world, b) {
-    is_part_of(a, b) and is_part_of(b, a)
-  }
-}
-
-proof fn answer_is_right<Fact: Key + Copy + Owned>(
-  question: Question<Fact>,
-  problem: Problem,
-  prices: [Cost],
-  names: [Fact],
-  most: Int,
-  found: [Priced],
-  best: [Diagnosis<Fact>],
-) {
-  require is_posed(question, problem, names), is_priced(question, prices, names)
-  require problem.is_answered_by(found, prices, most), best.size == found.size
-  require every at, each in found { is_spelled_out(names, each, best[at]) }
-  claim is_answer(question, most, best)
-
-  prove every at, each in best {
-    is_named(names, found[at].set.world(), each.give_up)
-      and question.has_diagnosis(each.give_up)
-      and each.cost == question.total(each.give_up)
-  } by {
-    // Spelling a set out in the user's facts leaves it a diagnosis, at the same cost.
-    spelling_names(names, found[at], each)
-    same_diagnoses(question, problem, names, found[at].set.world(), each.give_up)
-    same_cost(question, prices, names, found[at].set.world(), each.give_up)
-  }
-
-  prove every j in 0..best.size {
-    every i in 0..j { not question.prefers(best[j].give_up, best[i].give_up) }
-  } by {
-    // The question can't prefer a later set, or that would have had the better score.
-    same_order(
-      question,
-      prices,
-      names,
-      found[j].set.world(),
-      best[j].give_up,
-      found[i].set.world(),
-      best[i].give_up,
-    )
-  }
-
-  prove every set: Facts<Fact> {
-    if question.has_diagnosis(set.list) { is_not_missed(question, most, best, set.list) }
-  } by {
-    world = numbers_of(names, set.list)
-    only_suspects_are_given_up(question, problem, names, set.list)
-    same_diagnoses(question, problem, names, world, set.list)
-    if found.find_where(each => are_alike(each.set.world(), world)) is some(at) {
-      same_numbers_same_facts(names, found[at].set.world(), set.list, best[at].give_up)
-    } else {
-      // The search left it out, so its score beats none of those that were found.
-      prove every at, each in best { not question.prefers(set.list, each.give_up) } by {
-        same_order(question, prices, names, world, set.list, found[at].set.world(), each.give_up)
-      }
-    }
-  }
 }
