@@ -1,4 +1,4 @@
-import ./samples { alternatives, steps_of }
+import ./samples { alternatives, label_with, steps_of }
 
 // Seventy conflicts have 100, and thirty have 200. All are filed under their other members,
 // apart from one under 200.
@@ -19,7 +19,7 @@ test "a search pays for each file that it opens, and for each conflict there" {
   expect steps_to_search(filed(), [5, 6, 50]) == 4 + 2 + 2 + 1
 
   var hopeless = Conflicts.new()
-  hopeless.add(Label.of(FactSet.empty()))
+  hopeless.add(label_with(FactSet.empty()))
   expect steps_to_search(hopeless, []) == 1 + 1
 }
 
@@ -30,7 +30,7 @@ test "a new conflict pays to look for larger ones, and to be filed" {
 }
 
 test "it also pays to search each file that has a larger one" {
-  found = Label.of(FactSet.of([100]))
+  found = label_with(FactSet.of([100]))
   (to_look, to_index, to_search, to_file) = (1 + 70, 2, 29 * 2 + 41, 1 + 2)
   expect steps_of((edit work) => filed().pay_to_add(found, edit work))
     == to_look + to_index + to_search + to_file

@@ -13,8 +13,6 @@ pub const no_sets = Label.empty()
 
 pub fn Label.empty() -> Label { Label { sets: [] } }
 
-pub fn Label.of(take set: FactSet) -> Label { Label { sets: [set] } }
-
 // Returns the minimal ones of these sets. Adding them one by one would compare each with all the
 // others, but here it only meets those that are filed under its members.
 pub fn Label.of_minimal(take sets: List<FactSet>, edit work: Work) -> Label {

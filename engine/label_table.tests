@@ -1,12 +1,12 @@
-import ./samples { alternatives, run_of, steps_of }
+import ./samples { alternatives, label_with, run_of, steps_of }
 import ./work { WorkLimitExceeded }
 
 test "a conflict only visits the labels that include its rarest assumption" {
   var table = LabelTable.new()
-  for fact in 100..200 { table.merge(fact, Label.of(FactSet.of([1, fact - 90]))) }
-  table.merge(200, Label.of(FactSet.of([50])))
+  for fact in 100..200 { table.merge(fact, label_with(FactSet.of([1, fact - 90]))) }
+  table.merge(200, label_with(FactSet.of([50])))
 
-  conflict = Label.of(FactSet.of([1, 50]))
+  conflict = label_with(FactSet.of([1, 50]))
   expect table.facts_to_visit(conflict, conflict.smallest_size()) == [140]
   table.remove_covered_by(conflict)
   expect table.get(140).is_empty() and table.all_sets().size == 100
@@ -14,18 +14,18 @@ test "a conflict only visits the labels that include its rarest assumption" {
 
 test "a conflict only visits the labels that have had a set large enough to contain it" {
   var table = LabelTable.new()
-  for size in 1..=3 { table.merge(size, Label.of(run_of(1, size))) }
+  for size in 1..=3 { table.merge(size, label_with(run_of(1, size))) }
 
-  conflict = Label.of(run_of(1, 2))
+  conflict = label_with(run_of(1, 2))
   expect table.facts_to_visit(conflict, conflict.smallest_size()) == [2, 3]
   expect table.facts_to_visit(conflict, conflict.smallest_size() + 1) == [3]
 }
 
 test "the empty conflict clears every label, even one that has no assumptions" {
   var table = LabelTable.new()
-  table.merge(1, Label.of(FactSet.empty()))
-  table.merge(2, Label.of(FactSet.of([2])))
-  table.remove_covered_by(Label.of(FactSet.empty()))
+  table.merge(1, label_with(FactSet.empty()))
+  table.merge(2, label_with(FactSet.of([2])))
+  table.remove_covered_by(label_with(FactSet.empty()))
   expect table.all_sets().is_empty()
 }
 
@@ -48,7 +48,7 @@ test "a removal pays for each conflict's members, each label that it visits, and
     == to_list + to_index + 10 * to_search
 
   // The empty conflict visits the whole table, whose first label is empty.
-  everywhere = Label.of(FactSet.empty())
+  everywhere = label_with(FactSet.empty())
   expect steps_of((edit work) => table.pay_to_remove_covered_by(everywhere, edit work))
     == 12 + 1 + 10 * 30 + 5
 }

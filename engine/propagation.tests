@@ -1,4 +1,4 @@
-import ./samples { alternatives, run_of, steps_of }
+import ./samples { alternatives, label_with, run_of, steps_of }
 import ./work { WorkLimitExceeded }
 
 fn believing(labels: [(FactId, Label)]) -> Beliefs {
@@ -46,7 +46,7 @@ test "firing a rule pays to read its antecedents, as far as the nearest that isn
   (given, unsupported, steps) = each((none, 40, 40), (some(30), 34, 5), (some(30), 1, 30))
   var propagation = Propagation.new()
   for fact in rule.antecedents.members {
-    if fact != unsupported { propagation.found[fact] = Label.of(start) }
+    if fact != unsupported { propagation.found[fact] = label_with(start) }
   }
 
   expect steps_of((edit work) => {
@@ -55,9 +55,9 @@ test "firing a rule pays to read its antecedents, as far as the nearest that isn
 }
 
 test "joining antecedents that have one set pays for each of them, and for each member" {
-  beliefs = believing([(1, Label.of(run_of(100, 20)))])
+  beliefs = believing([(1, label_with(run_of(100, 20)))])
   var propagation = Propagation.new()
-  propagation.found[2] = Label.of(run_of(110, 30))
+  propagation.found[2] = label_with(run_of(110, 30))
   expect steps_of((edit work) => {
     expect propagation.joined(beliefs, 3, run_of(60, 50), [1, 2], edit work) == run_of(60, 80)
   }) == 50 + (1 + 20) + (1 + 30)
@@ -65,9 +65,9 @@ test "joining antecedents that have one set pays for each of them, and for each 
 
 test "a large set isn't joined to one that would add nothing to the conclusion" {
   (rule, start) = (Rule { antecedents: FactSet.of([1, 2]), conclusion: 3 }, run_of(50, 1))
-  beliefs = believing([(2, Label.of(run_of(100, 1000))), (3, Label.of(start))])
+  beliefs = believing([(2, label_with(run_of(100, 1000))), (3, label_with(start))])
   var propagation = Propagation.new()
-  propagation.found[1] = Label.of(start)
+  propagation.found[1] = label_with(start)
 
   (to_read, to_copy, to_compare) = (2, 1 + 1, 1)
   expect steps_of((edit work) => propagation.fire(beliefs, rule, 1, start, edit work))
@@ -77,7 +77,7 @@ test "a large set isn't joined to one that would add nothing to the conclusion" 
 test "firing a rule pays to copy the set that it starts from" {
   (rule, start) = (Rule { antecedents: FactSet.of([1]), conclusion: 2 }, run_of(100, 40))
   var propagation = Propagation.new()
-  propagation.found[1] = Label.of(start)
+  propagation.found[1] = label_with(start)
   expect steps_of((edit work) => propagation.fire(Beliefs.new(), rule, 1, start, edit work))
     == 1 + 40
 }

@@ -11,6 +11,12 @@ pub fn run_of(first: FactId, count: Size) -> FactSet {
   FactSet.of(List.filled_by(count, n => FactId(first + n)))
 }
 
+pub fn label_with(take set: FactSet) -> Label {
+  var label = Label.empty()
+  label.add(set)
+  label
+}
+
 // Returns a label of `count` sets. Each has one fact from a row, and all of the common ones.
 pub fn alternatives(first: FactId, count: Size, common: [FactId] = []) -> Label {
   var label = Label.empty()

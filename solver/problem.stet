@@ -15,7 +15,7 @@ pub fn Problem.cost_to_read(self) -> Int {
   1 + cost_to_read_sets(@conflicts) + @goals.sum(goal => 1 + cost_to_read_sets(goal.supports))
 }
 
-pub fn cost_to_read_sets(sets: [FactSet]) -> Int { sets.sum(set => 1 + set.size()) }
+fn cost_to_read_sets(sets: [FactSet]) -> Int { sets.sum(set => 1 + set.size()) }
 
 pub fn resolves(given_up: FactSet, conflicts: [FactSet]) -> Bool {
   claim result == hits_all(given_up.world(), conflicts)
