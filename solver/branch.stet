@@ -5,7 +5,7 @@ import ../engine/fact_set { FactSet, World }
 import ../engine/work { Work }
 import ./bounds { best_picks, picks_make_a_bound }
 import ./next_suspect { commonest, harmful_pick, wasteful_pick }
-import ./priced { Cost, Priced, Suspect, score }
+import ./priced { Cost, Priced, Suspect, fits, is_union, score }
 import ./problem {
   Problem, all_are_needed, all_fit, all_survive, hits, hits_all, is_in_any, resolves,
 }
@@ -85,6 +85,9 @@ fn Branch.of(take decided: Decisions, problem: Problem, costs: [Cost], edit work
   picks = best_picks(open, costs, edit work)
   hopeful = decided.given_up.union(picks)
   proof picks_make_a_bound(costs, open, decided.given_up, picks, hopeful)
+  prove fits(decided.given_up, costs.size)
+  prove every suspect in picks.members { decided.leave_open(suspect) }
+  prove decided.allow(hopeful.world())
   status = decided.status_of(hopeful, picks, open, problem, costs)
   Branch { decided, bound: Priced.of(hopeful, costs), status }
 }
@@ -161,8 +164,16 @@ fn Decisions.status_of(
   problem: Problem,
   costs: [Cost],
 ) -> Status {
+  proved require @leave_just(open, problem.conflicts), @allow(hopeful.world())
+  proved require is_union(hopeful.world(), @given_up.world(), picks.world())
+  proved require every suspect in picks.members { is_in_any(suspect, open) }
+  proved require all_survive(problem.goals, @given_up), all_are_needed(problem.conflicts, @given_up)
+  proved require every conflict in open { not conflict.members.is_empty() }
+  claim @have_status(result, hopeful, problem)
+
   is_enough = resolves(picks, open) and all_survive(problem.goals, hopeful)
   is_diagnosis = is_enough and all_are_needed(problem.conflicts, hopeful)
+  prove if is_enough { hits_all(hopeful.world(), open) }
   doubtful = if is_enough and not is_diagnosis {
     wasteful_pick(problem.conflicts, @given_up, picks)
   } else {
@@ -175,13 +186,7 @@ fn Decisions.status_of(
 
 // Returns the conflicts that haven't lost a member, each with just those that it still could lose.
 fn Decisions.open_conflicts(self, conflicts: [FactSet]) -> List<FactSet> {
-  claim every set in result {
-    every suspect in set.members { is_in_any(suspect, conflicts) and @leave_open(suspect) }
-  }
-
-  claim every world: World {
-    if @allow(world) { hits_all(world, result) == hits_all(world, conflicts) }
-  }
+  claim @leave_just(result, conflicts)
 
   var open = List<FactSet>()
   for conflict in conflicts {
@@ -219,11 +224,30 @@ pub spec fn Decisions.leave_open(self, suspect: Suspect) -> Bool {
   not @given_up.members.has(suspect) and not @spared.members.has(suspect)
 }
 
+// The open sets have only undecided suspects, and resolving them is all that's left to do.
+spec fn Decisions.leave_just(self, open: [FactSet], conflicts: [FactSet]) -> Bool {
+  (every set in open {
+    every suspect in set.members { is_in_any(suspect, conflicts) and @leave_open(suspect) }
+  })
+    and every world: World {
+      if @allow(world) { hits_all(world, open) == hits_all(world, conflicts) }
+    }
+}
+
 spec fn Decisions.are_bounded_by(self, bound: Priced, problem: Problem, costs: [Cost]) -> Bool {
   bound.is_right(costs) and every world: World {
     if problem.is_diagnosis(world) and @allow(world) {
       not score(costs, world).beats(bound.score(costs))
     }
+  }
+}
+
+spec fn Decisions.have_status(self, status: Status, bound: FactSet, problem: Problem) -> Bool {
+  match status {
+    :solved => bound == @given_up and problem.is_diagnosis(@given_up.world())
+    :best_known(next) =>
+      @leave_open(next) and problem.is_diagnosis(bound.world()) and @allow(bound.world())
+    :estimated(next) => @leave_open(next)
   }
 }
 
@@ -234,11 +258,7 @@ pub spec fn is_in_branch(world: World, branch: Branch?) -> Bool {
 }
 
 pub spec fn Branch.is_sound(self, problem: Problem, costs: [Cost]) -> Bool {
-  @decided.are_consistent() and @decided.are_bounded_by(@bound, problem, costs) and match @status {
-    :solved => @bound.set == @decided.given_up and problem.is_diagnosis(@decided.given_up.world())
-    :best_known(next) => @decided.leave_open(next)
-      and problem.is_diagnosis(@bound.set.world())
-      and @has(@bound.set.world())
-    :estimated(next) => @decided.leave_open(next)
-  }
+  @decided.are_consistent()
+    and @decided.are_bounded_by(@bound, problem, costs)
+    and @decided.have_status(@status, @bound.set, problem)
 }
