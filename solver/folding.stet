@@ -337,6 +337,7 @@ spec fn joined(a: World, b: World) -> World {
 
 proof fn weights_decide(costs: [Cost], mine: Weight, a: World, theirs: Weight, b: World) {
   require mine.is_of(a, costs), theirs.is_of(b, costs), are_apart(a, b)
+  require costs.size <= Int.max_value()  // So no suspect is the first of an empty set.
   claim not if mine < theirs {
     score(costs, b).beats(score(costs, a))
   } else {
@@ -347,5 +348,9 @@ proof fn weights_decide(costs: [Cost], mine: Weight, a: World, theirs: Weight, b
     first_difference_decides(costs, a, b, mine.first)
   } else if theirs.first < mine.first {
     first_difference_decides(costs, b, a, theirs.first)
+  } else {
+    // The sets share no suspect, so they only have the same first if both are empty.
+    part_is_no_worse(costs, a, b)
+    part_is_no_worse(costs, b, a)
   }
 }
