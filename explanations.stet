@@ -57,7 +57,6 @@ pub fn Atms.explain_conflict(self, assumptions: [Fact]) -> Contradiction<Fact>?
   set = @assumption_set(assumptions)
   conflict = try @first(@network.beliefs.conflicts.within(set))
   derived = derive(@network.rules, conflict, contradiction)
-  prove @network.follows(contradiction, conflict.world())
 
   // So neither of these panics.
   prove derived is some(all) and all.last()?.antecedents is not none

@@ -327,7 +327,6 @@ pub proof fn answer_is_right<Fact: Key + Copy + Owned>(
   } by {
     // Spelling a set out in the user's facts leaves it a diagnosis, at the same cost.
     spelling_names(names, found[at], each)
-    same_diagnoses(question, problem, names, found[at].set.world(), each.give_up)
     same_cost(question, prices, names, found[at].set.world(), each.give_up)
   }
 

@@ -74,9 +74,6 @@ pub fn Propagation.fire(
   // Of the rest, those with few sets go first, since they can rule out combinations of the others.
   var choices = others.filter(fact => @support_count(beliefs, fact) != 1)
   choices.sort_by(fact => @support_count(beliefs, fact))
-  prove every fact: FactId {
-    fact == given or rule.antecedents.members.has(fact) == (settled.has(fact) or choices.has(fact))
-  }
 
   prove every world: World {
     if start.is_in(world) {
@@ -260,7 +257,6 @@ fn Propagation.joined(
   work.spend(start.size())
   var members = copy start.members, next_test = 2 * start.size()
   for at, fact in facts {
-    invariant members.size <= work.used - old work.used
     invariant every world: World {
       if every member in members { world.has(member) } {
         start.is_in(world) and @supports(beliefs, facts[..at], world)

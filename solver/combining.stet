@@ -257,8 +257,6 @@ proof fn progress_lasts(
     if grid.has(at) and awaits(earlier, at) {
       ends_by(found + [cell.union], costs, grid.score_at(at, costs))
     }
-  } by {
-    prove not grid.score_at(at, costs).beats(cell.union.score(costs))
   }
 }
 

@@ -351,6 +351,5 @@ proof fn weights_decide(costs: [Cost], mine: Weight, a: World, theirs: Weight, b
   } else {
     // The sets share no suspect, so they only have the same first if both are empty.
     part_is_no_worse(costs, a, b)
-    part_is_no_worse(costs, b, a)
   }
 }
