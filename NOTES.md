@@ -50,6 +50,3 @@ None.
 - An assumption to keep has to follow from the wanted ones that remain. Keeping it doesn't make it wanted.
 - A wanted fact that isn't an assumption is refused before anything else. After that, asking for at most
   0, or to keep a fact that was never mentioned, gives no diagnoses and takes no steps.
-- The unit of work is a step on one member of one set, so a limit means the same on every machine.
-- Nothing can be retracted. To be able to withdraw a justification, give it an assumption of its own
-  as an extra antecedent.
